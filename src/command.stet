@@ -1,12 +1,13 @@
 // Turns a player's line into a command.
 
-pub type Command = say(Text) | help | quit
+pub type Command = say(Text) | who | help | quit
 
 // What to tell a player whose line isn't a command.
 pub data Mistake { advice: Text }
 
 pub const help = """
   say TEXT                        talk to the crew
+  who                             list the crew
   help, quit
   """
 
@@ -21,6 +22,7 @@ pub fn parse(line: [u8]) -> Command fails Mistake {
   match text.lower_ascii().words().list() {
     ["say", _, ..] => :say(text.trim()["say".size..].trim())
     ["say"] => fail Mistake { advice: "Say what?" }
+    ["who"] => :who
     ["help"] => :help
     ["quit"] => :quit
     else => fail Mistake { advice: "That isn't a command. Type help for the list." }

@@ -7,6 +7,7 @@ import system
 import tasks
 import server/listener
 import server/saved_state
+import ./crew
 import ./state { database }
 import ./talk
 
@@ -33,7 +34,8 @@ fn main() {
   system.private_file_modes()
   options = cli.read<Options>("nautilus")
   data: Path = options.data?.path() else "data"
-  with saved_state.Store = database.open_in(data, saved_state.Options {}) {
+  with saved_state.Store = database.open_in(data, saved_state.Options {}),
+      crew.Aboard = crew.new() {
     database.upkeep().run(() => serve(options))
   }
 }

@@ -1,6 +1,6 @@
 // These tests run the real main on a simulated network, disk and clock.
 import tasks
-import server/scenarios { checkpoint, send_sigterm, set_disk_fault, wait, write_bytes }
+import server/scenarios { checkpoint, close, send_sigterm, set_disk_fault, wait, write_bytes }
 
 with scenarios
 
@@ -17,6 +17,47 @@ fn receive(player: Str) -> Text { write_bytes(player, "", 200ms).bytes().utf8_lo
 
 // Connects as this player, and returns the greeting.
 fn board(player: Str) -> Text { send(player, player) }
+
+// ## Boarding
+
+test "a name is taken until its player leaves" {
+  with_server(() => {
+    _ = board("ann")
+    expect send("other", "ANN").ends_with("Someone called ann is aboard.\nWhat's your name?\n")
+    expect send("other", "bo").contains("Welcome aboard, bo.")
+    expect send("ann", "who") == "bo comes aboard.\nAboard: ann, bo.\n"
+
+    close("ann")
+    expect receive("other") == "ann leaves.\n"
+    expect board("ann").contains("Welcome aboard, ann.")
+  })
+}
+
+test "of two players who ask for one name at once, one gets it" {
+  with_server(() => {
+    replies = simulate(only: [], () => tasks.map(["first", "second"], line => send(line, "ann")))
+    expect replies.count(reply => reply.contains("Welcome aboard")) == 1
+  })
+}
+
+test "of nine players who come at once, eight get a berth" {
+  with_server(() => {
+    players = ["aa", "bb", "cc", "dd", "ee", "ff", "gg", "hh", "ii"]
+    replies = simulate(only: [], () => tasks.map(players, player => board(player)))
+    expect replies.count(reply => reply.contains("Welcome aboard")) == 8
+    expect replies.count(reply => reply.contains("All 8 berths are taken.")) == 1
+  })
+}
+
+test "a player who stays quiet gives up their berth" {
+  with_server(() => {
+    _ = board("ann")
+    wait(16m)
+    expect receive("ann").ends_with("You've been quiet for too long. Goodbye.\n")
+    _ = board("bo")
+    expect send("bo", "who") == "Aboard: bo.\n"
+  })
+}
 
 // ## Talking
 

@@ -6,6 +6,7 @@ import tasks
 import server/listener
 import server/rules
 import ./command { Command }
+import ./crew
 import ./name { Name }
 import ./state { database }
 
@@ -23,13 +24,42 @@ pub const options: listener.Options = listener.Options {
 }
 
 pub fn handle_connection(edit connection: listener.Connection) {
-  connection.send("CREW OF THE NAUTILUS SHELL\nWhat's your name?\n")
-  connection.mark_idle()
+  connection.send("CREW OF THE NAUTILUS SHELL\n")
+  berth = ask_to_board(edit connection) else return
+  announce_if_possible("{berth.name} comes aboard.")
+  play(edit connection, berth.name) catch reason {
+    announce_if_possible("{berth.name} leaves.")
+    fail reason
+  }
 
-  // A bad name closes the connection, since the client may be speaking some other protocol.
-  player =
-    name.parse(connection.read_line(max_line_size)) else return connection.send("{name.rule}\n")
-  play(edit connection, player)
+  announce_if_possible("{berth.name} leaves.")
+}
+
+// Returns none if the player is turned away.
+fn ask_to_board(edit connection: listener.Connection) -> crew.Berth? {
+  loop {
+    connection.send("What's your name?\n")
+    connection.mark_idle()
+
+    // A bad name closes the connection, since the client may be speaking some other protocol.
+    player = name.parse(connection.read_line(max_line_size)) else {
+      connection.send("{name.rule}\n")
+      return none
+    }
+
+    return crew.board(player) catch reason {
+      match reason {
+        :name_taken => {
+          connection.send("Someone called {player} is aboard.\n")
+          continue
+        }
+        :crew_full => {
+          connection.send("All {crew.max_size} berths are taken. Try again later.\n")
+          return none
+        }
+      }
+    }
+  }
 }
 
 fn play(edit connection: listener.Connection, player: Name) {
@@ -88,6 +118,7 @@ fn run(player: Name, request: Command) -> Text? {
       announce("<{player}> {words}")
       none
     }
+    :who => "Aboard: {crew.members().map(member => member.name).join(", ")}."
     :help => command.help
     :quit => "Goodbye."
   }
@@ -95,6 +126,11 @@ fn run(player: Name, request: Command) -> Text? {
 
 fn announce(news: Str) {
   database.change(rules.no_caller(), (state, _) => state.write_log(news))
+}
+
+// Players can come and go even while nothing can be saved.
+fn announce_if_possible(news: Str) {
+  announce(news) catch failure { Log.line("can't save a notice: {failure}") }
 }
 
 fn explain_unsaved(failure: error.Error) -> Text {

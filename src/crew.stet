@@ -1,0 +1,40 @@
+// Who is aboard. This isn't saved, since a restart ends every connection.
+import shared_state { SharedState, Visitor }
+import ./name { Name }
+
+pub const max_size = 8
+
+pub data Member { name: Name }
+
+pub type Crew { members: List<Member> = [] }
+  claim @members.size <= max_size
+  // Nobody can take the name of someone who's aboard.
+  claim every member in @members { @members.count(other => other.name == member.name) == 1 }
+
+pub shared port Aboard = SharedState<Crew>
+
+fn Crew.visit_tables(edit self, edit _visitor: Visitor) {}
+
+pub fn new() -> SharedState<Crew> { shared_state.new(Crew {}, Crew.visit_tables) }
+
+pub type NoBerth = name_taken | crew_full
+
+fn Crew.add(edit self, name: Name) fails NoBerth {
+  if @members.any(member => member.name == name) { fail NoBerth.name_taken }
+  if @members.size >= max_size { fail NoBerth.crew_full }
+  @members.push(Member { name })
+}
+
+fn Crew.remove(edit self, name: Name) { @members.retain(member => member.name != name) }
+
+// A player's place aboard, which is given up however their connection ends.
+pub unique type Berth { pub readonly name: Name } cleanup leave(name)
+
+pub fn board(name: Name) -> Berth fails NoBerth {
+  shared_state.change(Aboard, (crew, _) => crew.add(name))
+  Berth { name }
+}
+
+fn leave(name: Name) { shared_state.change(Aboard, (crew, _) => crew.remove(name)) }
+
+pub fn members() -> List<Member> { shared_state.read(Aboard, crew => crew.members) }
