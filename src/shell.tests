@@ -1,0 +1,67 @@
+import ./chamber { meter, Wall }
+
+fn with_liquid(shell: Shell, index: Int, liquid: Int) -> Shell {
+  var chambers = shell.chambers
+  chambers[index].liquid = liquid
+  Shell { chambers }
+}
+
+test "a hatchling has seven strong chambers, and hangs still and level" {
+  shell = hatchling()
+  expect shell.chambers.size == 7
+  expect shell.limit() == 748 * meter
+  expect shell.weight().abs() < shell.volume() / 1_000
+  expect shell.tilt().abs() <= 2
+}
+
+test "chambers go clockwise from 8 o'clock, newest first" {
+  expect List.filled_by(7, index => hatchling().hour_of(index)) == [2, 1, 12, 11, 10, 9, 8]
+}
+
+test "liquid behind the middle lifts the nose, and liquid in front of it drops the nose" {
+  shell = hatchling()
+  expect with_liquid(shell, 5, 70_000).tilt() > shell.tilt() + 3
+  expect with_liquid(shell, 0, 70_000).tilt() < shell.tilt() - 3
+}
+
+test "one thin wall sets the limit for the whole shell" {
+  var chambers = hatchling().chambers
+  chambers[2].shape = Shape { radius: 1_000, wall: 300 }
+  expect Shell { chambers }.weakest() == 2
+  expect Shell { chambers }.limit() == 300 * meter
+}
+
+type Percent = Int where 0 <= it <= 100
+type Rooms = List<(Radius, Wall, Percent)> where 1 <= it.size <= 31
+
+// The model turns each weight's position by the tilt, with real trigonometry.
+test "at its tilt, the shell's weight hangs straight below its middle" (rooms: Rooms) {
+  shell = Shell {
+    chambers: rooms.map(((radius, wall, percent)) => {
+      shape = Shape { radius, wall }
+      Chamber { shape, liquid: shape.volume() * percent / 100 }
+    }),
+  }
+
+  var x = 0.0, y = 0.0, total = 0.0, scale = 0.0, body = 0.0
+  for age, (radius, wall, percent) in rooms.reversed() {
+    volume = F64(radius).powi(3) / 4_000.0
+    shell_weight = volume / 5.0 + F64(radius * radius * wall) / 10_000.0
+    weight = shell_weight - volume * F64(100 - percent) / 100.0
+    angle = F64(210 - 30 * age + shell.tilt()).to_radians()
+    x += weight * F64(radius) * angle.cos()
+    y += weight * F64(radius) * angle.sin()
+    total += weight + 0.47 * volume
+    body += 0.47 * volume
+    scale += volume * F64(radius)
+  }
+
+  turn = F64(shell.tilt()).to_radians()
+  arm = F64(rooms[rooms.size - 1].0)
+  x += body * arm * (-0.5 * turn.cos() + 0.8 * turn.sin())
+  y += body * arm * (-0.5 * turn.sin() - 0.8 * turn.cos())
+
+  // The tilt is in whole degrees, so it may be out by half of one.
+  expect x.abs() <= -y * 0.009 + scale / 10_000.0
+  expect (total - F64(shell.weight())).abs() <= F64(4 * rooms.size)
+}
