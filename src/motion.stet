@@ -1,0 +1,35 @@
+// How the nautilus moves up and down. Speeds are in centimeters a second, and positive is down.
+//
+// Water is thick for something so small, so there's no momentum: speed follows force at once.
+import ./chamber { meter }
+
+pub const sea_floor = 900 * meter
+pub const max_speed = 5 * meter
+pub const max_thrust = 4 * meter
+
+// A shell that's overweight by a tenth of the water that it displaces sinks at a tenth of this.
+const sinking_rate = 30 * meter
+
+pub type Depth = Int where 0 <= it <= sea_floor
+
+// The standing order for the jet.
+pub type Course = drift | hold(Depth)
+
+// The speed that weight alone would give.
+pub fn drift(weight: Int, volume: Int) -> Int { weight * sinking_rate / volume }
+
+// A tilted animal aims badly. Returns the percentage of its effort that's of any use.
+pub fn efficiency(tilt: Int) -> Int { (110 - 2 * tilt.abs()).clamp(25, 100) }
+
+// The push that best follows the course, with a jet that can give at most `power`.
+pub fn thrust(course: Course, depth: Depth, drift: Int, power: Int) -> Int {
+  match course {
+    :drift => 0
+    :hold(target) => ((target - depth).clamp(-max_speed, max_speed) - drift).clamp(-power, power)
+  }
+}
+
+// The depth after one second. Drag caps the speed, and the surface and the floor stop it.
+pub fn moved(depth: Depth, drift: Int, thrust: Int) -> Depth {
+  (depth + (drift + thrust).clamp(-max_speed, max_speed)).clamp(0, sea_floor)
+}

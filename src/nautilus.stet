@@ -1,0 +1,87 @@
+// One animal's life: the orders that its crew can give, and what happens in each second.
+import server/store
+import ./chamber { meter }
+import ./motion { Course, Depth }
+import ./shell { Shell }
+
+// The crew is warned within this distance of the limit, and again after each step nearer.
+pub const danger_zone = 60 * meter
+const warning_step = 10 * meter
+
+pub type Fate = alive | crushed
+
+// What a second may bring that the crew has to be told.
+pub type Event = warning | out_of_danger | imploded
+
+// Why an order can't be carried out.
+pub type Refusal = life_is_over | still_alive
+
+pub type Nautilus {
+  pub readonly generation: Int,
+  pub readonly shell: Shell,
+  pub readonly age: Int = 0,  // In seconds.
+  pub readonly depth: Depth = 60 * meter,
+  pub readonly course: Course = :drift,
+  pub readonly fate: Fate = :alive,
+}
+
+pub Nautilus is store.Row
+
+pub fn hatch(generation: Int) -> Nautilus { Nautilus { generation, shell: shell.hatchling() } }
+
+// ## Readings
+
+// How much deeper the nautilus can go before its weakest chamber gives way.
+pub fn Nautilus.headroom(self) -> Int { @shell.limit() - @depth }
+
+pub fn Nautilus.is_in_danger(self) -> Bool { @fate is :alive and @headroom() <= danger_zone }
+
+// How fast it would sink without its jet.
+pub fn Nautilus.drift(self) -> Int { motion.drift(@shell.weight(), @shell.volume()) }
+
+pub fn Nautilus.thrust(self) -> Int {
+  power = motion.max_thrust * motion.efficiency(@shell.tilt()) / 100
+  motion.thrust(@course, @depth, @drift(), power)
+}
+
+// The depth that it will be at in a second.
+pub fn Nautilus.next_depth(self) -> Depth { motion.moved(@depth, @drift(), @thrust()) }
+
+// ## Orders
+
+fn Nautilus.check_alive(self) {
+  if @fate is not :alive { fail Refusal.life_is_over }
+}
+
+pub fn Nautilus.steer(edit self, course: Course) {
+  @check_alive()
+  @course = course
+}
+
+// ## Time
+
+// Lets one second pass.
+pub fn Nautilus.tick(edit self) -> List<Event> {
+  if @fate is not :alive { return [] }
+  headroom_before = @headroom()
+  @age += 1
+  @depth = @next_depth()
+  if @headroom() < 0 {
+    @fate = :crushed
+    return [:imploded]
+  }
+
+  var events = List<Event>()
+  if danger_news(headroom_before, @headroom()) is some(event) { events.push(event) }
+  events
+}
+
+fn danger_news(headroom_before: Int, headroom: Int) -> Event? {
+  if headroom > danger_zone {
+    if headroom_before <= danger_zone { :out_of_danger } else { none }
+  } else if headroom.ceil_div(warning_step) < headroom_before.ceil_div(warning_step) {
+    :warning
+  } else {
+    none
+  }
+}

@@ -1,0 +1,41 @@
+// Lets time pass, and returns all that happened.
+fn Nautilus.run(edit self, seconds: Int) -> List<Event> {
+  var events = List<Event>()
+  for _ in 0..seconds { events.append(@tick()) }
+
+  events
+}
+
+// ## Steering and danger
+
+test "a hatchling hangs where it is until it's steered, and then holds its new depth" {
+  var animal = hatch(1)
+  expect animal.run(100) == [] and animal.depth == 60 * meter
+  animal.steer(:hold(100 * meter))
+  expect animal.run(5) == [] and animal.depth == 80 * meter
+  expect animal.run(100) == [] and animal.depth == 100 * meter
+}
+
+test "a dive past the limit brings a warning every ten meters, and then the end" {
+  var animal = hatch(1)
+  animal.steer(:hold(motion.sea_floor))
+  expect animal.run(156) == []
+  expect animal.run(1) == [:warning] and animal.headroom() == 60 * meter
+  expect animal.run(14) == [:warning, :warning, :warning, :warning, :warning]
+
+  // The limit itself can be borne.
+  expect animal.run(1) == [:warning] and animal.headroom() == 0
+  expect animal.run(1) == [:imploded] and animal.fate is :crushed
+  expect animal.run(10) == []
+  expect animal.steer(:drift) fails :life_is_over
+}
+
+test "a crew that turns back is told when it's safe, and is warned again next time" {
+  var animal = hatch(1)
+  animal.steer(:hold(690 * meter))
+  expect animal.run(200) == [:warning]
+  animal.steer(:hold(600 * meter))
+  expect animal.run(50) == [:out_of_danger]
+  animal.steer(:hold(690 * meter))
+  expect animal.run(50) == [:warning]
+}
