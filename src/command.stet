@@ -1,11 +1,22 @@
 // Turns a player's line into a command.
+import ./chamber { meter }
+import ./motion { Course, Depth }
 
-pub type Command = say(Text) | who | help | quit
+// An order changes the saved game, and the whole crew reads of it in the log.
+pub type Order = say(Text) | steer(Course) | hatch
+
+// A question is answered only to the player who asked.
+pub type Question = look | who | help
+
+pub type Command = order(Order) | ask(Question) | quit
 
 // What to tell a player whose line isn't a command.
 pub data Mistake { advice: Text }
 
 pub const help = """
+  look                            depth, tilt and what's behind them
+  steer DEPTH, steer off          jet to a depth in meters and stay there, or drift
+  hatch                           begin the next nautilus, once this one's voyage is over
   say TEXT                        talk to the crew
   who                             list the crew
   help, quit
@@ -20,11 +31,25 @@ pub fn parse(line: [u8]) -> Command fails Mistake {
   }
 
   match text.lower_ascii().words().list() {
-    ["say", _, ..] => :say(text.trim()["say".size..].trim())
+    ["say", _, ..] => :order(:say(text.trim()["say".size..].trim()))
     ["say"] => fail Mistake { advice: "Say what?" }
-    ["who"] => :who
-    ["help"] => :help
+    ["steer", course] if parse_course(course) is some(parsed) => :order(:steer(parsed))
+    ["steer", ..] => fail Mistake {
+      advice: "Steer for a depth from 0 to {motion.sea_floor / meter}, as in steer 120, or steer off.",
+    }
+    ["hatch"] => :order(:hatch)
+    ["look"] => :ask(:look)
+    ["who"] => :ask(:who)
+    ["help"] => :ask(:help)
     ["quit"] => :quit
     else => fail Mistake { advice: "That isn't a command. Type help for the list." }
   }
 }
+
+fn parse_course(word: Str) -> Course? {
+  if word == "off" { return :drift }
+  meters = try parse_number(word.trim_suffix("m"))
+  :hold(try Depth.of(try meters.checked_mul(meter)))
+}
+
+fn parse_number(word: Str) -> Int? { Int.of(try word.to_u64()) }

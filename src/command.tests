@@ -1,6 +1,6 @@
 test "say keeps the player's own spelling" {
-  expect parse("  SAY  Dive, Bo!  ") == :say("Dive, Bo!")
-  expect parse("say ça va") == :say("ça va")
+  expect parse("  SAY  Dive, Bo!  ") == :order(:say("Dive, Bo!"))
+  expect parse("say ça va") == :order(:say("ça va"))
 }
 
 test "a line that could disturb a terminal is refused" {
@@ -10,4 +10,10 @@ test "a line that could disturb a terminal is refused" {
 
 test "any line is a command or gets advice" (line: List<u8>) {
   _ = parse(line) catch mistake { expect not mistake.advice.is_empty() }
+}
+
+test "steer takes a depth in meters, between the surface and the floor" {
+  expect parse(each("steer 120", "Steer 120m")) == :order(:steer(:hold(12_000)))
+  expect parse("steer off") == :order(:steer(:drift))
+  expect parse("steer {each("", "901", "-1", "1 2", "9223372036854775807")}") fails Mistake { .. }
 }

@@ -1,4 +1,4 @@
-// nautilus --listen HOST:PORT [--data DIR]
+// nautilus --listen HOST:PORT [--data DIR] [--tick TIME]
 //
 // A game for a small crew inside one growing nautilus. README.md says how to play.
 import cli
@@ -10,10 +10,12 @@ import server/saved_state
 import ./crew
 import ./state { database }
 import ./talk
+import ./timekeeper
 
 data Options is cli.Cli {
   listen: net.Address,  // where players connect
   data: cli.File?,      // the folder that holds the saved game (data by default)
+  tick: Duration = 1s,  // how long a second of the game takes
 }
 
 fn serve(options: Options) {
@@ -24,6 +26,7 @@ fn serve(options: Options) {
     port => Console.line("listening on {options.listen.line_with_port(port)}"),
     connection => talk.handle_connection(edit connection),
     talk.send_goodbye,
+    background: () => timekeeper.run(options.tick),
   )
   if not has_listened { tasks.quit(1) }
 }
@@ -33,6 +36,10 @@ fn serve(options: Options) {
 fn main() {
   system.private_file_modes()
   options = cli.read<Options>("nautilus")
+  if options.tick < 1ms {
+    fail cli.invalid("nautilus", "--tick has to be at least 1ms")
+  }
+
   data: Path = options.data?.path() else "data"
   with saved_state.Store = database.open_in(data, saved_state.Options {}),
       crew.Aboard = crew.new() {

@@ -1,11 +1,18 @@
 // These tests run the real main on a simulated network, disk and clock.
 import tasks
-import server/scenarios { checkpoint, close, send_sigterm, set_disk_fault, wait, write_bytes }
+import server/scenarios {
+  checkpoint, close, power_loss, start, send_sigterm, set_disk_fault, wait, write_bytes,
+}
 
 with scenarios
 
 fn with_server(scenario: fn()) {
   scenarios.run(main, settings: ["--listen", "127.0.0.1:8090"], scenario)
+}
+
+// Here the game's time all but stands still, so that no readings come between the replies.
+fn with_still_server(scenario: fn()) {
+  scenarios.run(main, settings: ["--listen", "127.0.0.1:8090", "--tick", "24h"], scenario)
 }
 
 // Sends a line on the named connection, which stays open, and returns what arrives soon after.
@@ -21,7 +28,7 @@ fn board(player: Str) -> Text { send(player, player) }
 // ## Boarding
 
 test "a name is taken until its player leaves" {
-  with_server(() => {
+  with_still_server(() => {
     _ = board("ann")
     expect send("other", "ANN").ends_with("Someone called ann is aboard.\nWhat's your name?\n")
     expect send("other", "bo").contains("Welcome aboard, bo.")
@@ -34,14 +41,14 @@ test "a name is taken until its player leaves" {
 }
 
 test "of two players who ask for one name at once, one gets it" {
-  with_server(() => {
+  with_still_server(() => {
     replies = simulate(only: [], () => tasks.map(["first", "second"], line => send(line, "ann")))
     expect replies.count(reply => reply.contains("Welcome aboard")) == 1
   })
 }
 
 test "of nine players who come at once, eight get a berth" {
-  with_server(() => {
+  with_still_server(() => {
     players = ["aa", "bb", "cc", "dd", "ee", "ff", "gg", "hh", "ii"]
     replies = simulate(only: [], () => tasks.map(players, player => board(player)))
     expect replies.count(reply => reply.contains("Welcome aboard")) == 8
@@ -50,7 +57,7 @@ test "of nine players who come at once, eight get a berth" {
 }
 
 test "a player who stays quiet gives up their berth" {
-  with_server(() => {
+  with_still_server(() => {
     _ = board("ann")
     wait(16m)
     expect receive("ann").ends_with("You've been quiet for too long. Goodbye.\n")
@@ -62,7 +69,7 @@ test "a player who stays quiet gives up their berth" {
 // ## Talking
 
 test "the crew hears what a player says" {
-  with_server(() => {
+  with_still_server(() => {
     expect board("ann").contains("Welcome aboard, ann.")
     _ = board("bo")
     expect send("bo", "say Hello\r") == "<bo> Hello\n"
@@ -71,7 +78,7 @@ test "the crew hears what a player says" {
 }
 
 test "a bad name closes the connection, and the lines after it aren't run" {
-  with_server(() => {
+  with_still_server(() => {
     _ = board("ann")
     reply = write_bytes("stranger", "EHLO example\nsay hi\n", 1s)
     expect reply.bytes().ends_with("A name is 2 to 12 letters, from a to z.\n")
@@ -81,7 +88,7 @@ test "a bad name closes the connection, and the lines after it aren't run" {
 }
 
 test "a mistake doesn't end a player's game, but quit does" {
-  with_server(() => {
+  with_still_server(() => {
     _ = board("ann")
     expect send("ann", "dance") == "That isn't a command. Type help for the list.\n"
     expect send("ann", "say {"x".repeat(5_000)}") == "That line is too long.\n"
@@ -91,7 +98,7 @@ test "a mistake doesn't end a player's game, but quit does" {
 }
 
 test "players who talk at once all read the same log" {
-  with_server(() => {
+  with_still_server(() => {
     players = ["ann", "bo", "cy"]
     for player in players { _ = board(player) }
     for player in players { _ = receive(player) }
@@ -102,7 +109,7 @@ test "players who talk at once all read the same log" {
 }
 
 test "a flood of lines is slowed down" {
-  with_server(() => {
+  with_still_server(() => {
     _ = board("ann")
     expect send("ann", "say hi\n".repeat(29) + "say hi").count("<ann>") == 20
     wait(5s)
@@ -110,10 +117,76 @@ test "a flood of lines is slowed down" {
   })
 }
 
+// ## Diving
+
+// Returns all that arrives in this many seconds.
+fn listen(player: Str, seconds: Int) -> Text {
+  wait(1s * seconds)
+  receive(player)
+}
+
+test "the log shows depth and tilt as the nautilus dives" {
+  with_server(() => {
+    expect board("ann").contains("[0:00] depth 50 m of 750 m, steady | tilt 1 deg nose up")
+    expect send("ann", "steer 300") == "ann steers for 300 m.\n"
+    expect listen("ann", 10).contains("[0:10] depth 90 m of 750 m, sinking 4.0 m/s | tilt 1 deg")
+  })
+}
+
+test "everyone is warned before the shell implodes, even someone who boards late" {
+  with_server(() => {
+    _ = board("ann")
+    expect send("ann", "hatch") == "This nautilus still needs its crew.\n"
+    expect send("ann", "steer 800").contains("!! WARNING: that's past the 750 m")
+    expect listen("ann", 162)
+      .contains("!! WARNING: chamber 1 bears only 750 m. That's 60 m below us.")
+    expect board("bo").contains("!! WARNING: chamber 1 bears only 750 m.")
+    expect not listen("ann", 10).contains("implodes")
+    expect listen("bo", 10).contains("Chamber 1 gives way below 750 m, and the shell implodes.")
+
+    expect send("bo", "steer 0") == "This voyage is over. Type hatch to begin the next.\n"
+    expect send("bo", "hatch").starts_with("bo hatches nautilus 2.\n[0:00] depth 50 m")
+  })
+}
+
+test "no time passes while nobody is aboard" {
+  with_server(() => {
+    _ = board("ann")
+    _ = send("ann", "steer 800")
+    close("ann")
+    wait(5m)
+    expect board("bo").contains("[0:00] depth 50 m")
+  })
+}
+
 // ## Saving and stopping
 
-test "what can't be saved isn't announced" {
+test "the voyage goes on from where the log left it when the power failed" {
   with_server(() => {
+    _ = board("ann")
+    _ = send("ann", "steer 300")
+    expect listen("ann", 10).contains("[0:10] depth 90 m")
+    power_loss()
+    close("ann")
+    start([])
+    greeting = board("ann")
+    expect greeting.contains("[0:10] depth 90 m") and greeting.contains("steering for 300 m")
+  })
+}
+
+test "time stands still while it can't be saved" {
+  with_server(() => {
+    _ = board("ann")
+    _ = send("ann", "steer 800")
+    set_disk_fault(:full)
+    expect listen("ann", 300) == ""
+    set_disk_fault(:ok)
+    expect listen("ann", 12).contains("[0:10] depth 90 m")
+  })
+}
+
+test "what can't be saved isn't announced" {
+  with_still_server(() => {
     _ = board("ann")
     set_disk_fault(:full)
     expect send("ann", "say one").starts_with("The game can't be saved just now")
@@ -123,7 +196,7 @@ test "what can't be saved isn't announced" {
 }
 
 test "a shutdown doesn't wait for an idle player" {
-  with_server(() => {
+  with_still_server(() => {
     _ = board("ann")
     since = checkpoint()
     send_sigterm()

@@ -20,7 +20,7 @@ pub type Nautilus {
   pub readonly generation: Int,
   pub readonly shell: Shell,
   pub readonly age: Int = 0,  // In seconds.
-  pub readonly depth: Depth = 60 * meter,
+  pub readonly depth: Depth = 50 * meter,
   pub readonly course: Course = :drift,
   pub readonly fate: Fate = :alive,
 }

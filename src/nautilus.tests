@@ -10,16 +10,16 @@ fn Nautilus.run(edit self, seconds: Int) -> List<Event> {
 
 test "a hatchling hangs where it is until it's steered, and then holds its new depth" {
   var animal = hatch(1)
-  expect animal.run(100) == [] and animal.depth == 60 * meter
+  expect animal.run(100) == [] and animal.depth == 50 * meter
   animal.steer(:hold(100 * meter))
-  expect animal.run(5) == [] and animal.depth == 80 * meter
+  expect animal.run(5) == [] and animal.depth == 70 * meter
   expect animal.run(100) == [] and animal.depth == 100 * meter
 }
 
 test "a dive past the limit brings a warning every ten meters, and then the end" {
   var animal = hatch(1)
   animal.steer(:hold(motion.sea_floor))
-  expect animal.run(156) == []
+  expect animal.run(159) == []
   expect animal.run(1) == [:warning] and animal.headroom() == 60 * meter
   expect animal.run(14) == [:warning, :warning, :warning, :warning, :warning]
 

@@ -23,11 +23,12 @@ pub Shell is store.Row
 pub fn hatchling() -> Shell {
   var chambers = List<Chamber>()
   for radius in hatchling_radii {
-    chambers.push(Chamber { shape: Shape { radius, wall: radius * 3 / 4 }, liquid: 0 })
+    shape = Shape { radius, wall: (radius * 3).ceil_div(4) }
+    chambers.push(Chamber { shape, liquid: 0 })
   }
 
   // This is just enough ballast to hang still in the water.
-  chambers[6].liquid = 31_100
+  chambers[6].liquid = 30_900
   Shell { chambers }
 }
 

@@ -9,7 +9,7 @@ fn with_liquid(shell: Shell, index: Int, liquid: Int) -> Shell {
 test "a hatchling has seven strong chambers, and hangs still and level" {
   shell = hatchling()
   expect shell.chambers.size == 7
-  expect shell.limit() == 748 * meter
+  expect shell.limit() == 750 * meter
   expect shell.weight().abs() < shell.volume() / 1_000
   expect shell.tilt().abs() <= 2
 }

@@ -1,6 +1,7 @@
 // What's saved, and the rules that every change to it has to follow.
 import server/saved_state
 import server/store
+import ./nautilus { Nautilus }
 
 const max_log_size = 1_000
 
@@ -8,6 +9,8 @@ const max_log_size = 1_000
 data Entry { text: Text }
 
 pub type State {
+  pub nautilus: Nautilus = nautilus.hatch(1),
+
   // The latest entries, numbered from 0. Every player's connection follows this table, so a piece
   // of news is saved together with the change that it reports.
   log: store.Table<Int, Entry> = store.Table(),

@@ -5,9 +5,12 @@ import rate_limit
 import tasks
 import server/listener
 import server/rules
-import ./command { Command }
+import ./command { Command, Order, Question }
 import ./crew
+import ./game
 import ./name { Name }
+import ./nautilus { Refusal }
+import ./report
 import ./state { database }
 
 const max_line_size = 400
@@ -63,8 +66,10 @@ fn ask_to_board(edit connection: listener.Connection) -> crew.Berth? {
 }
 
 fn play(edit connection: listener.Connection, player: Name) {
-  var next_entry = database.state().log_end, turns = rate_limit.Bucket.full(pace, Clock.monotonic())
+  state = database.state()
+  var next_entry = state.log_end, turns = rate_limit.Bucket.full(pace, Clock.monotonic())
   connection.send("Welcome aboard, {player}. Type help for the commands.\n")
+  connection.send("{report.status(state.nautilus)}\n")
   loop {
     send_news(edit connection, edit next_entry)
     line = read_line_or_news(edit connection, next_entry) else continue
@@ -79,8 +84,7 @@ fn play(edit connection: listener.Connection, player: Name) {
       continue
     }
 
-    reply = run(player, request) catch failure { some(explain_unsaved(failure)) }
-    if reply is some(text) { connection.send("{text}\n") }
+    if run(player, request) is some(text) { connection.send("{text}\n") }
     if request is :quit { return }
   }
 }
@@ -90,7 +94,8 @@ fn send_news(edit connection: listener.Connection, edit next_entry: Int) {
   state = database.state()
   var news = state.log_from(next_entry)
   if next_entry < state.log_start() {
-    news.insert(0, "You fell behind, and missed some of the log.")
+    // What was missed may have held a warning, and the readings repeat any that still stands.
+    news = ["You fell behind, and missed some of the log.", report.readings(state.nautilus)]
   }
 
   next_entry = state.log_end
@@ -114,23 +119,37 @@ fn read_line_or_news(edit connection: listener.Connection, next_entry: Int) -> L
 // Returns what only this player is told. What the whole crew should know goes in the log.
 fn run(player: Name, request: Command) -> Text? {
   match request {
-    :say(words) => {
-      announce("<{player}> {words}")
-      none
-    }
-    :who => "Aboard: {crew.members().map(member => member.name).join(", ")}."
-    :help => command.help
+    :order(order) => give_order(player, order)
+    :ask(question) => answer(question)
     :quit => "Goodbye."
   }
 }
 
-fn announce(news: Str) {
-  database.change(rules.no_caller(), (state, _) => state.write_log(news))
+// Returns the reason if the order wasn't carried out.
+fn give_order(player: Name, order: Order) -> Text? {
+  database.change(rules.no_caller(), (state, _) => game.obey(edit state, player, order)) catch e {
+    return match e {
+      Refusal(reason) => report.refusal(reason)
+      error.Error(failure) => explain_unsaved(failure)
+    }
+  }
+
+  none
+}
+
+fn answer(question: Question) -> Text {
+  match question {
+    :look => report.status(database.state().nautilus)
+    :who => "Aboard: {crew.members().map(member => member.name).join(", ")}."
+    :help => command.help
+  }
 }
 
 // Players can come and go even while nothing can be saved.
 fn announce_if_possible(news: Str) {
-  announce(news) catch failure { Log.line("can't save a notice: {failure}") }
+  database.change(rules.no_caller(), (state, _) => state.write_log(news)) catch failure {
+    Log.line("can't save a notice: {failure}")
+  }
 }
 
 fn explain_unsaved(failure: error.Error) -> Text {

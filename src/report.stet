@@ -1,0 +1,86 @@
+// Puts the nautilus's condition, and what happens to it, into words.
+import unicode
+import ./chamber { meter }
+import ./motion
+import ./nautilus { Event, Nautilus, Refusal }
+
+pub fn meters(depth: Int) -> Text { "{depth / meter} m" }
+
+pub fn milligrams(weight: Int) -> Text { "{(weight + 500) / 1_000} mg" }
+
+pub fn clock(seconds: Int) -> Text { "{seconds / 60}:{(seconds % 60).zero_pad(2)}" }
+
+fn movement(speed: Int) -> Text {
+  pace = "{(F64(speed.abs()) / F64(meter)).to_fixed(1)} m/s"
+  if speed.abs() <= 5 { "steady" } else if speed > 0 { "sinking {pace}" } else { "rising {pace}" }
+}
+
+fn tilt(degrees: Int) -> Text {
+  match degrees.sign() {
+    0 => "tilt 0 deg"
+    1 => "tilt {degrees} deg nose up"
+    else => "tilt {-degrees} deg nose down"
+  }
+}
+
+// ## Readings
+
+// The line that the log shows at regular times, followed by the warning if one stands.
+pub fn readings(animal: Nautilus) -> Text {
+  speed = if animal.fate is :alive { animal.next_depth() - animal.depth } else { 0 }
+  parts = [
+    "depth {meters(animal.depth)} of {meters(animal.shell.limit())}, {movement(speed)}",
+    tilt(animal.shell.tilt()),
+  ]
+  line = "[{clock(animal.age)}] {parts.join(" | ")}"
+  if animal.is_in_danger() { "{line}\n{warning(animal)}" } else { line }
+}
+
+// The readings, and all that explains them.
+pub fn status(animal: Nautilus) -> Text {
+  if animal.fate is not :alive { return "{readings(animal)}\n{refusal(:life_is_over)}" }
+  rows: List<List<Text>> = [["  Weight", weight(animal)], ["  Jet", jet(animal)]]
+  "{readings(animal)}\n{unicode.format_table(rows, []).trim_end()}"
+}
+
+fn weight(animal: Nautilus) -> Text {
+  excess = animal.shell.weight()
+  verdict = "{milligrams(excess.abs())} too {if excess > 0 { "heavy" } else { "light" }}"
+  if animal.drift().abs() <= 5 {
+    "balanced"
+  } else {
+    "{verdict}, which alone means {movement(animal.drift().clamp(-motion.max_speed, motion.max_speed))}"
+  }
+}
+
+fn jet(animal: Nautilus) -> Text {
+  match animal.course {
+    :drift => "off"
+    :hold(target) => "steering for {meters(target)}"
+  }
+}
+
+// ## News
+
+// Only a warning begins with "!!".
+pub fn warning(animal: Nautilus) -> Text {
+  "!! WARNING: chamber {animal.shell.weakest() + 1} bears only {meters(animal.shell.limit())}."
+    + " That's {meters(animal.headroom())} below us."
+}
+
+// Describes an event of the second that has just passed.
+pub fn event(animal: Nautilus, event: Event) -> Text {
+  match event {
+    :warning => warning(animal)
+    :out_of_danger => "The creaking stops. We're out of danger."
+    :imploded => "Chamber {animal.shell.weakest() + 1} gives way below"
+      + " {meters(animal.shell.limit())}, and the shell implodes. Type hatch to begin again."
+  }
+}
+
+pub fn refusal(reason: Refusal) -> Text {
+  match reason {
+    :life_is_over => "This voyage is over. Type hatch to begin the next."
+    :still_alive => "This nautilus still needs its crew."
+  }
+}
