@@ -22,12 +22,26 @@ pub fn Shape.shell_weight(self) -> Int { @volume() / 5 + @radius * @radius * @wa
 // The depth that the chamber can bear, in whole meters. A wider chamber needs a thicker wall.
 pub fn Shape.bears(self) -> Int { @wall * 1_000 / @radius * meter }
 
+// The nautilus has this many shares of pumping effort, however large its crew is.
+pub const total_shares = 6
+
+pub type Shares = Int where 0 <= it <= total_shares
+
+// The effort that's given to a chamber until it holds `target`. With no shares, it's idle.
+pub data Pump { shares: Shares = 0, target: Liquid = 0 }
+
 // The chambers that a nautilus hatches with have no builders.
-pub data Chamber { shape: Shape, liquid: Liquid, builders: List<Name> = [] }
-  where liquid <= shape.volume()
+pub data Chamber { shape: Shape, liquid: Liquid, pump: Pump = Pump {}, builders: List<Name> = [] }
+  where liquid <= shape.volume() and pump.target <= shape.volume()
 
 // What the chamber weighs in water. This is negative if its gas lifts more than its shell weighs.
 pub fn Chamber.weight(self) -> Int { @shape.shell_weight() + @liquid - @shape.volume() }
 
 // Rounded up, so that only a dry chamber shows 0.
 pub fn Chamber.percent_full(self) -> Int { (100 * @liquid).ceil_div(@shape.volume()) }
+
+// The chamber after a second of pumping, in which each share can move this much liquid out or in.
+pub fn Chamber.pumped(self, out_rate: Size, in_rate: Size) -> Chamber {
+  liquid = @pump.target.clamp(@liquid - @pump.shares * out_rate, @liquid + @pump.shares * in_rate)
+  Chamber { ..self, liquid, pump: if liquid == @pump.target { Pump {} } else { @pump } }
+}

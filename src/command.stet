@@ -1,9 +1,10 @@
 // Turns a player's line into a command.
-import ./chamber { meter }
+import ./chamber { meter, Shares, total_shares }
 import ./motion { Course, Depth }
+import ./shell { Flow, Percent, PumpOrder }
 
 // An order changes the saved game, and the whole crew reads of it in the log.
-pub type Order = say(Text) | steer(Course) | hatch
+pub type Order = say(Text) | steer(Course) | pump(PumpOrder) | hatch
 
 // A question is answered only to the player who asked.
 pub type Question = look | who | help
@@ -16,6 +17,8 @@ pub data Mistake { advice: Text }
 pub const help = """
   look                            depth, tilt and what's behind them
   steer DEPTH, steer off          jet to a depth in meters and stay there, or drift
+  pump CHAMBER [SHARES] [LEVEL%]  empty a chamber, with all the free shares unless you say
+  flood CHAMBER [SHARES] [LEVEL%] let liquid back in, as ballast (0 shares stops either)
   hatch                           begin the next nautilus, once this one's voyage is over
   say TEXT                        talk to the crew
   who                             list the crew
@@ -30,13 +33,17 @@ pub fn parse(line: [u8]) -> Command fails Mistake {
     fail Mistake { advice: "Please leave out control characters." }
   }
 
-  match text.lower_ascii().words().list() {
+  lowered = text.lower_ascii()
+  words = lowered.words().list()
+  match words {
     ["say", _, ..] => :order(:say(text.trim()["say".size..].trim()))
     ["say"] => fail Mistake { advice: "Say what?" }
     ["steer", course] if parse_course(course) is some(parsed) => :order(:steer(parsed))
     ["steer", ..] => fail Mistake {
       advice: "Steer for a depth from 0 to {motion.sea_floor / meter}, as in steer 120, or steer off.",
     }
+    ["pump", ..] => :order(:pump(parse_pumping(:outward, words[1..])))
+    ["flood", ..] => :order(:pump(parse_pumping(:inward, words[1..])))
     ["hatch"] => :order(:hatch)
     ["look"] => :ask(:look)
     ["who"] => :ask(:who)
@@ -51,5 +58,31 @@ fn parse_course(word: Str) -> Course? {
   meters = try parse_number(word.trim_suffix("m"))
   :hold(try Depth.of(try meters.checked_mul(meter)))
 }
+
+fn parse_pumping(flow: Flow, words: [Str]) -> PumpOrder fails Mistake {
+  try_parse_pumping(flow, words) else fail Mistake {
+    advice: "Give a chamber, and if you like 0 to {total_shares} shares and a level, as in 8 3 20%.",
+  }
+}
+
+fn try_parse_pumping(flow: Flow, words: [Str]) -> PumpOrder? {
+  index = try Size.of((try parse_number(try words.first())) - 1)
+  usual = PumpOrder { index, flow, shares: none, level: if flow is :outward { 0 } else { 100 } }
+  match words[1..] {
+    [] => usual
+    [level] if level.ends_with("%") => PumpOrder { ..usual, level: try parse_level(level) }
+    [shares] => PumpOrder { ..usual, shares: try parse_shares(shares) }
+    [shares, level] => PumpOrder {
+      ..usual,
+      shares: try parse_shares(shares),
+      level: try parse_level(level),
+    }
+    else => none
+  }
+}
+
+fn parse_shares(word: Str) -> Shares? { Shares.of(try parse_number(word)) }
+
+fn parse_level(word: Str) -> Percent? { Percent.of(try parse_number(try word.strip_suffix("%"))) }
 
 fn parse_number(word: Str) -> Int? { Int.of(try word.to_u64()) }

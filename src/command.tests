@@ -17,3 +17,15 @@ test "steer takes a depth in meters, between the surface and the floor" {
   expect parse("steer off") == :order(:steer(:drift))
   expect parse("steer {each("", "901", "-1", "1 2", "9223372036854775807")}") fails Mistake { .. }
 }
+
+test "a pump order's shares and level may each be left out" {
+  usual = PumpOrder { index: 7, flow: :outward, shares: none, level: 0 }
+  expect parse("pump 8") == :order(:pump(usual))
+  expect parse("pump 8 0") == :order(:pump(PumpOrder { ..usual, shares: 0 }))
+  expect parse("pump 8 20%") == :order(:pump(PumpOrder { ..usual, level: 20 }))
+  expect parse("pump 8 3 20%") == :order(:pump(PumpOrder { ..usual, shares: 3, level: 20 }))
+  expect parse("flood 8") == :order(:pump(PumpOrder { ..usual, flow: :inward, level: 100 }))
+  expect parse(
+    "pump {each("", "0", "8 7", "8 101%", "8 3 20", "8 3 2% 1", "99999999999999999999")}"
+  ) fails Mistake { .. }
+}

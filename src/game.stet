@@ -1,9 +1,12 @@
 // Applies the crew's orders and the passing of time to the saved game, and writes them in the log.
 // Each function edits a draft of the State, which is discarded if the order is refused.
+import ./chamber { Shares }
 import ./command { Order }
 import ./name { Name }
-import ./nautilus { Nautilus, Refusal }
+import ./nautilus { Nautilus }
+import ./refusal { Refusal }
 import ./report
+import ./shell { PumpOrder }
 import ./state { State }
 
 const seconds_between_readings = 10
@@ -14,6 +17,10 @@ pub fn obey(edit state: State, player: Name, order: Order) fails Refusal {
     :steer(course) => {
       state.nautilus.steer(course)
       state.write_log(describe_course(state.nautilus, player))
+    }
+    :pump(pumping) => {
+      shares = state.nautilus.assign_pump(pumping)
+      state.write_log(describe_pumping(pumping, shares, player))
     }
     :hatch => {
       if state.nautilus.fate is :alive { fail Refusal.still_alive }
@@ -30,6 +37,16 @@ fn describe_course(animal: Nautilus, player: Name) -> Text {
   limit = animal.shell.limit()
   if target <= limit { return news }
   "{news}\n!! WARNING: that's past the {report.meters(limit)} that the shell can bear."
+}
+
+fn describe_pumping(order: PumpOrder, shares: Shares, player: Name) -> Text {
+  if shares == 0 {
+    return "{player} stops the pump in chamber {order.index + 1}."
+  }
+
+  work = if order.flow is :outward { "emptying" } else { "flooding" }
+  "{player} sets {shares.with_noun("share", "shares")} to {work} chamber {order.index + 1},"
+    + " until it's {order.level}% full."
 }
 
 // Lets one second pass.

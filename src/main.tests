@@ -159,6 +159,30 @@ test "no time passes while nobody is aboard" {
   })
 }
 
+// ## Pumping
+
+test "a pump works until its chamber reaches the level that was ordered" {
+  with_server(() => {
+    _ = board("ann")
+    expect send("ann", "flood 1 2 50%")
+      == "ann sets 2 shares to flooding chamber 1, until it's 50% full.\n"
+    expect send("ann", "look").contains("4 of 6 shares free, 2 flooding chamber 1")
+    expect listen("ann", 10).contains("Chamber 1 is now 50% full, and its shares are free.")
+    expect send("ann", "look").contains("37 mg too heavy")
+  })
+}
+
+test "players who grab the pumps at once can't take more shares than there are" {
+  with_still_server(() => {
+    players = ["ann", "bo", "cy"]
+    for player in players { _ = board(player) }
+
+    replies = simulate(only: [], () => tasks.map_index(3, i => send(players[i], "flood {i + 1} 3")))
+    expect replies.count(reply => reply.contains("Too few shares are free.")) == 1
+    expect send("ann", "look").contains("0 of 6 shares free")
+  })
+}
+
 // ## Saving and stopping
 
 test "the voyage goes on from where the log left it when the power failed" {

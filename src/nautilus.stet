@@ -1,8 +1,9 @@
 // One animal's life: the orders that its crew can give, and what happens in each second.
 import server/store
-import ./chamber { meter }
+import ./chamber { meter, Shares }
 import ./motion { Course, Depth }
-import ./shell { Shell }
+import ./refusal { Refusal }
+import ./shell { PumpOrder, Shell }
 
 // The crew is warned within this distance of the limit, and again after each step nearer.
 pub const danger_zone = 60 * meter
@@ -11,10 +12,7 @@ const warning_step = 10 * meter
 pub type Fate = alive | crushed
 
 // What a second may bring that the crew has to be told.
-pub type Event = warning | out_of_danger | imploded
-
-// Why an order can't be carried out.
-pub type Refusal = life_is_over | still_alive
+pub type Event = warning | out_of_danger | imploded | pump_finished(index: Int)
 
 pub type Nautilus {
   pub readonly generation: Int,
@@ -58,6 +56,11 @@ pub fn Nautilus.steer(edit self, course: Course) {
   @course = course
 }
 
+pub fn Nautilus.assign_pump(edit self, order: PumpOrder) -> Shares {
+  @check_alive()
+  @shell.assign_pump(order)
+}
+
 // ## Time
 
 // Lets one second pass.
@@ -71,7 +74,7 @@ pub fn Nautilus.tick(edit self) -> List<Event> {
     return [:imploded]
   }
 
-  var events = List<Event>()
+  var events = @shell.run_pumps(@depth).map(index => Event.pump_finished(index))
   if danger_news(headroom_before, @headroom()) is some(event) { events.push(event) }
   events
 }

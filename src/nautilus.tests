@@ -39,3 +39,23 @@ test "a crew that turns back is told when it's safe, and is warned again next ti
   animal.steer(:hold(690 * meter))
   expect animal.run(50) == [:warning]
 }
+
+// ## Pumping
+
+test "flooding a chamber sinks the nautilus, and emptying it brings it back up" {
+  var animal = hatch(1)
+  _ = animal.assign_pump(PumpOrder { index: 6, flow: :inward, shares: none, level: 50 })
+  expect animal.run(30) == [:pump_finished(6)]
+  expect animal.depth > 100 * meter and animal.shell.tilt() > 5
+
+  _ = animal.assign_pump(PumpOrder { index: 6, flow: :outward, shares: none, level: 0 })
+  expect animal.run(300) == [:pump_finished(6)]
+  expect animal.depth == 0
+}
+
+test "a nautilus that's too heavy for its jet sinks anyway" {
+  var animal = hatch(1)
+  _ = animal.assign_pump(PumpOrder { index: 6, flow: :inward, shares: none, level: 100 })
+  animal.steer(:hold(0))
+  expect animal.run(600).last() == :imploded
+}

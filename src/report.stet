@@ -1,8 +1,10 @@
 // Puts the nautilus's condition, and what happens to it, into words.
 import unicode
-import ./chamber { meter }
+import ./chamber { meter, total_shares }
 import ./motion
-import ./nautilus { Event, Nautilus, Refusal }
+import ./nautilus { Event, Nautilus }
+import ./refusal { Refusal }
+import ./shell { Shell }
 
 pub fn meters(depth: Int) -> Text { "{depth / meter} m" }
 
@@ -38,8 +40,12 @@ pub fn readings(animal: Nautilus) -> Text {
 
 // The readings, and all that explains them.
 pub fn status(animal: Nautilus) -> Text {
-  if animal.fate is not :alive { return "{readings(animal)}\n{refusal(:life_is_over)}" }
-  rows: List<List<Text>> = [["  Weight", weight(animal)], ["  Jet", jet(animal)]]
+  if animal.fate is not :alive { return "{readings(animal)}\n{Refusal.life_is_over.advice}" }
+  rows: List<List<Text>> = [
+    ["  Weight", weight(animal)],
+    ["  Jet", jet(animal)],
+    ["  Pumps", pumps(animal.shell)],
+  ]
   "{readings(animal)}\n{unicode.format_table(rows, []).trim_end()}"
 }
 
@@ -60,6 +66,17 @@ fn jet(animal: Nautilus) -> Text {
   }
 }
 
+fn pumps(shell: Shell) -> Text {
+  var parts: List<Text> = ["{total_shares - shell.shares_in_use()} of {total_shares} shares free"]
+  for index, chamber in shell.chambers {
+    if chamber.pump.shares == 0 { continue }
+    work = if chamber.pump.target < chamber.liquid { "emptying" } else { "flooding" }
+    parts.push("{chamber.pump.shares} {work} chamber {index + 1} ({chamber.percent_full()}% full)")
+  }
+
+  parts.join(", ")
+}
+
 // ## News
 
 // Only a warning begins with "!!".
@@ -72,15 +89,10 @@ pub fn warning(animal: Nautilus) -> Text {
 pub fn event(animal: Nautilus, event: Event) -> Text {
   match event {
     :warning => warning(animal)
+    :pump_finished(index) => "Chamber {index + 1} is now"
+      + " {animal.shell.chambers[index].percent_full()}% full, and its shares are free."
     :out_of_danger => "The creaking stops. We're out of danger."
     :imploded => "Chamber {animal.shell.weakest() + 1} gives way below"
       + " {meters(animal.shell.limit())}, and the shell implodes. Type hatch to begin again."
-  }
-}
-
-pub fn refusal(reason: Refusal) -> Text {
-  match reason {
-    :life_is_over => "This voyage is over. Type hatch to begin the next."
-    :still_alive => "This nautilus still needs its crew."
   }
 }

@@ -3,7 +3,9 @@
 // Positions are hours on a clock, with the animal facing 3 o'clock. The newest chamber is always at
 // 8 o'clock, just behind the body, so each new one moves all the others on by an hour.
 import server/store
-import ./chamber { Chamber, Radius, Shape }
+import ./chamber { Chamber, meter, Pump, Radius, Shape, Shares, total_shares }
+import ./motion { Depth }
+import ./refusal { Refusal }
 
 const newest_hour = 8
 const hatchling_radii: [Radius; 7] = [666, 713, 763, 816, 873, 934, 1_000]
@@ -82,6 +84,58 @@ pub fn Shell.tilt(self) -> Int {
   leverage = @leverage()
   F64(-leverage.forward).atan2(F64(-leverage.up)).to_degrees().round().to_int(-180, 180)
     else panic("an angle is at most half a turn")
+}
+
+// ## Pumping
+
+// The sea pushes back, so at this depth a chamber empties half as fast as at the surface.
+const half_speed_depth = 300 * meter
+
+pub type Percent = Int where 0 <= it <= 100
+pub type Flow = outward | inward
+
+// An order to pump a chamber until it's `level` percent full. If it names no shares, it takes all
+// that are free, and with 0 it stops the pump.
+pub data PumpOrder { index: Size, flow: Flow, shares: Shares?, level: Percent }
+
+pub fn Shell.shares_in_use(self) -> Int { @chambers.sum(chamber => chamber.pump.shares) }
+
+// Returns the shares that the chamber now has.
+pub fn Shell.assign_pump(edit self, order: PumpOrder) -> Shares fails Refusal {
+  chamber = @chambers.get(order.index) else fail Refusal.no_such_chamber
+  free = total_shares - @shares_in_use() + chamber.pump.shares
+  shares = order.shares else free
+  target = chamber.shape.volume() * order.level / 100
+  if order.shares != 0 {
+    if order.flow is :outward and target >= chamber.liquid { fail Refusal.dry_enough }
+    if order.flow is :inward and target <= chamber.liquid { fail Refusal.wet_enough }
+    if shares == 0 or shares > free { fail Refusal.pumps_busy }
+  }
+
+  @chambers[order.index] = Chamber { ..chamber, pump: Pump { shares, target } }
+  shares
+}
+
+// How much liquid one share can let in each second. A larger animal has a larger pump.
+pub fn Shell.in_rate(self) -> Size { (@volume() + 1_500_000) / 1_000 }
+
+// How much liquid one share can pump out each second.
+pub fn Shell.out_rate(self, depth: Depth) -> Size {
+  @in_rate() / 2 * half_speed_depth / (half_speed_depth + depth)
+}
+
+// Pumps for one second, and returns the indexes of the chambers that reached their targets.
+pub fn Shell.run_pumps(edit self, depth: Depth) -> List<Int> {
+  out_rate = @out_rate(depth)
+  in_rate = @in_rate()
+  pumped = @chambers.map(chamber => chamber.pumped(out_rate, in_rate))
+  var finished = List<Int>()
+  for index, chamber in @chambers {
+    if chamber.pump.shares > 0 and pumped[index].pump.shares == 0 { finished.push(index) }
+  }
+
+  @chambers = pumped
+  finished
 }
 
 // ## Strength

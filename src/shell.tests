@@ -31,7 +31,6 @@ test "one thin wall sets the limit for the whole shell" {
   expect Shell { chambers }.limit() == 300 * meter
 }
 
-type Percent = Int where 0 <= it <= 100
 type Rooms = List<(Radius, Wall, Percent)> where 1 <= it.size <= 31
 
 // The model turns each weight's position by the tilt, with real trigonometry.
@@ -64,4 +63,56 @@ test "at its tilt, the shell's weight hangs straight below its middle" (rooms: R
   // The tilt is in whole degrees, so it may be out by half of one.
   expect x.abs() <= -y * 0.009 + scale / 10_000.0
   expect (total - F64(shell.weight())).abs() <= F64(4 * rooms.size)
+}
+
+// ## Pumping
+
+fn flood(index: Size, shares: Shares?) -> PumpOrder {
+  PumpOrder { index, flow: :inward, shares, level: 100 }
+}
+
+fn empty(index: Size, shares: Shares?) -> PumpOrder {
+  PumpOrder { index, flow: :outward, shares, level: 0 }
+}
+
+test "six shares are all there are" {
+  var shell = hatchling()
+  expect shell.assign_pump(flood(0, 4)) == 4
+  expect shell.assign_pump(flood(1, 3)) fails :pumps_busy
+  expect shell.assign_pump(flood(1, none)) == 2
+  expect shell.assign_pump(flood(2, none)) fails :pumps_busy
+
+  // A chamber's own shares are free for its next order.
+  expect shell.assign_pump(flood(0, 3)) == 3
+  expect shell.assign_pump(empty(1, 0)) == 0
+  expect shell.assign_pump(empty(6, none)) == 3
+}
+
+test "an order that could do nothing is refused" {
+  var shell = with_liquid(hatchling(), 6, 250_000)
+  expect shell.assign_pump(empty(0, 1)) fails :dry_enough
+  expect shell.assign_pump(flood(6, 1)) fails :wet_enough
+  expect shell.assign_pump(flood(7, 1)) fails :no_such_chamber
+}
+
+fn seconds_to_empty(shares: Shares, depth: Depth) -> Int {
+  var shell = with_liquid(hatchling(), 6, 250_000), seconds = 1
+  _ = shell.assign_pump(empty(6, shares)) catch _ { panic("the pumps are free") }
+  while shell.run_pumps(depth).is_empty() { seconds += 1 }
+
+  seconds
+}
+
+test seconds_to_empty {
+  6, 0      => 33
+  3, 0      => 66
+  6, 30_000 => 66
+}
+
+test "a pump stops at its level, and gives its shares back" {
+  var shell = hatchling()
+  _ = shell.assign_pump(PumpOrder { index: 6, flow: :inward, shares: none, level: 20 })
+  expect shell.run_pumps(0) == []
+  expect shell.run_pumps(0) == [6]
+  expect shell.chambers[6].liquid == 50_000 and shell.shares_in_use() == 0
 }

@@ -9,7 +9,7 @@ import ./command { Command, Order, Question }
 import ./crew
 import ./game
 import ./name { Name }
-import ./nautilus { Refusal }
+import ./refusal { Refusal }
 import ./report
 import ./state { database }
 
@@ -129,7 +129,7 @@ fn run(player: Name, request: Command) -> Text? {
 fn give_order(player: Name, order: Order) -> Text? {
   database.change(rules.no_caller(), (state, _) => game.obey(edit state, player, order)) catch e {
     return match e {
-      Refusal(reason) => report.refusal(reason)
+      Refusal(reason) => reason.advice
       error.Error(failure) => explain_unsaved(failure)
     }
   }

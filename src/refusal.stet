@@ -1,0 +1,9 @@
+// Why an order can't be carried out.
+pub table Refusal | advice: Str {
+  life_is_over    | "This voyage is over. Type hatch to begin the next."
+  still_alive     | "This nautilus still needs its crew."
+  no_such_chamber | "There's no such chamber."
+  dry_enough      | "That chamber is already that dry. To let liquid in, use flood."
+  wet_enough      | "That chamber is already that full. To take liquid out, use pump."
+  pumps_busy      | "Too few shares are free. Type look to see where they are, and pump N 0 to free some."
+}
