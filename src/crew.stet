@@ -6,6 +6,9 @@ pub const max_size = 8
 
 pub data Member { name: Name }
 
+// Who's at work in one second.
+pub data Hands { hunters: Size }
+
 pub type Crew { members: List<Member> = [] }
   claim @members.size <= max_size
   // Nobody can take the name of someone who's aboard.
@@ -38,3 +41,5 @@ pub fn board(name: Name) -> Berth fails NoBerth {
 fn leave(name: Name) { shared_state.change(Aboard, (crew, _) => crew.remove(name)) }
 
 pub fn members() -> List<Member> { shared_state.read(Aboard, crew => crew.members) }
+
+pub fn hands() -> Hands { Hands { hunters: members().size } }

@@ -2,6 +2,7 @@
 // Each function edits a draft of the State, which is discarded if the order is refused.
 import ./chamber { Shares }
 import ./command { Order }
+import ./crew { Hands }
 import ./name { Name }
 import ./nautilus { Nautilus }
 import ./refusal { Refusal }
@@ -50,8 +51,8 @@ fn describe_pumping(order: PumpOrder, shares: Shares, player: Name) -> Text {
 }
 
 // Lets one second pass.
-pub fn tick(edit state: State) {
-  for event in state.nautilus.tick() { state.write_log(report.event(state.nautilus, event)) }
+pub fn tick(edit state: State, hands: Hands) {
+  for event in state.nautilus.tick(hands) { state.write_log(report.event(state.nautilus, event)) }
 
   if state.nautilus.fate is :alive and state.nautilus.age % seconds_between_readings == 0 {
     state.write_log(report.readings(state.nautilus))

@@ -183,6 +183,17 @@ test "players who grab the pumps at once can't take more shares than there are" 
   })
 }
 
+// ## Hunting
+
+test "a larger crew catches more" {
+  with_server(() => {
+    expect board("ann").contains("krill, worth 1 food a second (shrimp from 100 m down, worth 3)")
+    expect listen("ann", 10).contains("food 210")
+    _ = board("bo")
+    expect listen("ann", 10).contains("food 230")
+  })
+}
+
 // ## Saving and stopping
 
 test "the voyage goes on from where the log left it when the power failed" {

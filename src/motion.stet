@@ -21,6 +21,15 @@ pub fn drift(weight: Int, volume: Int) -> Int { weight * sinking_rate / volume }
 // A tilted animal aims badly. Returns the percentage of its effort that's of any use.
 pub fn efficiency(tilt: Int) -> Int { (110 - 2 * tilt.abs()).clamp(25, 100) }
 
+// The jet burns one food a second for each whole meter a second that it gives. Anything gentler is
+// just breathing, and is free.
+pub fn fuel_for(thrust: Int) -> Int { thrust.abs() / meter }
+
+// The most that the jet can give.
+pub fn power(tilt: Int, food: Int) -> Int {
+  min(max_thrust * efficiency(tilt) / 100, (food + 1) * meter - 1)
+}
+
 // The push that best follows the course, with a jet that can give at most `power`.
 pub fn thrust(course: Course, depth: Depth, drift: Int, power: Int) -> Int {
   match course {

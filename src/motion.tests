@@ -28,3 +28,10 @@ test moved {
   1_000, 900, -400 => 1_500
   100, -300, 0     => 0
 }
+
+test power {
+  0, 100  => 400
+  30, 100 => 200
+  0, 2    => 299
+  0, 0    => 99
+}

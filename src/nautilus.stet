@@ -1,6 +1,8 @@
 // One animal's life: the orders that its crew can give, and what happens in each second.
 import server/store
 import ./chamber { meter, Shares }
+import ./crew { Hands }
+import ./hunting { Food, max_food }
 import ./motion { Course, Depth }
 import ./refusal { Refusal }
 import ./shell { PumpOrder, Shell }
@@ -19,6 +21,7 @@ pub type Nautilus {
   pub readonly shell: Shell,
   pub readonly age: Int = 0,  // In seconds.
   pub readonly depth: Depth = 50 * meter,
+  pub readonly food: Food = 200,
   pub readonly course: Course = :drift,
   pub readonly fate: Fate = :alive,
 }
@@ -38,8 +41,7 @@ pub fn Nautilus.is_in_danger(self) -> Bool { @fate is :alive and @headroom() <= 
 pub fn Nautilus.drift(self) -> Int { motion.drift(@shell.weight(), @shell.volume()) }
 
 pub fn Nautilus.thrust(self) -> Int {
-  power = motion.max_thrust * motion.efficiency(@shell.tilt()) / 100
-  motion.thrust(@course, @depth, @drift(), power)
+  motion.thrust(@course, @depth, @drift(), motion.power(@shell.tilt(), @food))
 }
 
 // The depth that it will be at in a second.
@@ -47,7 +49,7 @@ pub fn Nautilus.next_depth(self) -> Depth { motion.moved(@depth, @drift(), @thru
 
 // ## Orders
 
-fn Nautilus.check_alive(self) {
+pub fn Nautilus.check_alive(self) {
   if @fate is not :alive { fail Refusal.life_is_over }
 }
 
@@ -64,11 +66,13 @@ pub fn Nautilus.assign_pump(edit self, order: PumpOrder) -> Shares {
 // ## Time
 
 // Lets one second pass.
-pub fn Nautilus.tick(edit self) -> List<Event> {
+pub fn Nautilus.tick(edit self, hands: Hands) -> List<Event> {
   if @fate is not :alive { return [] }
   headroom_before = @headroom()
   @age += 1
+  fuel = motion.fuel_for(@thrust())
   @depth = @next_depth()
+  @food -= fuel
   if @headroom() < 0 {
     @fate = :crushed
     return [:imploded]
@@ -76,8 +80,12 @@ pub fn Nautilus.tick(edit self) -> List<Event> {
 
   var events = @shell.run_pumps(@depth).map(index => Event.pump_finished(index))
   if danger_news(headroom_before, @headroom()) is some(event) { events.push(event) }
+  @eat(hunting.haul(@depth, hands.hunters, @shell.tilt()))
   events
 }
+
+// What doesn't fit in the stomach is lost.
+fn Nautilus.eat(edit self, food: Size) { @food = min(@food + food, max_food) }
 
 fn danger_news(headroom_before: Int, headroom: Int) -> Event? {
   if headroom > danger_zone {

@@ -1,7 +1,10 @@
+const nobody = Hands { hunters: 0 }
+const one_hunter = Hands { hunters: 1 }
+
 // Lets time pass, and returns all that happened.
-fn Nautilus.run(edit self, seconds: Int) -> List<Event> {
+fn Nautilus.run(edit self, seconds: Int, hands: Hands = one_hunter) -> List<Event> {
   var events = List<Event>()
-  for _ in 0..seconds { events.append(@tick()) }
+  for _ in 0..seconds { events.append(@tick(hands)) }
 
   events
 }
@@ -58,4 +61,23 @@ test "a nautilus that's too heavy for its jet sinks anyway" {
   _ = animal.assign_pump(PumpOrder { index: 6, flow: :inward, shares: none, level: 100 })
   animal.steer(:hold(0))
   expect animal.run(600).last() == :imploded
+}
+
+// ## Food
+
+test "the jet burns food, and without any it only creeps" {
+  var animal = hatch(1)
+  animal.steer(:hold(600 * meter))
+  _ = animal.run(50, nobody)
+  expect animal.food == 0 and animal.depth == 250 * meter
+  _ = animal.run(100, nobody)
+  expect animal.food == 0 and animal.depth == 349 * meter
+}
+
+test "hunters fill the stomach, and no further" {
+  var animal = Nautilus { ..hatch(1), depth: 400 * meter }
+  _ = animal.run(10)
+  expect animal.food == 300
+  _ = animal.run(1_000)
+  expect animal.food == max_food
 }

@@ -1,6 +1,7 @@
 // Puts the nautilus's condition, and what happens to it, into words.
 import unicode
 import ./chamber { meter, total_shares }
+import ./hunting { Prey }
 import ./motion
 import ./nautilus { Event, Nautilus }
 import ./refusal { Refusal }
@@ -33,6 +34,7 @@ pub fn readings(animal: Nautilus) -> Text {
   parts = [
     "depth {meters(animal.depth)} of {meters(animal.shell.limit())}, {movement(speed)}",
     tilt(animal.shell.tilt()),
+    "food {animal.food}",
   ]
   line = "[{clock(animal.age)}] {parts.join(" | ")}"
   if animal.is_in_danger() { "{line}\n{warning(animal)}" } else { line }
@@ -43,7 +45,9 @@ pub fn status(animal: Nautilus) -> Text {
   if animal.fate is not :alive { return "{readings(animal)}\n{Refusal.life_is_over.advice}" }
   rows: List<List<Text>> = [
     ["  Weight", weight(animal)],
+    ["  Trim", trim(animal.shell.tilt())],
     ["  Jet", jet(animal)],
+    ["  Prey", prey(animal)],
     ["  Pumps", pumps(animal.shell)],
   ]
   "{readings(animal)}\n{unicode.format_table(rows, []).trim_end()}"
@@ -62,8 +66,23 @@ fn weight(animal: Nautilus) -> Text {
 fn jet(animal: Nautilus) -> Text {
   match animal.course {
     :drift => "off"
-    :hold(target) => "steering for {meters(target)}"
+    :hold(target) =>
+      "steering for {meters(target)}, on {motion.fuel_for(animal.thrust())} food a second"
   }
+}
+
+fn trim(degrees: Int) -> Text {
+  efficiency = motion.efficiency(degrees)
+  if efficiency == 100 { return "level enough" }
+  (behind, ahead) = if degrees > 0 { ("less", "more") } else { ("more", "less") }
+  "jet and hunt at {efficiency}%: wants {behind} liquid at 7-11 o'clock, or {ahead} at 1-5"
+}
+
+fn prey(animal: Nautilus) -> Text {
+  here = hunting.prey_at(animal.depth)
+  text = "{here.title}, worth {here.food} food a second"
+  next = Prey.all.get(Int(here) + 1) else return text
+  "{text} ({next.title} from {meters(next.depth)} down, worth {next.food})"
 }
 
 fn pumps(shell: Shell) -> Text {

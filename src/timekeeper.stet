@@ -11,8 +11,9 @@ pub fn run(tick: Duration) {
   var was_failing = false
   while tasks.sleep(tick) is :woke {
     if crew.members().is_empty() or database.state().nautilus.fate is not :alive { continue }
+    hands = crew.hands()
     tasks.isolated(
-      () => database.change(rules.no_caller(), (state, _) => game.tick(edit state))
+      () => database.change(rules.no_caller(), (state, _) => game.tick(edit state, hands))
     ) catch failure {
       if not was_failing { Log.line("time has stopped: {failure}") }
       was_failing = true
