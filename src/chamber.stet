@@ -19,8 +19,8 @@ pub fn Shape.volume(self) -> Liquid { @radius * @radius * @radius / 4_000 }
 // area and thickness.
 pub fn Shape.shell_weight(self) -> Int { @volume() / 5 + @radius * @radius * @wall / 10_000 }
 
-// The depth that the chamber can bear, in whole meters. A wider chamber needs a thicker wall.
-pub fn Shape.bears(self) -> Int { @wall * 1_000 / @radius * meter }
+// The depth that the chamber can bear, rounded down to 10 m. A wider chamber needs a thicker wall.
+pub fn Shape.bears(self) -> Int { @wall * 100 / @radius * 10 * meter }
 
 // The nautilus has this many shares of pumping effort, however large its crew is.
 pub const total_shares = 6

@@ -7,7 +7,7 @@ pub const max_size = 8
 pub data Member { name: Name }
 
 // Who's at work in one second.
-pub data Hands { hunters: Size }
+pub data Hands { hunters: Size, builders: List<Name> = [] }
 
 pub type Crew { members: List<Member> = [] }
   claim @members.size <= max_size

@@ -1,9 +1,11 @@
 // One animal's life: the orders that its crew can give, and what happens in each second.
 import server/store
-import ./chamber { meter, Shares }
+import ./building { adult_radius, Plan, Site }
+import ./chamber { meter, Shape, Shares }
 import ./crew { Hands }
 import ./hunting { Food, max_food }
 import ./motion { Course, Depth }
+import ./name { Name }
 import ./refusal { Refusal }
 import ./shell { PumpOrder, Shell }
 
@@ -14,7 +16,13 @@ const warning_step = 10 * meter
 pub type Fate = alive | crushed
 
 // What a second may bring that the crew has to be told.
-pub type Event = warning | out_of_danger | imploded | pump_finished(index: Int)
+pub type Event =
+  | warning
+  | out_of_danger
+  | imploded
+  | pump_finished(index: Int)
+  | too_deep_to_seal(Shape)
+  | sealed
 
 pub type Nautilus {
   pub readonly generation: Int,
@@ -23,6 +31,7 @@ pub type Nautilus {
   pub readonly depth: Depth = 50 * meter,
   pub readonly food: Food = 200,
   pub readonly course: Course = :drift,
+  pub readonly site: Site? = none,
   pub readonly fate: Fate = :alive,
 }
 
@@ -47,6 +56,14 @@ pub fn Nautilus.thrust(self) -> Int {
 // The depth that it will be at in a second.
 pub fn Nautilus.next_depth(self) -> Depth { motion.moved(@depth, @drift(), @thrust()) }
 
+pub fn Nautilus.is_full_size(self) -> Bool { @shell.newest().radius >= adult_radius }
+
+// Sealing a chamber that's weaker than the rest lifts the limit. That has to wait until the new
+// limit is far enough below for the crew to get its warnings.
+fn Nautilus.can_seal(self, shape: Shape) -> Bool {
+  shape.bears() >= @shell.limit() or shape.bears() - @depth > danger_zone
+}
+
 // ## Orders
 
 pub fn Nautilus.check_alive(self) {
@@ -61,6 +78,28 @@ pub fn Nautilus.steer(edit self, course: Course) {
 pub fn Nautilus.assign_pump(edit self, order: PumpOrder) -> Shares {
   @check_alive()
   @shell.assign_pump(order)
+}
+
+// The food is paid at once. Returns the shape that the chamber will have.
+pub fn Nautilus.begin_chamber(edit self, plan: Plan) -> Shape {
+  @check_alive()
+  if @site is not none { fail Refusal.site_taken }
+  if @is_full_size() { fail Refusal.full_size }
+  shape = plan.shape_after(@shell.newest().radius)
+  @food = Food.of(@food - building.cost(shape)) else fail Refusal.too_hungry
+  @site = Site { shape, work_left: plan.labor() }
+  shape
+}
+
+pub fn Nautilus.check_site(self) {
+  @check_alive()
+  if @site is none { fail Refusal.no_site }
+}
+
+// The food and the work that went into the site are lost.
+pub fn Nautilus.scrap(edit self) {
+  @check_site()
+  @site = none
 }
 
 // ## Time
@@ -80,8 +119,27 @@ pub fn Nautilus.tick(edit self, hands: Hands) -> List<Event> {
 
   var events = @shell.run_pumps(@depth).map(index => Event.pump_finished(index))
   if danger_news(headroom_before, @headroom()) is some(event) { events.push(event) }
-  @eat(hunting.haul(@depth, hands.hunters, @shell.tilt()))
+
+  // Builders hunt while they have nothing to build.
+  has_work = @site is some(site) and site.work_left > 0
+  hunters = if has_work { hands.hunters } else { hands.hunters + hands.builders.size }
+  @eat(hunting.haul(@depth, hunters, @shell.tilt()))
+  if @build(hands.builders) is some(event) { events.push(event) }
   events
+}
+
+fn Nautilus.build(edit self, builders: [Name]) -> Event? {
+  var site = try @site
+  had_work = site.work_left > 0
+  if had_work { site.work(builders) }
+  if site.work_left == 0 and @can_seal(site.shape) {
+    @shell.seal(site.shape, site.builders)
+    @site = none
+    return :sealed
+  }
+
+  @site = site
+  if had_work and site.work_left == 0 { :too_deep_to_seal(site.shape) } else { none }
 }
 
 // What doesn't fit in the stomach is lost.

@@ -1,4 +1,5 @@
 const nobody = Hands { hunters: 0 }
+const one_builder = Hands { hunters: 0, builders: ["ann"] }
 const one_hunter = Hands { hunters: 1 }
 
 // Lets time pass, and returns all that happened.
@@ -80,4 +81,57 @@ test "hunters fill the stomach, and no further" {
   expect animal.food == 300
   _ = animal.run(1_000)
   expect animal.food == max_food
+}
+
+// ## Building
+
+const roomy_medium = Plan { room: :roomy, thickness: :medium }
+
+test "a new chamber is sealed full, and sinks the shell and lifts its nose" {
+  var animal = hatch(1)
+  shape = animal.begin_chamber(roomy_medium)
+  expect animal.food == 111
+  expect animal.run(100, one_hunter) == []
+  expect animal.run(24, one_builder) == []
+  expect animal.run(1, one_builder) == [:sealed]
+
+  expect animal.shell.chambers.size == 8 and animal.site is none
+  sealed = animal.shell.chambers[7]
+  expect sealed.shape == shape and sealed.percent_full() == 100 and sealed.builders == ["ann"]
+  expect animal.shell.limit() == 460 * meter
+  expect animal.drift() > 2 * meter and animal.shell.tilt() > 10
+}
+
+test "builders hunt only while they have nothing to build" {
+  var animal = hatch(1)
+  _ = animal.run(5, one_builder)
+  expect animal.food == 205
+  _ = animal.begin_chamber(roomy_medium)
+  _ = animal.run(5, one_builder)
+  expect animal.food == 116
+}
+
+test "a chamber needs food and a free site" {
+  var animal = hatch(1)
+  expect animal.scrap() fails :no_site
+  _ = animal.begin_chamber(roomy_medium)
+  expect animal.begin_chamber(roomy_medium) fails :site_taken
+  animal.scrap()
+  _ = animal.begin_chamber(roomy_medium)
+  animal.scrap()
+  expect animal.begin_chamber(roomy_medium) fails :too_hungry
+  expect animal.food == 22
+}
+
+test "a weak chamber isn't sealed until the nautilus is well above what it bears" {
+  var animal = Nautilus { ..hatch(1), depth: 500 * meter }
+  shape = animal.begin_chamber(roomy_medium)
+  expect animal.run(100, one_builder) == [:too_deep_to_seal(shape)]
+
+  // Someone who comes after the work is done isn't one of its builders.
+  latecomer = Hands { hunters: 0, builders: ["bo"] }
+  animal.steer(:hold(0))
+  expect animal.run(25, latecomer) == [] and animal.depth == 400 * meter
+  expect animal.run(1, latecomer) == [:sealed]
+  expect animal.shell.chambers[7].builders == ["ann"]
 }

@@ -6,4 +6,8 @@ pub table Refusal | advice: Str {
   dry_enough      | "That chamber is already that dry. To let liquid in, use flood."
   wet_enough      | "That chamber is already that full. To take liquid out, use pump."
   pumps_busy      | "Too few shares are free. Type look to see where they are, and pump N 0 to free some."
+  site_taken      | "A chamber is already being built. Type build to help, or scrap to give it up."
+  no_site         | "No chamber is being built. Type plans to see the choices."
+  too_hungry      | "There isn't enough food for that. Type plans to see what it costs."
+  full_size       | "The shell is full size. Empty its chambers until it floats."
 }

@@ -110,6 +110,10 @@ pub fn event(animal: Nautilus, event: Event) -> Text {
     :warning => warning(animal)
     :pump_finished(index) => "Chamber {index + 1} is now"
       + " {animal.shell.chambers[index].percent_full()}% full, and its shares are free."
+    :too_deep_to_seal(shape) => "The new chamber is built, but bears only {meters(shape.bears())}."
+      + " It will be sealed once we're above {meters(shape.bears() - nautilus.danger_zone)}."
+    :sealed => "Chamber {animal.shell.chambers.size} is sealed, full of liquid."
+      + " Type pump {animal.shell.chambers.size} to empty it."
     :out_of_danger => "The creaking stops. We're out of danger."
     :imploded => "Chamber {animal.shell.weakest() + 1} gives way below"
       + " {meters(animal.shell.limit())}, and the shell implodes. Type hatch to begin again."

@@ -5,6 +5,7 @@
 import server/store
 import ./chamber { Chamber, meter, Pump, Radius, Shape, Shares, total_shares }
 import ./motion { Depth }
+import ./name { Name }
 import ./refusal { Refusal }
 
 const newest_hour = 8
@@ -37,6 +38,11 @@ pub fn hatchling() -> Shell {
 pub fn Shell.newest(self) -> Shape { @chambers[@chambers.size - 1].shape }
 
 pub fn Shell.volume(self) -> Int { @chambers.sum(chamber => chamber.shape.volume()) }
+
+// A chamber is sealed full of liquid.
+pub fn Shell.seal(edit self, shape: Shape, builders: List<Name>) {
+  @chambers.push(Chamber { shape, liquid: shape.volume(), builders })
+}
 
 // ## Weight
 
