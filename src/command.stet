@@ -1,13 +1,32 @@
 // Turns a player's line into a command.
+import ./building { Plan, Room, Thickness }
 import ./chamber { meter, Shares, total_shares }
+import ./crew { Job }
 import ./motion { Course, Depth }
 import ./shell { Flow, Percent, PumpOrder }
 
 // An order changes the saved game, and the whole crew reads of it in the log.
-pub type Order = say(Text) | steer(Course) | pump(PumpOrder) | hatch
+pub type Order =
+  | say(Text)
+  | steer(Course)
+  | pump(PumpOrder)
+  | hunt
+  | begin_chamber(Plan)
+  | help_build
+  | scrap
+  | hatch
+
+// The job that a player takes up by giving this order.
+pub fn Order.job(self) -> Job? {
+  match self {
+    :hunt => :hunt
+    :begin_chamber(_) | :help_build => :build
+    :say(_) | :steer(_) | :pump(_) | :scrap | :hatch => none
+  }
+}
 
 // A question is answered only to the player who asked.
-pub type Question = look | who | help
+pub type Question = look | plans | who | help
 
 pub type Command = order(Order) | ask(Question) | quit
 
@@ -17,6 +36,10 @@ pub data Mistake { advice: Text }
 pub const help = """
   look                            depth, tilt and what's behind them
   steer DEPTH, steer off          jet to a depth in meters and stay there, or drift
+  hunt                            catch food, which is richer deeper down
+  plans                           the choices for the next chamber
+  build ROOM WALL                 begin one: snug, roomy or vast, and thin, medium or thick
+  build, scrap                    help with the chamber that's begun, or give it up
   pump CHAMBER [SHARES] [LEVEL%]  empty a chamber, with all the free shares unless you say
   flood CHAMBER [SHARES] [LEVEL%] let liquid back in, as ballast (0 shares stops either)
   hatch                           begin the next nautilus, once this one's voyage is over
@@ -44,8 +67,16 @@ pub fn parse(line: [u8]) -> Command fails Mistake {
     }
     ["pump", ..] => :order(:pump(parse_pumping(:outward, words[1..])))
     ["flood", ..] => :order(:pump(parse_pumping(:inward, words[1..])))
+    ["hunt"] => :order(:hunt)
+    ["build"] => :order(:help_build)
+    ["build", room, wall] if parse_plan(room, wall) is some(plan) => :order(:begin_chamber(plan))
+    ["build", ..] => fail Mistake {
+      advice: "Build snug, roomy or vast, with a thin, medium or thick wall, as in build roomy medium.",
+    }
+    ["scrap"] => :order(:scrap)
     ["hatch"] => :order(:hatch)
     ["look"] => :ask(:look)
+    ["plans"] => :ask(:plans)
     ["who"] => :ask(:who)
     ["help"] => :ask(:help)
     ["quit"] => :quit
@@ -57,6 +88,10 @@ fn parse_course(word: Str) -> Course? {
   if word == "off" { return :drift }
   meters = try parse_number(word.trim_suffix("m"))
   :hold(try Depth.of(try meters.checked_mul(meter)))
+}
+
+fn parse_plan(room: Str, wall: Str) -> Plan? {
+  Plan { room: try Room.from_name(room), thickness: try Thickness.from_name(wall) }
 }
 
 fn parse_pumping(flow: Flow, words: [Str]) -> PumpOrder fails Mistake {

@@ -29,3 +29,9 @@ test "a pump order's shares and level may each be left out" {
     "pump {each("", "0", "8 7", "8 101%", "8 3 20", "8 3 2% 1", "99999999999999999999")}"
   ) fails Mistake { .. }
 }
+
+test "build takes a whole plan or none" {
+  expect parse("build vast thin") == :order(:begin_chamber(Plan { room: :vast, thickness: :thin }))
+  expect parse("build") == :order(:help_build)
+  expect parse(each("build vast", "build thin vast", "build vast thin now")) fails Mistake { .. }
+}

@@ -4,7 +4,12 @@ import ./name { Name }
 
 pub const max_size = 8
 
-pub data Member { name: Name }
+pub table Job | title: Str {
+  hunt        | "hunter"
+  build       | "builder"
+}
+
+pub data Member { name: Name, job: Job = :hunt }
 
 // Who's at work in one second.
 pub data Hands { hunters: Size, builders: List<Name> = [] }
@@ -30,6 +35,18 @@ fn Crew.add(edit self, name: Name) fails NoBerth {
 
 fn Crew.remove(edit self, name: Name) { @members.retain(member => member.name != name) }
 
+fn Crew.set_job(edit self, name: Name, job: Job) {
+  index = @members.find_where(member => member.name == name) else panic("a player has a berth")
+  @members[index].job = job
+}
+
+fn Crew.hands(self) -> Hands {
+  Hands {
+    hunters: @members.count(member => member.job is :hunt),
+    builders: @members.filter(member => member.job is :build).map(member => member.name),
+  }
+}
+
 // A player's place aboard, which is given up however their connection ends.
 pub unique type Berth { pub readonly name: Name } cleanup leave(name)
 
@@ -42,4 +59,8 @@ fn leave(name: Name) { shared_state.change(Aboard, (crew, _) => crew.remove(name
 
 pub fn members() -> List<Member> { shared_state.read(Aboard, crew => crew.members) }
 
-pub fn hands() -> Hands { Hands { hunters: members().size } }
+pub fn hands() -> Hands { shared_state.read(Aboard, crew => crew.hands()) }
+
+pub fn set_job(name: Name, job: Job) {
+  shared_state.change(Aboard, (crew, _) => crew.set_job(name, job))
+}

@@ -23,6 +23,25 @@ pub fn obey(edit state: State, player: Name, order: Order) fails Refusal {
       shares = state.nautilus.assign_pump(pumping)
       state.write_log(describe_pumping(pumping, shares, player))
     }
+    :hunt => {
+      state.nautilus.check_alive()
+      state.write_log("{player} goes hunting.")
+    }
+    :begin_chamber(plan) => {
+      shape = state.nautilus.begin_chamber(plan)
+      state.write_log(
+        "{player} begins chamber {state.nautilus.shell.chambers.size + 1}: {plan.room.name},"
+          + " with a {plan.thickness.name} wall that bears {report.meters(shape.bears())}."
+      )
+    }
+    :help_build => {
+      state.nautilus.check_site()
+      state.write_log("{player} joins the builders.")
+    }
+    :scrap => {
+      state.nautilus.scrap()
+      state.write_log("{player} scraps the unsealed chamber.")
+    }
     :hatch => {
       if state.nautilus.fate is :alive { fail Refusal.still_alive }
       state.nautilus = nautilus.hatch(state.nautilus.generation + 1)

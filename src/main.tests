@@ -32,7 +32,7 @@ test "a name is taken until its player leaves" {
     _ = board("ann")
     expect send("other", "ANN").ends_with("Someone called ann is aboard.\nWhat's your name?\n")
     expect send("other", "bo").contains("Welcome aboard, bo.")
-    expect send("ann", "who") == "bo comes aboard.\nAboard: ann, bo.\n"
+    expect send("ann", "who") == "bo comes aboard.\nAboard: ann (hunter), bo (hunter).\n"
 
     close("ann")
     expect receive("other") == "ann leaves.\n"
@@ -62,7 +62,7 @@ test "a player who stays quiet gives up their berth" {
     wait(16m)
     expect receive("ann").ends_with("You've been quiet for too long. Goodbye.\n")
     _ = board("bo")
-    expect send("bo", "who") == "Aboard: bo.\n"
+    expect send("bo", "who") == "Aboard: bo (hunter).\n"
   })
 }
 
@@ -191,6 +191,39 @@ test "a larger crew catches more" {
     expect listen("ann", 10).contains("food 210")
     _ = board("bo")
     expect listen("ann", 10).contains("food 230")
+  })
+}
+
+// ## Building
+
+test "two builders finish a chamber in half the time" {
+  with_server(() => {
+    for player in ["ann", "bo"] { _ = board(player) }
+
+    expect send("ann", "plans").contains("roomy medium  0.31 ml  0.50 mm  460 m    89  25 s")
+    expect send("ann", "build").contains("No chamber is being built.")
+    expect send("ann", "build roomy medium")
+      .contains("ann begins chamber 8: roomy, with a medium wall that bears 460 m.")
+    expect send("bo", "build").contains("bo joins the builders.")
+    expect not listen("ann", 11).contains("is sealed")
+    expect listen("ann", 3).contains("Chamber 8 is sealed, full of liquid.")
+
+    _ = send("bo", "hunt")
+    expect send("bo", "who").contains("Aboard: ann (builder), bo (hunter).")
+  })
+}
+
+test "when two players begin a chamber at once, one is begun and paid for" {
+  with_still_server(() => {
+    players = ["ann", "bo"]
+    for player in players { _ = board(player) }
+
+    replies =
+      simulate(only: [], () => tasks.map(players, player => send(player, "build roomy medium")))
+    expect replies.count(reply => reply.contains("A chamber is already being built.")) == 1
+    expect send("ann", "look").contains("food 111")
+    expect send("ann", "who").count("builder") == 1
+    expect send("ann", "scrap") == "ann scraps the unsealed chamber.\n"
   })
 }
 

@@ -61,8 +61,10 @@ pub fn Nautilus.is_full_size(self) -> Bool { @shell.newest().radius >= adult_rad
 // Sealing a chamber that's weaker than the rest lifts the limit. That has to wait until the new
 // limit is far enough below for the crew to get its warnings.
 fn Nautilus.can_seal(self, shape: Shape) -> Bool {
-  shape.bears() >= @shell.limit() or shape.bears() - @depth > danger_zone
+  shape.bears() >= @shell.limit() or @depth < sealing_depth(shape)
 }
+
+pub fn sealing_depth(shape: Shape) -> Int { shape.bears() - danger_zone }
 
 // ## Orders
 

@@ -1,6 +1,8 @@
 // Puts the nautilus's condition, and what happens to it, into words.
 import unicode
-import ./chamber { meter, total_shares }
+import ./building { Plan, Room, Thickness }
+import ./chamber { meter, total_shares, Wall }
+import ./crew { Member }
 import ./hunting { Prey }
 import ./motion
 import ./nautilus { Event, Nautilus }
@@ -10,6 +12,10 @@ import ./shell { Shell }
 pub fn meters(depth: Int) -> Text { "{depth / meter} m" }
 
 pub fn milligrams(weight: Int) -> Text { "{(weight + 500) / 1_000} mg" }
+
+pub fn millimeters(wall: Wall) -> Text { "{(F64(wall) / 1_000.0).to_fixed(2)} mm" }
+
+pub fn milliliters(volume: Int) -> Text { "{(F64(volume) / 1_000_000.0).to_fixed(2)} ml" }
 
 pub fn clock(seconds: Int) -> Text { "{seconds / 60}:{(seconds % 60).zero_pad(2)}" }
 
@@ -49,6 +55,7 @@ pub fn status(animal: Nautilus) -> Text {
     ["  Jet", jet(animal)],
     ["  Prey", prey(animal)],
     ["  Pumps", pumps(animal.shell)],
+    ["  Shell", growth(animal)],
   ]
   "{readings(animal)}\n{unicode.format_table(rows, []).trim_end()}"
 }
@@ -96,6 +103,56 @@ fn pumps(shell: Shell) -> Text {
   parts.join(", ")
 }
 
+fn growth(animal: Nautilus) -> Text {
+  if animal.is_full_size() { return "full size, and grown up as soon as it floats" }
+  size = "{100 * animal.shell.newest().radius / building.adult_radius}% of full size"
+  site = animal.site else return "{size}, and nothing is being built"
+  next = "chamber {animal.shell.chambers.size + 1}"
+  if site.work_left > 0 {
+    "{size}, and {next} needs {site.work_left} s more work"
+  } else {
+    "{size}, and {next} can be sealed above {meters(nautilus.sealing_depth(site.shape))}"
+  }
+}
+
+pub fn roll_call(members: [Member]) -> Text {
+  "Aboard: {members.map(member => "{member.name} ({member.job.title})").join(", ")}."
+}
+
+// ## Plans
+
+pub fn plans(animal: Nautilus) -> Text {
+  if animal.fate is not :alive { return Refusal.life_is_over.advice }
+  if animal.is_full_size() { return Refusal.full_size.advice }
+  var rows: List<List<Text>> = [
+    ["  build", "holds", "wall", "bears", "food", "work", "full", "dry"],
+  ]
+  for thickness in Thickness.all {
+    for room in Room.all { rows.push(plan_row(animal.shell, Plan { room, thickness })) }
+  }
+
+  "Plans for chamber {animal.shell.chambers.size + 1}. We have {animal.food} food.\n"
+    + unicode.format_table(rows, [:left, :right, :right, :right, :right, :right, :right, :right])
+    + "The last two columns are the weight that it adds when it's full, and once it's dry."
+}
+
+fn plan_row(shell: Shell, plan: Plan) -> List<Text> {
+  shape = plan.shape_after(shell.newest().radius)
+  var grown = shell
+  grown.seal(shape, [])
+  added = grown.weight() - shell.weight()
+  [
+    "  {plan.room.name} {plan.thickness.name}",
+    milliliters(shape.volume()),
+    millimeters(shape.wall),
+    meters(shape.bears()),
+    "{building.cost(shape)}",
+    "{plan.labor()} s",
+    "+{milligrams(added)}",
+    "-{milligrams(shape.volume() - added)}",
+  ]
+}
+
 // ## News
 
 // Only a warning begins with "!!".
@@ -111,7 +168,7 @@ pub fn event(animal: Nautilus, event: Event) -> Text {
     :pump_finished(index) => "Chamber {index + 1} is now"
       + " {animal.shell.chambers[index].percent_full()}% full, and its shares are free."
     :too_deep_to_seal(shape) => "The new chamber is built, but bears only {meters(shape.bears())}."
-      + " It will be sealed once we're above {meters(shape.bears() - nautilus.danger_zone)}."
+      + " It will be sealed once we're above {meters(nautilus.sealing_depth(shape))}."
     :sealed => "Chamber {animal.shell.chambers.size} is sealed, full of liquid."
       + " Type pump {animal.shell.chambers.size} to empty it."
     :out_of_danger => "The creaking stops. We're out of danger."

@@ -22,7 +22,18 @@ pub State is store.Tables
 pub const database = saved_state.Database<State>.new()
 
 pub State is saved_state.Stored {
-  fn rules(_before: State, _after: State, edit _tx: saved_state.Tx) {}
+  // This runs after every change, and nothing is saved if a rule is broken.
+  fn rules(before: State, after: State, edit tx: saved_state.Tx) {
+    tx.guard_rule("a sealed chamber never changes", keeps_chambers(before.nautilus, after.nautilus))
+  }
+}
+
+// Only a nautilus whose life is over may be replaced by another.
+fn keeps_chambers(before: Nautilus, after: Nautilus) -> Bool {
+  if after.generation != before.generation { return before.fate is not :alive }
+  sealed = before.shell.chambers.map(chamber => (chamber.shape, chamber.builders))
+  after.shell.chambers.first_items(sealed.size).map(chamber => (chamber.shape, chamber.builders))
+    == sealed
 }
 
 // ## The log

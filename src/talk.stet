@@ -134,13 +134,15 @@ fn give_order(player: Name, order: Order) -> Text? {
     }
   }
 
+  if order.job() is some(job) { crew.set_job(player, job) }
   none
 }
 
 fn answer(question: Question) -> Text {
   match question {
     :look => report.status(database.state().nautilus)
-    :who => "Aboard: {crew.members().map(member => member.name).join(", ")}."
+    :plans => report.plans(database.state().nautilus)
+    :who => report.roll_call(crew.members())
     :help => command.help
   }
 }
