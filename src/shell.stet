@@ -8,7 +8,7 @@ import ./motion { Depth }
 import ./name { Name }
 import ./refusal { Refusal }
 
-const newest_hour = 8
+pub const newest_hour = 8
 const hatchling_radii: [Radius; 7] = [666, 713, 763, 816, 873, 934, 1_000]
 
 // The body grows with the shell, and its weight in water is this percentage of the shell's volume.
