@@ -26,7 +26,7 @@ pub fn Order.job(self) -> Job? {
 }
 
 // A question is answered only to the player who asked.
-pub type Question = look | plans | who | help
+pub type Question = look | cutaway | log | plans | who | help
 
 pub type Command = order(Order) | ask(Question) | quit
 
@@ -35,6 +35,8 @@ pub data Mistake { advice: Text }
 
 pub const help = """
   look                            depth, tilt and what's behind them
+  shell                           a cutaway, with each chamber's builders
+  log                             the latest news, the cutaway and the readings
   steer DEPTH, steer off          jet to a depth in meters and stay there, or drift
   hunt                            catch food, which is richer deeper down
   plans                           the choices for the next chamber
@@ -76,6 +78,8 @@ pub fn parse(line: [u8]) -> Command fails Mistake {
     ["scrap"] => :order(:scrap)
     ["hatch"] => :order(:hatch)
     ["look"] => :ask(:look)
+    ["shell"] => :ask(:cutaway)
+    ["log"] => :ask(:log)
     ["plans"] => :ask(:plans)
     ["who"] => :ask(:who)
     ["help"] => :ask(:help)

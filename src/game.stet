@@ -3,6 +3,7 @@
 import ./chamber { Shares }
 import ./command { Order }
 import ./crew { Hands }
+import ./cutaway
 import ./name { Name }
 import ./nautilus { Nautilus }
 import ./refusal { Refusal }
@@ -71,9 +72,15 @@ fn describe_pumping(order: PumpOrder, shares: Shares, player: Name) -> Text {
 
 // Lets one second pass.
 pub fn tick(edit state: State, hands: Hands) {
-  for event in state.nautilus.tick(hands) { state.write_log(report.event(state.nautilus, event)) }
+  events = state.nautilus.tick(hands)
+  animal = state.nautilus
 
-  if state.nautilus.fate is :alive and state.nautilus.age % seconds_between_readings == 0 {
-    state.write_log(report.readings(state.nautilus))
+  // The cutaway comes first, so that it can't push a warning off a player's screen.
+  has_grown = events.has(:sealed)
+  if has_grown { state.write_log(cutaway.of(animal)) }
+  for event in events { state.write_log(report.event(animal, event)) }
+
+  if animal.fate is :alive and (has_grown or animal.age % seconds_between_readings == 0) {
+    state.write_log(report.readings(animal))
   }
 }

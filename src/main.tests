@@ -213,6 +213,25 @@ test "two builders finish a chamber in half the time" {
   })
 }
 
+test "the log's cutaway names a builder who has left, and not a hunter" {
+  with_server(() => {
+    for player in ["ann", "bo", "cy"] { _ = board(player) }
+
+    _ = send("bo", "build roomy medium")
+    wait(3s)
+    close("bo")
+    _ = send("ann", "build")
+    row = "      8        8  0.31 ml  0.50 mm  460 m  100%  bo, ann\n"
+    expect listen("cy", 25).contains(row)
+    expect send("cy", "shell").contains(row)
+
+    _ = board("di")
+    log = send("di", "log")
+    expect log.contains("\n  bo leaves.\n") and log.contains(row)
+    expect log.contains("of 460 m, sinking") and log.contains("deg nose up")
+  })
+}
+
 test "when two players begin a chamber at once, one is begun and paid for" {
   with_still_server(() => {
     players = ["ann", "bo"]
