@@ -26,7 +26,7 @@ pub fn Order.job(self) -> Job? {
 }
 
 // A question is answered only to the player who asked.
-pub type Question = look | cutaway | log | plans | who | help
+pub type Question = look | cutaway | log | plans | past | past_shell(generation: Int) | who | help
 
 pub type Command = order(Order) | ask(Question) | quit
 
@@ -45,6 +45,7 @@ pub const help = """
   pump CHAMBER [SHARES] [LEVEL%]  empty a chamber, with all the free shares unless you say
   flood CHAMBER [SHARES] [LEVEL%] let liquid back in, as ballast (0 shares stops either)
   hatch                           begin the next nautilus, once this one's voyage is over
+  past [NUMBER]                   earlier voyages, or the cutaway of one
   say TEXT                        talk to the crew
   who                             list the crew
   help, quit
@@ -81,6 +82,8 @@ pub fn parse(line: [u8]) -> Command fails Mistake {
     ["shell"] => :ask(:cutaway)
     ["log"] => :ask(:log)
     ["plans"] => :ask(:plans)
+    ["past"] => :ask(:past)
+    ["past", word] if parse_number(word) is some(generation) => :ask(:past_shell(generation))
     ["who"] => :ask(:who)
     ["help"] => :ask(:help)
     ["quit"] => :quit

@@ -44,8 +44,7 @@ pub fn obey(edit state: State, player: Name, order: Order) fails Refusal {
       state.write_log("{player} scraps the unsealed chamber.")
     }
     :hatch => {
-      if state.nautilus.fate is :alive { fail Refusal.still_alive }
-      state.nautilus = nautilus.hatch(state.nautilus.generation + 1)
+      state.hatch_next()
       state.write_log("{player} hatches nautilus {state.nautilus.generation}.")
       state.write_log(report.readings(state.nautilus))
     }
@@ -76,11 +75,11 @@ pub fn tick(edit state: State, hands: Hands) {
   animal = state.nautilus
 
   // The cutaway comes first, so that it can't push a warning off a player's screen.
-  has_grown = events.has(:sealed)
-  if has_grown { state.write_log(cutaway.of(animal)) }
+  has_sealed = events.has(:sealed)
+  if has_sealed or events.has(:grew_up) { state.write_log(cutaway.of(animal)) }
   for event in events { state.write_log(report.event(animal, event)) }
 
-  if animal.fate is :alive and (has_grown or animal.age % seconds_between_readings == 0) {
+  if animal.fate is :alive and (has_sealed or animal.age % seconds_between_readings == 0) {
     state.write_log(report.readings(animal))
   }
 }

@@ -146,6 +146,9 @@ test "everyone is warned before the shell implodes, even someone who boards late
 
     expect send("bo", "steer 0") == "This voyage is over. Type hatch to begin the next.\n"
     expect send("bo", "hatch").starts_with("bo hatches nautilus 2.\n[0:00] depth 50 m")
+    expect send("bo", "past").contains("Nautilus 1 imploded at 2:56, with 7 chambers.")
+    expect send("bo", "past 1").contains("Cutaway of nautilus 1, with 7 chambers")
+    expect send("bo", "past 2").contains("No earlier voyage has that number.")
   })
 }
 

@@ -13,7 +13,7 @@ import ./shell { PumpOrder, Shell }
 pub const danger_zone = 60 * meter
 const warning_step = 10 * meter
 
-pub type Fate = alive | crushed
+pub type Fate = alive | crushed | grown_up
 
 // What a second may bring that the crew has to be told.
 pub type Event =
@@ -23,6 +23,7 @@ pub type Event =
   | pump_finished(index: Int)
   | too_deep_to_seal(Shape)
   | sealed
+  | grew_up
 
 pub type Nautilus {
   pub readonly generation: Int,
@@ -127,6 +128,11 @@ pub fn Nautilus.tick(edit self, hands: Hands) -> List<Event> {
   hunters = if has_work { hands.hunters } else { hands.hunters + hands.builders.size }
   @eat(hunting.haul(@depth, hunters, @shell.tilt()))
   if @build(hands.builders) is some(event) { events.push(event) }
+  if @is_full_size() and @shell.weight() <= 0 {
+    @fate = :grown_up
+    events.push(:grew_up)
+  }
+
   events
 }
 

@@ -1,3 +1,5 @@
+import ./building { Room, Thickness }
+
 const nobody = Hands { hunters: 0 }
 const one_builder = Hands { hunters: 0, builders: ["ann"] }
 const one_hunter = Hands { hunters: 1 }
@@ -134,4 +136,33 @@ test "a weak chamber isn't sealed until the nautilus is well above what it bears
   expect animal.run(25, latecomer) == [] and animal.depth == 400 * meter
   expect animal.run(1, latecomer) == [:sealed]
   expect animal.shell.chambers[7].builders == ["ann"]
+}
+
+// ## Growing up
+
+// A nautilus whose chambers all follow this plan, and are all still full.
+fn full_size(plan: Plan) -> Nautilus {
+  var grown = shell.hatchling()
+  while grown.newest().radius < adult_radius {
+    grown.seal(plan.shape_after(grown.newest().radius), [])
+  }
+
+  Nautilus { ..hatch(1), shell: grown }
+}
+
+test "a full-size nautilus builds no more, and isn't grown up while it's too heavy to float" {
+  var animal = full_size(roomy_medium)
+  expect animal.begin_chamber(roomy_medium) fails :full_size
+  expect animal.run(10) == [] and animal.fate is :alive
+}
+
+test "a shell of any plan floats once it's dry" {
+  var grown = full_size(Plan { room: each(Room.all), thickness: each(Thickness.all) }).shell
+  for index in 6..grown.chambers.size {
+    _ = grown.assign_pump(PumpOrder { index, flow: :outward, shares: none, level: 0 })
+    while grown.run_pumps(0).is_empty() {}
+  }
+
+  var animal = Nautilus { ..hatch(1), shell: grown }
+  expect animal.run(5) == [:grew_up] and animal.fate is :grown_up
 }

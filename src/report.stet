@@ -48,7 +48,7 @@ pub fn readings(animal: Nautilus) -> Text {
 
 // The readings, and all that explains them.
 pub fn status(animal: Nautilus) -> Text {
-  if animal.fate is not :alive { return "{readings(animal)}\n{Refusal.life_is_over.advice}" }
+  if animal.fate is not :alive { return "{epitaph(animal)}\n{Refusal.life_is_over.advice}" }
   rows: List<List<Text>> = [
     ["  Weight", weight(animal)],
     ["  Trim", trim(animal.shell.tilt())],
@@ -119,6 +119,13 @@ pub fn roll_call(members: [Member]) -> Text {
   "Aboard: {members.map(member => "{member.name} ({member.job.title})").join(", ")}."
 }
 
+// One line about a voyage that's over.
+pub fn epitaph(animal: Nautilus) -> Text {
+  ending = if animal.fate is :grown_up { "grew up" } else { "imploded" }
+  "Nautilus {animal.generation} {ending} at {clock(animal.age)},"
+    + " with {animal.shell.chambers.size} chambers."
+}
+
 // ## Plans
 
 pub fn plans(animal: Nautilus) -> Text {
@@ -171,6 +178,8 @@ pub fn event(animal: Nautilus, event: Event) -> Text {
       + " It will be sealed once we're above {meters(nautilus.sealing_depth(shape))}."
     :sealed => "Chamber {animal.shell.chambers.size} is sealed, full of liquid."
       + " Type pump {animal.shell.chambers.size} to empty it."
+    :grew_up => "Nautilus {animal.generation} floats at full size, after {clock(animal.age)}."
+      + " It's grown up, and lays an egg. Well done! Type hatch to raise it."
     :out_of_danger => "The creaking stops. We're out of danger."
     :imploded => "Chamber {animal.shell.weakest() + 1} gives way below"
       + " {meters(animal.shell.limit())}, and the shell implodes. Type hatch to begin again."

@@ -2,6 +2,7 @@
 import server/saved_state
 import server/store
 import ./nautilus { Nautilus }
+import ./refusal { Refusal }
 
 const max_log_size = 1_000
 
@@ -10,6 +11,7 @@ data Entry { text: Text }
 
 pub type State {
   pub nautilus: Nautilus = nautilus.hatch(1),
+  pub readonly past: store.Table<Int, Nautilus> = store.Table(),  // By generation.
 
   // The latest entries, numbered from 0. Every player's connection follows this table, so a piece
   // of news is saved together with the change that it reports.
@@ -25,6 +27,7 @@ pub State is saved_state.Stored {
   // This runs after every change, and nothing is saved if a rule is broken.
   fn rules(before: State, after: State, edit tx: saved_state.Tx) {
     tx.guard_rule("a sealed chamber never changes", keeps_chambers(before.nautilus, after.nautilus))
+    tx.guard_rule("a past shell never changes", after.past.all_old_rows(before.past, _ => false))
   }
 }
 
@@ -34,6 +37,12 @@ fn keeps_chambers(before: Nautilus, after: Nautilus) -> Bool {
   sealed = before.shell.chambers.map(chamber => (chamber.shape, chamber.builders))
   after.shell.chambers.first_items(sealed.size).map(chamber => (chamber.shape, chamber.builders))
     == sealed
+}
+
+pub fn State.hatch_next(edit self) fails Refusal {
+  if @nautilus.fate is :alive { fail Refusal.still_alive }
+  @past.insert(@nautilus.generation, @nautilus)
+  @nautilus = nautilus.hatch(@nautilus.generation + 1)
 }
 
 // ## The log

@@ -31,3 +31,12 @@ test "the store refuses to change or lose a sealed chamber" {
   expect not is_allowed(built, with_eighth_chamber(:thin, "bo"))
   expect not is_allowed(built, nautilus.hatch(each(1, 2)))
 }
+
+test "the store refuses to change a past shell" {
+  var before = State {}, tx = saved_state.fake_tx("", Moment.epoch())
+  before.past.insert(1, with_eighth_chamber(:thin, "ann"))
+  var after = copy before
+  after.past.put(1, with_eighth_chamber(:thin, "bo"))
+  saved_state.run_rules(before, after, edit tx)
+  expect tx.broken_rule is not none
+}

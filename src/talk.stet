@@ -5,17 +5,16 @@ import rate_limit
 import tasks
 import server/listener
 import server/rules
-import ./command { Command, Order, Question }
+import ./command { Command, Order }
 import ./crew
-import ./cutaway
 import ./game
 import ./name { Name }
+import ./questions
 import ./refusal { Refusal }
 import ./report
-import ./state { database, State }
+import ./state { database }
 
 const max_line_size = 400
-const recent_entries = 20
 
 // A player who sends lines faster than this is slowed down, since everyone has to read the log.
 const pace = rate_limit.BucketLimit { n: 2, per: 1s, burst: 20 }
@@ -122,7 +121,7 @@ fn read_line_or_news(edit connection: listener.Connection, next_entry: Int) -> L
 fn run(player: Name, request: Command) -> Text? {
   match request {
     :order(order) => give_order(player, order)
-    :ask(question) => answer(question)
+    :ask(question) => questions.answer(database.state(), crew.members(), question)
     :quit => "Goodbye."
   }
 }
@@ -138,25 +137,6 @@ fn give_order(player: Name, order: Order) -> Text? {
 
   if order.job() is some(job) { crew.set_job(player, job) }
   none
-}
-
-fn answer(question: Question) -> Text {
-  state = database.state()
-  match question {
-    :look => report.status(state.nautilus)
-    :cutaway => cutaway.of(state.nautilus)
-    :log => "{recent_news(state)}\n{cutaway.of(state.nautilus)}\n{report.readings(state.nautilus)}"
-    :plans => report.plans(state.nautilus)
-    :who => report.roll_call(crew.members())
-    :help => command.help
-  }
-}
-
-// The first line of each of the latest entries. They're indented, so that an old warning doesn't
-// pass for a new one.
-fn recent_news(state: State) -> Text {
-  entries = state.log_from(state.log_end - recent_entries)
-  "Lately:" + entries.map(entry => "\n  {entry.cut('\n').0}").join("")
 }
 
 // Players can come and go even while nothing can be saved.

@@ -1,0 +1,35 @@
+// Answers what a player asks. Nothing here changes the game.
+import ./command { Question }
+import ./crew { Member }
+import ./cutaway
+import ./report
+import ./state { State }
+
+const recent_entries = 20
+
+pub fn answer(state: State, members: [Member], question: Question) -> Text {
+  match question {
+    :look => report.status(state.nautilus)
+    :cutaway => cutaway.of(state.nautilus)
+    :log => "{recent_news(state)}\n{cutaway.of(state.nautilus)}\n{report.readings(state.nautilus)}"
+    :plans => report.plans(state.nautilus)
+    :past => {
+      latest = state.past.all().reversed().limit(recent_entries).values().reversed()
+      if latest.is_empty() { return "This is the first voyage." }
+      latest.map(animal => report.epitaph(animal)).join("\n")
+    }
+    :past_shell(generation) => {
+      animal = state.past.get(generation) else return "No earlier voyage has that number."
+      "{cutaway.of(animal)}\n{report.epitaph(animal)}"
+    }
+    :who => report.roll_call(members)
+    :help => command.help
+  }
+}
+
+// The first line of each of the latest entries. They're indented, so that an old warning doesn't
+// pass for a new one.
+fn recent_news(state: State) -> Text {
+  entries = state.log_from(state.log_end - recent_entries)
+  "Lately:" + entries.map(entry => "\n  {entry.cut('\n').0}").join("")
+}
