@@ -12,6 +12,8 @@ import ./shell { PumpOrder }
 import ./state { State }
 
 const seconds_between_readings = 10
+const seconds_between_feasts = 90
+const first_feast_age = 30
 
 pub fn obey(edit state: State, player: Name, order: Order) fails Refusal {
   match order {
@@ -69,8 +71,8 @@ fn describe_pumping(order: PumpOrder, shares: Shares, player: Name) -> Text {
     + " until it's {order.level}% full."
 }
 
-// Lets one second pass.
-pub fn tick(edit state: State, hands: Hands) {
+// Lets one second pass. `luck` is a random number.
+pub fn tick(edit state: State, hands: Hands, luck: Size) {
   events = state.nautilus.tick(hands)
   animal = state.nautilus
 
@@ -79,7 +81,13 @@ pub fn tick(edit state: State, hands: Hands) {
   if has_sealed or events.has(:grew_up) { state.write_log(cutaway.of(animal)) }
   for event in events { state.write_log(report.event(animal, event)) }
 
-  if animal.fate is :alive and (has_sealed or animal.age % seconds_between_readings == 0) {
+  if animal.fate is not :alive { return }
+  if animal.age % seconds_between_feasts == first_feast_age {
+    feast = state.nautilus.smell_feast(luck)
+    state.write_log("We smell {report.scent(feast, animal.age)}.")
+  }
+
+  if has_sealed or animal.age % seconds_between_readings == 0 {
     state.write_log(report.readings(animal))
   }
 }

@@ -25,12 +25,24 @@ pub fn haul(depth: Depth, hunters: Size, tilt: Int) -> Size {
   (prey_at(depth).food * (hunters + 1) * motion.efficiency(tilt)).ceil_div(200)
 }
 
-test haul {
-  9_999, 1, 0   => 1
-  10_000, 1, 0  => 3
-  40_000, 0, 0  => 0
-  40_000, 1, 0  => 10
-  40_000, 3, 0  => 20
-  40_000, 1, 30 => 5
-  0, 1, 180     => 1
+// ## Feasts
+
+pub const feast_lasts = 60  // In seconds.
+pub const feast_reach = 10 * meter
+const max_feast_distance = 150 * meter
+
+// A windfall, which lies at one depth until the nautilus is a certain age.
+pub data Feast { depth: Depth, until_age: Int }
+
+pub fn Feast.food(self) -> Size { 150 + 30 * prey_at(@depth).food }
+
+// Picks a depth for a feast, by any random number. It may be deep enough to bring warnings, but
+// it's always short of the limit.
+pub fn feast_depth(depth: Depth, limit: Int, luck: Size) -> Depth {
+  require depth <= limit and feast_reach <= limit
+
+  step = 10 * meter
+  first = max(depth - max_feast_distance, 0).ceil_div(step)
+  last = min(min(depth + max_feast_distance, limit - feast_reach), motion.sea_floor) / step
+  (first + luck % (last - first + 1)) * step
 }

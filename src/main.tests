@@ -197,6 +197,16 @@ test "a larger crew catches more" {
   })
 }
 
+test "the crew can follow a scent to its feast" {
+  with_server(() => {
+    _ = board("ann")
+    (_, scent) = listen("ann", 30).cut_text("We smell a feast at ")
+    depth = (scent else "").cut(' ').0
+    expect send("ann", "steer {depth}").contains("ann steers for {depth} m.")
+    expect listen("ann", 50).contains("The hunters seize the feast")
+  })
+}
+
 // ## Building
 
 test "two builders finish a chamber in half the time" {

@@ -3,7 +3,7 @@ import server/store
 import ./building { adult_radius, Plan, Site }
 import ./chamber { meter, Shape, Shares }
 import ./crew { Hands }
-import ./hunting { Food, max_food }
+import ./hunting { Feast, Food, max_food }
 import ./motion { Course, Depth }
 import ./name { Name }
 import ./refusal { Refusal }
@@ -23,6 +23,8 @@ pub type Event =
   | pump_finished(index: Int)
   | too_deep_to_seal(Shape)
   | sealed
+  | feasted(Feast)
+  | feast_lost
   | grew_up
 
 pub type Nautilus {
@@ -33,6 +35,7 @@ pub type Nautilus {
   pub readonly food: Food = 200,
   pub readonly course: Course = :drift,
   pub readonly site: Site? = none,
+  pub readonly feast: Feast? = none,
   pub readonly fate: Fate = :alive,
 }
 
@@ -127,6 +130,7 @@ pub fn Nautilus.tick(edit self, hands: Hands) -> List<Event> {
   has_work = @site is some(site) and site.work_left > 0
   hunters = if has_work { hands.hunters } else { hands.hunters + hands.builders.size }
   @eat(hunting.haul(@depth, hunters, @shell.tilt()))
+  if @seek_feast(hunters) is some(event) { events.push(event) }
   if @build(hands.builders) is some(event) { events.push(event) }
   if @is_full_size() and @shell.weight() <= 0 {
     @fate = :grown_up
@@ -148,6 +152,29 @@ fn Nautilus.build(edit self, builders: [Name]) -> Event? {
 
   @site = site
   if had_work and site.work_left == 0 { :too_deep_to_seal(site.shape) } else { none }
+}
+
+// Puts a feast somewhere near, by any random number.
+pub fn Nautilus.smell_feast(edit self, luck: Size) -> Feast {
+  require @fate is :alive
+
+  depth = hunting.feast_depth(@depth, @shell.limit(), luck)
+  feast = Feast { depth, until_age: @age + hunting.feast_lasts }
+  @feast = feast
+  feast
+}
+
+fn Nautilus.seek_feast(edit self, hunters: Int) -> Event? {
+  feast = try @feast
+  if hunters > 0 and (@depth - feast.depth).abs() <= hunting.feast_reach {
+    @eat(feast.food())
+    @feast = none
+    return :feasted(feast)
+  }
+
+  if @age < feast.until_age { return none }
+  @feast = none
+  :feast_lost
 }
 
 // What doesn't fit in the stomach is lost.

@@ -85,6 +85,26 @@ test "hunters fill the stomach, and no further" {
   expect animal.food == max_food
 }
 
+test "a feast takes a hunter within ten meters, and is eaten once" {
+  var animal = hatch(1)
+  feast = animal.smell_feast(10)
+  expect feast.depth == 100 * meter
+  animal.steer(:hold(89 * meter))
+  expect animal.run(20) == []
+  animal.steer(:hold(90 * meter))
+  expect animal.run(5, nobody) == []
+
+  food = animal.food
+  expect animal.run(100) == [:feasted(feast)] and animal.food == food + 240 + 100
+}
+
+test "a feast is gone after a minute" {
+  var animal = hatch(1)
+  _ = animal.smell_feast(0)
+  expect animal.run(59) == []
+  expect animal.run(1) == [:feast_lost] and animal.feast is none
+}
+
 // ## Building
 
 const roomy_medium = Plan { room: :roomy, thickness: :medium }

@@ -3,7 +3,7 @@ import unicode
 import ./building { Plan, Room, Thickness }
 import ./chamber { meter, total_shares, Wall }
 import ./crew { Member }
-import ./hunting { Prey }
+import ./hunting { Feast, Prey }
 import ./motion
 import ./nautilus { Event, Nautilus }
 import ./refusal { Refusal }
@@ -49,7 +49,7 @@ pub fn readings(animal: Nautilus) -> Text {
 // The readings, and all that explains them.
 pub fn status(animal: Nautilus) -> Text {
   if animal.fate is not :alive { return "{epitaph(animal)}\n{Refusal.life_is_over.advice}" }
-  rows: List<List<Text>> = [
+  var rows: List<List<Text>> = [
     ["  Weight", weight(animal)],
     ["  Trim", trim(animal.shell.tilt())],
     ["  Jet", jet(animal)],
@@ -57,6 +57,7 @@ pub fn status(animal: Nautilus) -> Text {
     ["  Pumps", pumps(animal.shell)],
     ["  Shell", growth(animal)],
   ]
+  if animal.feast is some(feast) { rows.push(["  Scent", scent(feast, animal.age)]) }
   "{readings(animal)}\n{unicode.format_table(rows, []).trim_end()}"
 }
 
@@ -90,6 +91,10 @@ fn prey(animal: Nautilus) -> Text {
   text = "{here.title}, worth {here.food} food a second"
   next = Prey.all.get(Int(here) + 1) else return text
   "{text} ({next.title} from {meters(next.depth)} down, worth {next.food})"
+}
+
+pub fn scent(feast: Feast, age: Int) -> Text {
+  "a feast at {meters(feast.depth)}, worth {feast.food()} food, for {feast.until_age - age} s more"
 }
 
 fn pumps(shell: Shell) -> Text {
@@ -180,6 +185,8 @@ pub fn event(animal: Nautilus, event: Event) -> Text {
       + " Type pump {animal.shell.chambers.size} to empty it."
     :grew_up => "Nautilus {animal.generation} floats at full size, after {clock(animal.age)}."
       + " It's grown up, and lays an egg. Well done! Type hatch to raise it."
+    :feasted(feast) => "The hunters seize the feast, worth {feast.food()} food!"
+    :feast_lost => "The scent fades. Someone else got the feast."
     :out_of_danger => "The creaking stops. We're out of danger."
     :imploded => "Chamber {animal.shell.weakest() + 1} gives way below"
       + " {meters(animal.shell.limit())}, and the shell implodes. Type hatch to begin again."

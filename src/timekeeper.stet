@@ -12,8 +12,9 @@ pub fn run(tick: Duration) {
   while tasks.sleep(tick) is :woke {
     if crew.members().is_empty() or database.state().nautilus.fate is not :alive { continue }
     hands = crew.hands()
+    luck = Random.below(1 << 30)
     tasks.isolated(
-      () => database.change(rules.no_caller(), (state, _) => game.tick(edit state, hands))
+      () => database.change(rules.no_caller(), (state, _) => game.tick(edit state, hands, luck))
     ) catch failure {
       if not was_failing { Log.line("time has stopped: {failure}") }
       was_failing = true
