@@ -9,7 +9,7 @@ pub type Food = Int where 0 <= it <= max_food
 pub table Prey | title: Str      | depth: Depth | food: Size {
   krill        | "krill"         | 0            | 1
   shrimp       | "shrimp"        | 100 * meter  | 3
-  crabs        | "hermit crabs"  | 200 * meter  | 6
+  crabs        | "hermit crabs"  | 200 * meter  | 5
   molts        | "lobster molts" | 400 * meter  | 10
   carrion      | "sunken fish"   | 600 * meter  | 16
 }

@@ -95,7 +95,7 @@ pub fn Shell.tilt(self) -> Int {
 // ## Pumping
 
 // The sea pushes back, so at this depth a chamber empties half as fast as at the surface.
-const half_speed_depth = 300 * meter
+const half_speed_depth = 600 * meter
 
 pub type Percent = Int where 0 <= it <= 100
 pub type Flow = outward | inward

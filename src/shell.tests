@@ -106,7 +106,7 @@ fn seconds_to_empty(shares: Shares, depth: Depth) -> Int {
 test seconds_to_empty {
   6, 0      => 33
   3, 0      => 66
-  6, 30_000 => 66
+  6, 60_000 => 66
 }
 
 test "a pump stops at its level, and gives its shares back" {

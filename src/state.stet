@@ -39,6 +39,8 @@ fn keeps_chambers(before: Nautilus, after: Nautilus) -> Bool {
     == sealed
 }
 
+pub fn State.new() -> State { State {} }
+
 pub fn State.hatch_next(edit self) fails Refusal {
   if @nautilus.fate is :alive { fail Refusal.still_alive }
   @past.insert(@nautilus.generation, @nautilus)
