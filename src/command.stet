@@ -34,21 +34,21 @@ pub type Command = order(Order) | ask(Question) | quit
 pub data Mistake { advice: Text }
 
 pub const help = """
-  look                            depth, tilt and what's behind them
-  shell                           a cutaway, with each chamber's builders
-  log                             the latest news, the cutaway and the readings
-  steer DEPTH, steer off          jet to a depth in meters and stay there, or drift
-  hunt                            catch food, which is richer deeper down
-  plans                           the choices for the next chamber
-  build ROOM WALL                 begin one: snug, roomy or vast, and thin, medium or thick
-  build, scrap                    help with the chamber that's begun, or give it up
-  pump CHAMBER [SHARES] [LEVEL%]  empty a chamber, with all the free shares unless you say
-  flood CHAMBER [SHARES] [LEVEL%] let liquid back in, as ballast (0 shares stops either)
-  hatch                           begin the next nautilus, once this one's voyage is over
-  past [NUMBER]                   earlier voyages, or the cutaway of one
-  say TEXT                        talk to the crew
-  who                             list the crew
-  help, quit
+  look                 depth, tilt and what's behind them
+  shell                a cutaway, with each chamber's builders
+  log                  the latest news, the cutaway and the readings
+  steer DEPTH          jet to a depth in meters and stay there (steer off drifts)
+  hunt                 catch food, which is richer deeper down
+  plans                the choices for the next chamber
+  build ROOM WALL      begin one: snug, roomy or vast; thin, medium or thick
+  build                help with the chamber that's begun (scrap gives it up)
+  pump N               empty chamber N, with all the free shares of effort
+  pump N 2 30%         use 2 shares, and stop at 30% full (0 shares stops now)
+  flood N 2 30%        the same, but let liquid in, as ballast
+  hatch                begin the next nautilus, once this voyage is over
+  past, past N         earlier voyages, or the cutaway of one
+  say TEXT             talk to the crew
+  who, help, quit
   """
 
 pub fn parse(line: [u8]) -> Command fails Mistake {

@@ -171,7 +171,7 @@ test "a pump works until its chamber reaches the level that was ordered" {
       == "ann sets 2 shares to flooding chamber 1, until it's 50% full.\n"
     expect send("ann", "look").contains("4 of 6 shares free, 2 flooding chamber 1")
     expect listen("ann", 10).contains("Chamber 1 is now 50% full, and its shares are free.")
-    expect send("ann", "look").contains("37 mg too heavy")
+    expect send("ann", "look").contains("37 mg heavier than water: pulls down at 1.1 m/s")
   })
 }
 
@@ -213,7 +213,8 @@ test "two builders finish a chamber in half the time" {
   with_server(() => {
     for player in ["ann", "bo"] { _ = board(player) }
 
-    expect send("ann", "plans").contains("roomy medium  0.31 ml  0.50 mm  460 m    89  25 s")
+    expect send("ann", "plans")
+      .contains("roomy medium  0.31 ml  0.50 mm  460 m    89  25 s  pulls down at 5.9 m/s")
     expect send("ann", "build").contains("No chamber is being built.")
     expect send("ann", "build roomy medium")
       .contains("ann begins chamber 8: roomy, with a medium wall that bears 460 m.")

@@ -9,6 +9,8 @@ import ./nautilus { Event, Nautilus }
 import ./refusal { Refusal }
 import ./shell { Shell }
 
+const slowest_shown = 5  // In centimeters a second.
+
 pub fn meters(depth: Int) -> Text { "{depth / meter} m" }
 
 pub fn milligrams(weight: Int) -> Text { "{(weight + 500) / 1_000} mg" }
@@ -19,9 +21,18 @@ pub fn milliliters(volume: Int) -> Text { "{(F64(volume) / 1_000_000.0).to_fixed
 
 pub fn clock(seconds: Int) -> Text { "{seconds / 60}:{(seconds % 60).zero_pad(2)}" }
 
-fn movement(speed: Int) -> Text {
-  pace = "{(F64(speed.abs()) / F64(meter)).to_fixed(1)} m/s"
-  if speed.abs() <= 5 { "steady" } else if speed > 0 { "sinking {pace}" } else { "rising {pace}" }
+fn speed(rate: Int) -> Text { "{(F64(rate.abs()) / F64(meter)).to_fixed(1)} m/s" }
+
+fn movement(rate: Int) -> Text {
+  if rate.abs() <= slowest_shown { return "steady" }
+  "{if rate > 0 { "sinking" } else { "rising" }} {speed(rate)}"
+}
+
+// What the jet would have to make up for. This can be more than the speed that drag allows.
+fn pull(shell: Shell) -> Text {
+  drift = motion.drift(shell.weight(), shell.volume())
+  if drift.abs() <= slowest_shown { return "balanced" }
+  "pulls {if drift > 0 { "down" } else { "up" }} at {speed(drift)}"
 }
 
 fn tilt(degrees: Int) -> Text {
@@ -36,9 +47,9 @@ fn tilt(degrees: Int) -> Text {
 
 // The line that the log shows at regular times, followed by the warning if one stands.
 pub fn readings(animal: Nautilus) -> Text {
-  speed = if animal.fate is :alive { animal.next_depth() - animal.depth } else { 0 }
+  rate = if animal.fate is :alive { animal.next_depth() - animal.depth } else { 0 }
   parts = [
-    "depth {meters(animal.depth)} of {meters(animal.shell.limit())}, {movement(speed)}",
+    "depth {meters(animal.depth)} of {meters(animal.shell.limit())}, {movement(rate)}",
     tilt(animal.shell.tilt()),
     "food {animal.food}",
   ]
@@ -50,7 +61,7 @@ pub fn readings(animal: Nautilus) -> Text {
 pub fn status(animal: Nautilus) -> Text {
   if animal.fate is not :alive { return "{epitaph(animal)}\n{Refusal.life_is_over.advice}" }
   var rows: List<List<Text>> = [
-    ["  Weight", weight(animal)],
+    ["  Weight", weight(animal.shell)],
     ["  Trim", trim(animal.shell.tilt())],
     ["  Jet", jet(animal)],
     ["  Prey", prey(animal)],
@@ -61,14 +72,9 @@ pub fn status(animal: Nautilus) -> Text {
   "{readings(animal)}\n{unicode.format_table(rows, []).trim_end()}"
 }
 
-fn weight(animal: Nautilus) -> Text {
-  excess = animal.shell.weight()
-  verdict = "{milligrams(excess.abs())} too {if excess > 0 { "heavy" } else { "light" }}"
-  if animal.drift().abs() <= 5 {
-    "balanced"
-  } else {
-    "{verdict}, which alone means {movement(animal.drift().clamp(-motion.max_speed, motion.max_speed))}"
-  }
+fn weight(shell: Shell) -> Text {
+  excess = shell.weight()
+  "{milligrams(excess.abs())} {if excess > 0 { "heavier" } else { "lighter" }} than water: {pull(shell)}"
 }
 
 fn jet(animal: Nautilus) -> Text {
@@ -137,22 +143,21 @@ pub fn plans(animal: Nautilus) -> Text {
   if animal.fate is not :alive { return Refusal.life_is_over.advice }
   if animal.is_full_size() { return Refusal.full_size.advice }
   var rows: List<List<Text>> = [
-    ["  build", "holds", "wall", "bears", "food", "work", "full", "dry"],
+    ["  build", "holds", "wall", "bears", "food", "work", "once sealed"],
   ]
   for thickness in Thickness.all {
     for room in Room.all { rows.push(plan_row(animal.shell, Plan { room, thickness })) }
   }
 
   "Plans for chamber {animal.shell.chambers.size + 1}. We have {animal.food} food.\n"
-    + unicode.format_table(rows, [:left, :right, :right, :right, :right, :right, :right, :right])
-    + "The last two columns are the weight that it adds when it's full, and once it's dry."
+    + unicode.format_table(rows, [:left, :right, :right, :right, :right, :right])
+    + "A level jet can make up for {speed(motion.max_thrust)}. A larger room grows the shell faster."
 }
 
 fn plan_row(shell: Shell, plan: Plan) -> List<Text> {
   shape = plan.shape_after(shell.newest().radius)
   var grown = shell
   grown.seal(shape, [])
-  added = grown.weight() - shell.weight()
   [
     "  {plan.room.name} {plan.thickness.name}",
     milliliters(shape.volume()),
@@ -160,8 +165,7 @@ fn plan_row(shell: Shell, plan: Plan) -> List<Text> {
     meters(shape.bears()),
     "{building.cost(shape)}",
     "{plan.labor()} s",
-    "+{milligrams(added)}",
-    "-{milligrams(shape.volume() - added)}",
+    pull(grown),
   ]
 }
 

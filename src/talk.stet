@@ -19,6 +19,13 @@ const max_line_size = 400
 // A player who sends lines faster than this is slowed down, since everyone has to read the log.
 const pace = rate_limit.BucketLimit { n: 2, per: 1s, burst: 20 }
 
+const briefing = """
+  Raise this nautilus to full size, one chamber at a time. Each takes food, and is
+  sealed full of liquid that drags us down until it's pumped out. Food is richer
+  deeper down, but the weakest wall decides how deep we can go.
+  Try steer 200, then plans. Type help for all the commands.
+  """
+
 pub const options: listener.Options = listener.Options {
   idle_timeout: 15m,
   request_read_timeout: 2m,
@@ -69,7 +76,7 @@ fn ask_to_board(edit connection: listener.Connection) -> crew.Berth? {
 fn play(edit connection: listener.Connection, player: Name) {
   state = database.state()
   var next_entry = state.log_end, turns = rate_limit.Bucket.full(pace, Clock.monotonic())
-  connection.send("Welcome aboard, {player}. Type help for the commands.\n")
+  connection.send("Welcome aboard, {player}.\n{briefing}\n")
   connection.send("{report.status(state.nautilus)}\n")
   loop {
     send_news(edit connection, edit next_entry)
