@@ -152,6 +152,21 @@ test "everyone is warned before the shell implodes, even someone who boards late
   })
 }
 
+test "someone who boards a nautilus that was left on the brink has time to save it" {
+  with_server(() => {
+    _ = board("ann")
+    _ = send("ann", "steer 800")
+    wait(174.5s)  // Each second of the game runs a little late, so this is 174 of them.
+    close("ann")
+    wait(1m)
+
+    expect board("bo").contains("!! WARNING: chamber 1 bears only 750 m. That's 4 m below us.")
+    expect listen("bo", 18) == ""
+    _ = send("bo", "steer 600")
+    expect listen("bo", 30).contains("We're out of danger.")
+  })
+}
+
 test "no time passes while nobody is aboard" {
   with_server(() => {
     _ = board("ann")

@@ -148,6 +148,7 @@ fn give_order(player: Name, order: Order) -> Text? {
 
 // Players can come and go even while nothing can be saved.
 fn announce_if_possible(news: Str) {
+  if listener.is_stopping() { return }
   database.change(rules.no_caller(), (state, _) => state.write_log(news)) catch failure {
     Log.line("can't save a notice: {failure}")
   }

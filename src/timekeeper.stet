@@ -1,16 +1,27 @@
 // Keeps the game's time running while someone is aboard.
 import tasks
+import server/listener
 import server/rules
 import ./crew
 import ./game
+import ./nautilus { Nautilus }
 import ./state { database }
 
-// Runs until it's canceled. A second that's late or can't be saved isn't made up later, since a
-// burst of them would use up the time that a warning gives.
+// The first to board a nautilus that was left in danger gets this long to read the warning.
+const grace_seconds = 20
+
+// `seconds_aboard` is how long it has been since the nautilus last had no crew.
+fn does_time_pass(animal: Nautilus, seconds_aboard: Int) -> Bool {
+  animal.fate is :alive and seconds_aboard > if animal.is_in_danger() { grace_seconds } else { 0 }
+}
+
+// Runs until it's canceled or the server is told to stop. A second that's late or can't be saved
+// isn't made up later, since a burst of them would use up the time that a warning gives.
 pub fn run(tick: Duration) {
-  var was_failing = false
-  while tasks.sleep(tick) is :woke {
-    if crew.members().is_empty() or database.state().nautilus.fate is not :alive { continue }
+  var was_failing = false, seconds_aboard = 0
+  while tasks.sleep(tick) is :woke and not listener.is_stopping() {
+    seconds_aboard = if crew.members().is_empty() { 0 } else { seconds_aboard + 1 }
+    if not does_time_pass(database.state().nautilus, seconds_aboard) { continue }
     hands = crew.hands()
     luck = Random.below(1 << 30)
     tasks.isolated(
