@@ -16,7 +16,16 @@ pub type Depth = Int where 0 <= it <= sea_floor
 pub type Course = drift | hold(Depth)
 
 // The speed that weight alone would give.
-pub fn drift(weight: Int, volume: Int) -> Int { weight * sinking_rate / volume }
+pub fn drift(weight: Int, volume: Int) -> Int {
+  require volume > 0
+
+  // What's heavy never rises and what's light never sinks, and a thousandth is enough to move it.
+  claim if weight >= 0 { result >= 0 }
+  claim if weight <= 0 { result <= 0 }
+  claim if 1_000 * weight.abs() >= volume { result != 0 }
+
+  weight * sinking_rate / volume
+}
 
 // A tilted animal aims badly. Returns the percentage of its effort that's of any use.
 pub fn efficiency(tilt: Int) -> Int { (110 - 2 * tilt.abs()).clamp(25, 100) }
@@ -26,12 +35,17 @@ pub fn efficiency(tilt: Int) -> Int { (110 - 2 * tilt.abs()).clamp(25, 100) }
 pub fn fuel_for(thrust: Int) -> Int { thrust.abs() / meter }
 
 // The most that the jet can give.
-pub fn power(tilt: Int, food: Int) -> Int {
+pub fn power(tilt: Int, food: Size) -> Size {
+  claim 0 < result and fuel_for(result) <= food
+
   min(max_thrust * efficiency(tilt) / 100, (food + 1) * meter - 1)
 }
 
 // The push that best follows the course, with a jet that can give at most `power`.
-pub fn thrust(course: Course, depth: Depth, drift: Int, power: Int) -> Int {
+pub fn thrust(course: Course, depth: Depth, drift: Int, power: Size) -> Int {
+  claim result.abs() <= power
+  claim if course is :drift { result == 0 }
+
   match course {
     :drift => 0
     :hold(target) => ((target - depth).clamp(-max_speed, max_speed) - drift).clamp(-power, power)

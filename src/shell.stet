@@ -20,6 +20,21 @@ const body_up = -800
 
 // The chambers go from oldest to newest, and players number them from 1.
 pub type Shell { pub readonly chambers: List<Chamber> } where chambers.size >= 1
+  // The crew never has more pumping effort than the nautilus has.
+  claim @chambers.sum(chamber => chamber.pump.shares) <= total_shares
+  claim every method { keeps_sealed(old self, self) }
+  // Only pumping changes what a chamber holds.
+  claim every method except [run_pumps] {
+    every index, chamber in old @chambers { @chambers[index].liquid == chamber.liquid }
+  }
+
+// Every chamber that was sealed is still there, with the same size, wall and builders.
+pub spec fn keeps_sealed(before: Shell, after: Shell) -> Bool {
+  before.chambers.size <= after.chambers.size and every index, chamber in before.chambers {
+    after.chambers[index].shape == chamber.shape
+      and after.chambers[index].builders == chamber.builders
+  }
+}
 
 pub Shell is store.Row
 
@@ -41,6 +56,11 @@ pub fn Shell.volume(self) -> Int { @chambers.sum(chamber => chamber.shape.volume
 
 // A chamber is sealed full of liquid.
 pub fn Shell.seal(edit self, shape: Shape, builders: List<Name>) {
+  claim @chambers == old @chambers + [Chamber { shape, liquid: shape.volume(), builders }]
+
+  // No chamber is free: each one makes the animal heavier.
+  claim @weight() > old @weight()
+
   @chambers.push(Chamber { shape, liquid: shape.volume(), builders })
 }
 
@@ -49,7 +69,16 @@ pub fn Shell.seal(edit self, shape: Shape, builders: List<Name>) {
 fn Shell.body_weight(self) -> Int { @volume() * body_percent / 100 }
 
 // What the whole animal weighs in water. It sinks if this is positive, and rises if it's negative.
-pub fn Shell.weight(self) -> Int { @body_weight() + @chambers.sum(chamber => chamber.weight()) }
+pub fn Shell.weight(self) -> Int {
+  // Every chamber counts: its shell and its liquid, less the water that it displaces.
+  claim result
+    == @body_weight()
+      + @chambers.sum(chamber => chamber.shape.shell_weight())
+      + @chambers.sum(chamber => chamber.liquid)
+      - @volume()
+
+  @body_weight() + @chambers.sum(chamber => chamber.weight())
+}
 
 // ## Balance
 
@@ -73,10 +102,24 @@ fn up_at(hour: Int) -> Int { forward_at((hour + 3) % 12) }
 // The sum of each weight times its position.
 data Leverage { forward: Int, up: Int }
 
+// What the oldest `count` chambers add to it, along the line that's some hours before 3 o'clock.
+spec fn Shell.turning(self, count: Int, hours: Int) -> Int {
+  chamber = @chambers.get(count - 1) else return 0
+  hour = (8 + @chambers.size - count + hours).floor_mod(12)
+  @turning(count - 1, hours) + chamber.weight() * chamber.shape.radius * forward_at(hour)
+}
+
 fn Shell.leverage(self) -> Leverage {
+  claim result.forward
+    == @body_weight() * @newest().radius * body_forward + @turning(@chambers.size, 0)
+  claim result.up == @body_weight() * @newest().radius * body_up + @turning(@chambers.size, 3)
+
   body = @body_weight() * @newest().radius
   var forward = body * body_forward, up = body * body_up
   for index, chamber in @chambers {
+    invariant forward == body * body_forward + @turning(index, 0)
+    invariant up == body * body_up + @turning(index, 3)
+
     forward += chamber.weight() * chamber.shape.radius * forward_at(@hour_of(index))
     up += chamber.weight() * chamber.shape.radius * up_at(@hour_of(index))
   }
@@ -132,15 +175,25 @@ pub fn Shell.out_rate(self, depth: Depth) -> Size {
 
 // Pumps for one second, and returns the indexes of the chambers that reached their targets.
 pub fn Shell.run_pumps(edit self, depth: Depth) -> List<Int> {
-  out_rate = @out_rate(depth)
-  in_rate = @in_rate()
-  pumped = @chambers.map(chamber => chamber.pumped(out_rate, in_rate))
-  var finished = List<Int>()
-  for index, chamber in @chambers {
-    if chamber.pump.shares > 0 and pumped[index].pump.shares == 0 { finished.push(index) }
+  claim @chambers.size == old @chambers.size
+
+  // Liquid moves only toward its target, and no faster than the chamber's shares allow.
+  claim every index, before in old @chambers {
+    spec liquid = @chambers[index].liquid
+    min(before.liquid, before.pump.target) <= liquid <= max(before.liquid, before.pump.target)
+      and before.liquid - liquid <= before.pump.shares * old @out_rate(depth)
+      and liquid - before.liquid <= before.pump.shares * old @in_rate()
   }
 
-  @chambers = pumped
+  out_rate = @out_rate(depth)
+  in_rate = @in_rate()
+  var finished = List<Int>()
+  for index in 0..@chambers.size {
+    was_pumping = @chambers[index].pump.shares > 0
+    @chambers[index] = @chambers[index].pumped(out_rate, in_rate)
+    if was_pumping and @chambers[index].pump.shares == 0 { finished.push(index) }
+  }
+
   finished
 }
 
