@@ -40,6 +40,9 @@ pub data Site { shape: Shape, work_left: Size, builders: List<Name> = [] }
 // Adds one second of each builder's work.
 pub fn Site.work(edit self, builders: [Name]) {
   require @work_left > 0
+  claim every name: Name {
+    @builders.has(name) == ((old @builders).has(name) or builders.has(name))
+  }
 
   for builder in builders { @builders.push_unique(builder) }
   @work_left = max(@work_left - builders.size, 0)

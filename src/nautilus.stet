@@ -38,6 +38,13 @@ pub type Nautilus {
   pub readonly feast: Feast? = none,
   pub readonly fate: Fate = :alive,
 }
+  // A living nautilus is never deeper than any of its chambers can bear.
+  claim @fate is not :alive or every chamber in @shell.chambers { @depth <= chamber.shape.bears() }
+  claim every method { shell.keeps_sealed(old @shell, @shell) }
+  // No order moves the nautilus, ends its life or seals a chamber. Only time does.
+  claim every method except [tick, build] {
+    @depth == old @depth and @fate == old @fate and @shell.chambers.size == old @shell.chambers.size
+  }
 
 pub Nautilus is store.Row
 
@@ -112,13 +119,32 @@ pub fn Nautilus.scrap(edit self) {
 
 // Lets one second pass.
 pub fn Nautilus.tick(edit self, hands: Hands) -> List<Event> {
+  spec was_alive = old @fate is :alive
+
+  // **Warnings.** Coming within 60 m of the limit always brings a warning. From then on the limit
+  // comes at most 5 m nearer in a second, even if a chamber is sealed, so there are 12 to act in.
+  claim if was_alive and old @headroom() > 60 * meter and @headroom() <= 60 * meter {
+    result.has(:warning)
+  }
+
+  claim if @headroom() <= 60 * meter { @headroom() >= old @headroom() - 5 * meter }
+  claim if was_alive { (@fate is :crushed) == (@headroom() < 0) }
+
+  // **Floating.** With the jet off, only its weight moves it.
+  claim if was_alive and old @course is :drift {
+    @depth == motion.moved(old @depth, motion.drift(old @shell.weight(), old @shell.volume()), 0)
+  }
+
+  claim if old @course is :drift and old @shell.weight() >= 0 { @depth >= old @depth }
+  claim if old @course is :drift and old @shell.weight() <= 0 { @depth <= old @depth }
+
   if @fate is not :alive { return [] }
   headroom_before = @headroom()
   @age += 1
   fuel = motion.fuel_for(@thrust())
   @depth = @next_depth()
   @food -= fuel
-  if @headroom() < 0 {
+  if @depth > @shell.limit() {
     @fate = :crushed
     return [:imploded]
   }
@@ -141,6 +167,19 @@ pub fn Nautilus.tick(edit self, hands: Hands) -> List<Event> {
 }
 
 fn Nautilus.build(edit self, builders: [Name]) -> Event? {
+  claim @depth == old @depth and @fate == old @fate
+  claim @shell.limit() == old @shell.limit() or @headroom() > danger_zone
+
+  // The chamber that's sealed is the one that was planned, and it names just those who worked on
+  // it.
+  claim if @shell.chambers.size > old @shell.chambers.size {
+    spec sealed = @shell.chambers[@shell.chambers.size - 1]
+    old @site is some(site) and sealed.shape == site.shape and every name: Name {
+      sealed.builders.has(name)
+        == (site.builders.has(name) or (site.work_left > 0 and builders.has(name)))
+    }
+  }
+
   var site = try @site
   had_work = site.work_left > 0
   if had_work { site.work(builders) }
