@@ -290,6 +290,21 @@ test "the voyage goes on from where the log left it when the power failed" {
   })
 }
 
+// This runs many times, each with a different fault: a crash, a power loss, a full disk or a failed
+// sync, at each write and sync in turn.
+test "whatever fails, a chamber is paid for only if it's begun, and one in the log is kept" {
+  with_still_server(() => {
+    _ = board("ann")
+    reply = simulate(() => send("ann", "build roomy medium"))
+
+    greeting = board("bo")
+    was_saved =
+      greeting.contains("food 111") and greeting.contains("chamber 8 needs 25 s more work")
+    was_dropped = greeting.contains("food 200") and greeting.contains("nothing is being built")
+    expect was_saved or (was_dropped and not reply.contains("ann begins chamber 8"))
+  })
+}
+
 test "time stands still while it can't be saved" {
   with_server(() => {
     _ = board("ann")

@@ -27,6 +27,14 @@ pub fn answer(state: State, members: [Member], question: Question) -> Text {
   }
 }
 
+// What a player has yet to be sent, if they've had the log up to this entry.
+pub fn news(state: State, next_entry: Int) -> List<Text> {
+  if next_entry >= state.log_start() { return state.log_from(next_entry) }
+
+  // What was missed may have held a warning, and the readings repeat any that still stands.
+  ["You fell behind, and missed some of the log.", report.readings(state.nautilus)]
+}
+
 // The first line of each of the latest entries. They're indented, so that an old warning doesn't
 // pass for a new one.
 fn recent_news(state: State) -> Text {

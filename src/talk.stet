@@ -100,12 +100,7 @@ fn play(edit connection: listener.Connection, player: Name) {
 // Sends the entries of the log that the player hasn't had yet.
 fn send_news(edit connection: listener.Connection, edit next_entry: Int) {
   state = database.state()
-  var news = state.log_from(next_entry)
-  if next_entry < state.log_start() {
-    // What was missed may have held a warning, and the readings repeat any that still stands.
-    news = ["You fell behind, and missed some of the log.", report.readings(state.nautilus)]
-  }
-
+  news = questions.news(state, next_entry)
   next_entry = state.log_end
   connection.send(news.map(entry => "{entry}\n").join(""))
 }

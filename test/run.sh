@@ -5,7 +5,7 @@ trap 'kill "$pid" 2> /dev/null || true' EXIT
 
 # Starts the server, and boards as ann on file descriptor 3.
 start_server() {
-  "$PROGRAM" --listen "127.0.0.1:$PORT" --data data &
+  "$PROGRAM" --listen "127.0.0.1:$PORT" --data data --tick 10ms &
   pid=$!
   for _ in $(seq 100); do
     (exec 3<> "/dev/tcp/127.0.0.1/$PORT") 2> /dev/null && break
@@ -29,8 +29,34 @@ await() {
 }
 
 start_server
-send 'say hello'
-await '<ann> hello'
+send 'build roomy thick'
+await 'Chamber 8 is sealed'
+send 'pump 8'
+await 'Chamber 8 is now 0% full'
+
+# Seven more fill the crew. Each sends its longest lines, and none of them reads.
+longest=$(printf 'x%.0s' $(seq 396))
+for name in bo cy di ed flo gus hal; do
+  exec {player}<> "/dev/tcp/127.0.0.1/$PORT"
+  printf '%s\n' "$name" >&"$player"
+  for _ in $(seq 20); do printf 'say %s\n' "$longest" >&"$player"; done
+  await "<$name> $longest"
+done
+exec 4<> "/dev/tcp/127.0.0.1/$PORT"
+echo ivy >&4
+timeout 20 grep -q 'All 8 berths are taken' <&4
+
+# The shell outlives a kill.
+kill -9 "$pid"
+wait "$pid" 2> /dev/null || true
+start_server
+send shell
+await '0.31 ml  0.75 mm  700 m    0%  ann'
+
+send 'flood 8'
+send 'steer 900'
+await 'WARNING: chamber 8 bears only 700 m'
+await 'the shell implodes'
 
 kill "$pid"
 await 'The server is stopping.'
