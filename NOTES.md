@@ -14,3 +14,19 @@ SPEC.md is a short brief. These are the larger choices made where it's silent.
 4. We never have more pumping effort than the nautilus has, however many of us give orders. A new chamber starts full, and only pumping empties it.
 5. The cutaway names everyone who worked on a chamber, and nobody else.
 6. We all tend the same nautilus, and what the log has told us isn't lost when the server stops.
+
+## Other rules that a player would notice
+- A name is 2 to 12 letters, shown in lower case. A bad one closes the connection, but a mistyped command doesn't.
+- A player who sends nothing for 15 minutes gives up their berth. After a burst of 20 lines, a player is slowed to two a second. A line has at most 400 bytes, and no control characters.
+- The log shows the readings every 10 seconds, and the cutaway when a chamber is sealed or the nautilus grows up. It keeps 1,000 entries. A player who falls further behind is told so, and gets the readings.
+- The picture is a diagram: every shell has the same coil, and only the ten newest chambers are numbered. The table below it has them all.
+- Warnings begin 60 m above the limit. They're repeated for each 10 m nearer, with the readings, and to anyone who boards. Steering for a depth past the limit brings a warning too, but is obeyed.
+- If a nautilus is in danger, time waits until it has had a crew for 20 seconds. Time also stands still while the game can't be saved, and isn't made up later.
+- A chamber that's weaker than all the others isn't sealed until the nautilus is more than 60 m above what it bears.
+- One chamber is built at a time. Its food is paid when it's begun, and isn't returned if it's scrapped. It weighs nothing until it's sealed.
+- Players board as hunters. A builder stays one for later chambers, and hunts while there's nothing to build. Each hunter after the first adds half a catch.
+- The stomach holds 2,000 food. Nobody starves: with no food the jet still gives just under 1 m/s.
+- The jet gives at most 4 m/s, and burns one food a second for each whole m/s. Nothing moves faster than 5 m/s.
+- Each degree of tilt past 5 takes 2% from the jet and the hunt, down to a quarter.
+- A chamber empties half as fast at 600 m as at the surface, and floods twice as fast as it empties at the surface. Shares are freed when it reaches its level.
+- Every 90 seconds a feast appears within 150 m, short of the limit. It lasts a minute, and takes a hunter within 10 m.
