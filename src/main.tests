@@ -22,8 +22,18 @@ fn send(player: Str, line: Str) -> Text {
 
 fn receive(player: Str) -> Text { write_bytes(player, "", 200ms).bytes().utf8_lossy() }
 
+// Returns all that arrives in this many seconds.
+fn listen(player: Str, seconds: Int) -> Text {
+  wait(1s * seconds)
+  receive(player)
+}
+
 // Connects as this player, and returns the greeting.
 fn board(player: Str) -> Text { send(player, player) }
+
+// Like `send`, for players who act at once. Their changes queue for the disk, so a reply may pause
+// for longer than `send` waits. This reads for a whole second more.
+fn send_in_crowd(player: Str, line: Str) -> Text { send(player, line) + listen(player, 1) }
 
 // ## Boarding
 
@@ -42,7 +52,8 @@ test "a name is taken until its player leaves" {
 
 test "of two players who ask for one name at once, one gets it" {
   with_still_server(() => {
-    replies = simulate(only: [], () => tasks.map(["first", "second"], line => send(line, "ann")))
+    replies =
+      simulate(only: [], () => tasks.map(["first", "second"], line => send_in_crowd(line, "ann")))
     expect replies.count(reply => reply.contains("Welcome aboard")) == 1
   })
 }
@@ -50,7 +61,7 @@ test "of two players who ask for one name at once, one gets it" {
 test "of nine players who come at once, eight get a berth" {
   with_still_server(() => {
     players = ["aa", "bb", "cc", "dd", "ee", "ff", "gg", "hh", "ii"]
-    replies = simulate(only: [], () => tasks.map(players, player => board(player)))
+    replies = simulate(only: [], () => tasks.map(players, player => send_in_crowd(player, player)))
     expect replies.count(reply => reply.contains("Welcome aboard")) == 8
     expect replies.count(reply => reply.contains("All 8 berths are taken.")) == 1
   })
@@ -102,7 +113,7 @@ test "players who talk at once all read the same log" {
     players = ["ann", "bo", "cy"]
     for player in players { _ = board(player) }
     for player in players { _ = receive(player) }
-    logs = simulate(only: [], () => tasks.map(players, player => send(player, "say hi")))
+    logs = simulate(only: [], () => tasks.map(players, player => send_in_crowd(player, "say hi")))
     expect logs.all(log => log == logs[0])
     expect logs[0].lines().sorted() == ["<ann> hi", "<bo> hi", "<cy> hi"]
   })
@@ -118,12 +129,6 @@ test "a flood of lines is slowed down" {
 }
 
 // ## Diving
-
-// Returns all that arrives in this many seconds.
-fn listen(player: Str, seconds: Int) -> Text {
-  wait(1s * seconds)
-  receive(player)
-}
 
 test "the log shows depth and tilt as the nautilus dives" {
   with_server(() => {
@@ -195,7 +200,10 @@ test "players who grab the pumps at once can't take more shares than there are" 
     players = ["ann", "bo", "cy"]
     for player in players { _ = board(player) }
 
-    replies = simulate(only: [], () => tasks.map_index(3, i => send(players[i], "flood {i + 1} 3")))
+    replies = simulate(
+      only: [],
+      () => tasks.map_index(3, i => send_in_crowd(players[i], "flood {i + 1} 3")),
+    )
     expect replies.count(reply => reply.contains("Too few shares are free.")) == 1
     expect send("ann", "look").contains("0 of 6 shares free")
   })
@@ -266,8 +274,10 @@ test "when two players begin a chamber at once, one is begun and paid for" {
     players = ["ann", "bo"]
     for player in players { _ = board(player) }
 
-    replies =
-      simulate(only: [], () => tasks.map(players, player => send(player, "build roomy medium")))
+    replies = simulate(
+      only: [],
+      () => tasks.map(players, player => send_in_crowd(player, "build roomy medium")),
+    )
     expect replies.count(reply => reply.contains("A chamber is already being built.")) == 1
     expect send("ann", "look").contains("food 111")
     expect send("ann", "who").count("builder") == 1

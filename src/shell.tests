@@ -62,7 +62,10 @@ test "at its tilt, the shell's weight hangs straight below its middle" (rooms: R
 
   // The tilt is in whole degrees, so it may be out by half of one.
   expect x.abs() <= -y * 0.009 + scale / 10_000.0
-  expect (total - F64(shell.weight())).abs() <= F64(4 * rooms.size)
+
+  // A chamber's ribs, wall and liquid each round down by under 1 microgram, and its volume costs
+  // under 0.67 more. The body rounds down once.
+  expect (total - F64(shell.weight())).abs() <= 3.67 * F64(rooms.size) + 1.0
 }
 
 // ## Pumping
