@@ -108,6 +108,16 @@ test "a mistake doesn't end a player's game, but quit does" {
   })
 }
 
+test "no part of a line that's too long is run, but the next line is" {
+  with_still_server(() => {
+    _ = board("ann")
+    expect send("ann", "say {"x".repeat(396)}") == "<ann> {"x".repeat(396)}\n"
+    expect send("ann", "say {"x".repeat(397)}") == "That line is too long.\n"
+    expect write_bytes("ann", "x".repeat(500), 500ms).bytes().is_empty()
+    expect send("ann", "say one\nsay two") == "That line is too long.\n<ann> two\n"
+  })
+}
+
 test "players who talk at once all read the same log" {
   with_still_server(() => {
     players = ["ann", "bo", "cy"]
@@ -154,6 +164,16 @@ test "everyone is warned before the shell implodes, even someone who boards late
     expect send("bo", "past").contains("Nautilus 1 imploded at 2:56, with 7 chambers.")
     expect send("bo", "past 1").contains("Cutaway of nautilus 1, with 7 chambers")
     expect send("bo", "past 2").contains("No earlier voyage has that number.")
+  })
+}
+
+test "a player who is partway through a line, however long, is still warned" {
+  with_server(() => {
+    _ = board("ann")
+    _ = send("ann", "steer 800")
+    wait(140s)
+    _ = write_bytes("ann", "say {"x".repeat(each(10, 500, 50_000))}", 200ms)
+    expect listen("ann", 25).contains("That's 60 m below us.")
   })
 }
 

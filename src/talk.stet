@@ -76,14 +76,26 @@ fn ask_to_board(edit connection: listener.Connection) -> crew.Berth? {
 fn play(edit connection: listener.Connection, player: Name) {
   state = database.state()
   var next_entry = state.log_end, turns = rate_limit.Bucket.full(pace, Clock.monotonic())
+  var is_in_long_line = false
   connection.send("Welcome aboard, {player}.\n{briefing}\n")
   connection.send("{report.status(state.nautilus)}\n")
   loop {
     send_news(edit connection, edit next_entry)
-    line = read_line_or_news(edit connection, next_entry) else continue
+    input = read_input_or_news(edit connection, next_entry) else continue
     while turns.try_take(pace, Clock.monotonic()) is :wait(time) {
       connection.flush()
       if tasks.sleep(time) is not :woke { return }
+    }
+
+    :line(line) = input else {
+      is_in_long_line = true
+      continue
+    }
+
+    if is_in_long_line {
+      is_in_long_line = false
+      connection.send("That line is too long.\n")
+      continue
     }
 
     if line.trim().is_empty() { continue }
@@ -105,18 +117,23 @@ fn send_news(edit connection: listener.Connection, edit next_entry: Int) {
   connection.send(news.map(entry => "{entry}\n").join(""))
 }
 
+// A line that's too long is dropped a piece at a time, and its end arrives as a `line`. Waiting for
+// all of it would keep the log, and any warning, from the player meanwhile.
+type Input = line(List<u8>) | piece_of_long_line
+
 // Returns none if the log grows first.
-fn read_line_or_news(edit connection: listener.Connection, next_entry: Int) -> List<u8>? {
+fn read_input_or_news(edit connection: listener.Connection, next_entry: Int) -> Input? {
   news = database.watch(state => state.log_end > next_entry) catch _ {
     fail listener.EndReason.aborted
   }
 
   connection.mark_idle()
-  connection.read_line_or(max_line_size, news.key, () => news.is_due()) catch :too_long {
-    connection.skip_line()
-    connection.send("That line is too long.\n")
-    none
+  line = connection.read_line_or(max_line_size, news.key, () => news.is_due()) catch :too_long {
+    connection.skip(connection.buffered().find_or_end('\n'))
+    return :piece_of_long_line
   }
+
+  :line(try line)
 }
 
 // Returns what only this player is told. What the whole crew should know goes in the log.
