@@ -14,8 +14,12 @@ pub data Member { name: Name, job: Job = :hunt }
 // Who's at work in one second.
 pub data Hands { hunters: Size, builders: List<Name> = [] }
 
-pub type Crew { members: List<Member> = [] }
+pub type Crew {
+  members: List<Member> = [],
+  seconds_aboard: Int = 0,  // Since the nautilus last had no crew.
+}
   claim @members.size <= max_size
+  claim if @members.is_empty() { @seconds_aboard == 0 }
   // Nobody can take the name of someone who's aboard.
   claim every member in @members { @members.count(other => other.name == member.name) == 1 }
 
@@ -33,7 +37,15 @@ fn Crew.add(edit self, name: Name) fails NoBerth {
   @members.push(Member { name })
 }
 
-fn Crew.remove(edit self, name: Name) { @members.retain(member => member.name != name) }
+fn Crew.remove(edit self, name: Name) {
+  if @members.all(member => member.name == name) { @seconds_aboard = 0 }
+  @members.retain(member => member.name != name)
+}
+
+fn Crew.count_second(edit self) -> Int {
+  if not @members.is_empty() { @seconds_aboard += 1 }
+  @seconds_aboard
+}
 
 fn Crew.set_job(edit self, name: Name, job: Job) {
   index = @members.find_where(member => member.name == name) else panic("a player has a berth")
@@ -60,6 +72,11 @@ fn leave(name: Name) { shared_state.change(Aboard, (crew, _) => crew.remove(name
 pub fn members() -> List<Member> { shared_state.read(Aboard, crew => crew.members) }
 
 pub fn hands() -> Hands { shared_state.read(Aboard, crew => crew.hands()) }
+
+// Notes that a second has passed, and returns how many have since the nautilus last had no crew.
+pub fn count_second() -> Int {
+  shared_state.change(Aboard, (crew, _) => crew.count_second())
+}
 
 pub fn set_job(name: Name, job: Job) {
   shared_state.change(Aboard, (crew, _) => crew.set_job(name, job))

@@ -183,7 +183,7 @@ test "someone who boards a nautilus that was left on the brink has time to save 
     _ = send("ann", "steer 800")
     wait(174.5s)  // Each second of the game runs a little late, so this is 174 of them.
     close("ann")
-    wait(1m)
+    wait(each(10ms, 1m))  // The first is so short that no second finds the nautilus empty.
 
     expect board("bo").contains("!! WARNING: chamber 1 bears only 750 m. That's 4 m below us.")
     expect listen("bo", 18) == ""

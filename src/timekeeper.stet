@@ -18,9 +18,9 @@ fn does_time_pass(animal: Nautilus, seconds_aboard: Int) -> Bool {
 // Runs until it's canceled or the server is told to stop. A second that's late or can't be saved
 // isn't made up later, since a burst of them would use up the time that a warning gives.
 pub fn run(tick: Duration) {
-  var was_failing = false, seconds_aboard = 0
+  var was_failing = false
   while tasks.sleep(tick) is :woke and not listener.is_stopping() {
-    seconds_aboard = if crew.members().is_empty() { 0 } else { seconds_aboard + 1 }
+    seconds_aboard = crew.count_second()
     if not does_time_pass(database.state().nautilus, seconds_aboard) { continue }
     hands = crew.hands()
     luck = Random.below(1 << 30)
