@@ -1,5 +1,7 @@
 // Who is aboard. This isn't saved, since a restart ends every connection.
+import semaphore
 import shared_state { SharedState, Visitor }
+import tasks
 import ./name { Name }
 
 pub const max_size = 8
@@ -80,4 +82,19 @@ pub fn count_second() -> Int {
 
 pub fn set_job(name: Name, job: Job) {
   shared_state.change(Aboard, (crew, _) => crew.set_job(name, job))
+}
+
+// ## Keeping jobs in step with the log
+//
+// Jobs aren't saved, so one changes only after its order has reached the disk. A second that was
+// worked in between would name builders whom the log had already sent hunting.
+
+pub shared port Turns = semaphore.Semaphore
+
+pub fn new_turns() -> semaphore.Semaphore { semaphore.Semaphore.new(1) }
+
+// Runs a second of the game, or an order that changes a job, while no other is under way.
+pub fn in_turn<R, E>(work: fn() -> R fails E | tasks.CancelReason) -> R
+    fails E | tasks.CancelReason {
+  semaphore.with_permit(Turns, work)
 }

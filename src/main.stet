@@ -42,7 +42,8 @@ fn main() {
 
   data: Path = options.data?.path() else "data"
   with saved_state.Store = database.open_in(data, saved_state.Options {}),
-      crew.Aboard = crew.new() {
+      crew.Aboard = crew.new(),
+      crew.Turns = crew.new_turns() {
     database.upkeep().run(() => serve(options))
   }
 }

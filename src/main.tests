@@ -289,6 +289,25 @@ test "the log's cutaway names a builder who has left, and not a hunter" {
   })
 }
 
+test "a builder who stops just before a chamber is begun isn't named, even on a slow disk" {
+  with_server(() => {
+    for player in ["ann", "bo"] { _ = board(player) }
+
+    _ = send("bo", "build snug thin")
+    _ = send("bo", "scrap")
+    _ = receive("ann")
+    set_disk_fault(:slow(700ms))
+    wait(200ms * each(0..5))  // So that a second of the game falls due at each stage of saving.
+    _ = write_bytes("bo", each("hunt\n", "quit\n"), 10ms)
+    _ = write_bytes("ann", "build snug thin\n", 10ms)
+    wait(5s)
+    set_disk_fault(:ok)
+
+    log = listen("ann", 15)
+    expect log.starts_with("bo ") and log.contains("100%  ann\n")
+  })
+}
+
 test "when two players begin a chamber at once, one is begun and paid for" {
   with_still_server(() => {
     players = ["ann", "bo"]

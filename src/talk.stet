@@ -147,6 +147,17 @@ fn run(player: Name, request: Command) -> Text? {
 
 // Returns the reason if the order wasn't carried out.
 fn give_order(player: Name, order: Order) -> Text? {
+  job = order.job() else return save_order(player, order)
+  crew.in_turn(() => {
+    reason = save_order(player, order)
+    if reason is none { crew.set_job(player, job) }
+    reason
+  }) catch _ {
+    fail listener.EndReason.aborted
+  }
+}
+
+fn save_order(player: Name, order: Order) -> Text? {
   database.change(rules.no_caller(), (state, _) => game.obey(edit state, player, order)) catch e {
     return match e {
       Refusal(reason) => reason.advice
@@ -154,7 +165,6 @@ fn give_order(player: Name, order: Order) -> Text? {
     }
   }
 
-  if order.job() is some(job) { crew.set_job(player, job) }
   none
 }
 

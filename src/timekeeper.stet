@@ -22,11 +22,7 @@ pub fn run(tick: Duration) {
   while tasks.sleep(tick) is :woke and not listener.is_stopping() {
     seconds_aboard = crew.count_second()
     if not does_time_pass(database.state().nautilus, seconds_aboard) { continue }
-    hands = crew.hands()
-    luck = Random.below(1 << 30)
-    tasks.isolated(
-      () => database.change(rules.no_caller(), (state, _) => game.tick(edit state, hands, luck))
-    ) catch failure {
+    tasks.isolated(() => crew.in_turn(pass_second)) catch failure {
       if not was_failing { Log.line("time has stopped: {failure}") }
       was_failing = true
       continue
@@ -34,4 +30,10 @@ pub fn run(tick: Duration) {
 
     was_failing = false
   }
+}
+
+fn pass_second() {
+  hands = crew.hands()
+  luck = Random.below(1 << 30)
+  database.change(rules.no_caller(), (state, _) => game.tick(edit state, hands, luck))
 }
