@@ -45,6 +45,8 @@ pub type Nautilus {
   claim every method except [tick, build] {
     @depth == old @depth and @fate == old @fate and @shell.chambers.size == old @shell.chambers.size
   }
+  // No order moves any liquid, or makes time pass.
+  claim every method except [tick] { shell.keeps_liquid(old @shell, @shell) and @age == old @age }
 
 pub Nautilus is store.Row
 
@@ -138,6 +140,18 @@ pub fn Nautilus.tick(edit self, hands: Hands) -> List<Event> {
   claim if old @course is :drift and old @shell.weight() >= 0 { @depth >= old @depth }
   claim if old @course is :drift and old @shell.weight() <= 0 { @depth <= old @depth }
 
+  // **Pumps.** They run once, at the rate of the depth that it has come to. All the chambers
+  // together gain or lose no more than six shares can let in.
+  claim if was_alive and @fate is not :crushed {
+    shell.has_pumped(old @shell, @shell, @depth)
+  } else {
+    @shell == old @shell
+  }
+
+  claim shell.liquid_moved(old @shell, @shell) <= 6 * old @shell.in_rate() by {
+    if was_alive and @fate is not :crushed { shell.pumping_is_limited(old @shell, @shell, @depth) }
+  }
+
   if @fate is not :alive { return [] }
   headroom_before = @headroom()
   @age += 1
@@ -169,6 +183,7 @@ pub fn Nautilus.tick(edit self, hands: Hands) -> List<Event> {
 fn Nautilus.build(edit self, builders: [Name]) -> Event? {
   claim @depth == old @depth and @fate == old @fate
   claim @shell.limit() == old @shell.limit() or @headroom() > danger_zone
+  claim (old @shell.chambers).is_prefix_of(@shell.chambers)
 
   // The chamber that's sealed is the one that was planned, and it names just those who worked on
   // it.

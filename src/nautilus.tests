@@ -1,4 +1,5 @@
 import ./building { Room, Thickness }
+import ./shell { Flow }
 
 const nobody = Hands { hunters: 0 }
 const one_builder = Hands { hunters: 0, builders: ["ann"] }
@@ -64,6 +65,26 @@ test "a nautilus that's too heavy for its jet sinks anyway" {
   _ = animal.assign_pump(PumpOrder { index: 6, flow: :inward, shares: none, level: 100 })
   animal.steer(:hold(0))
   expect animal.run(600).last() == :imploded
+}
+
+test "a second's pumping empties half as much at 600 m, but floods as much" {
+  (depth, emptied) = each((0, 7_590), (600 * meter, 3_792))
+  for (flow, level, change) in [(Flow.outward, 0, -emptied), (:inward, 100, 15_186)] {
+    var animal = Nautilus { ..hatch(1), depth }
+    _ = animal.assign_pump(PumpOrder { index: 6, flow, shares: 6, level })
+    _ = animal.run(1)
+    expect animal.shell.chambers[6].liquid == 30_900 + change
+  }
+}
+
+test "no order pumps, even while the pumps are set" {
+  var animal = hatch(1)
+  _ = animal.assign_pump(PumpOrder { index: 6, flow: :outward, shares: 3, level: 0 })
+  animal.steer(:hold(0))
+  _ = animal.begin_chamber(roomy_medium)
+  animal.scrap()
+  _ = animal.assign_pump(PumpOrder { index: 0, flow: :inward, shares: 3, level: 100 })
+  expect animal.shell.chambers.map(chamber => chamber.liquid) == [0, 0, 0, 0, 0, 0, 30_900]
 }
 
 // ## Food

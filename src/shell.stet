@@ -24,9 +24,7 @@ pub type Shell { pub readonly chambers: List<Chamber> } where chambers.size >= 1
   claim @chambers.sum(chamber => chamber.pump.shares) <= total_shares
   claim every method { keeps_sealed(old self, self) }
   // Only pumping changes what a chamber holds.
-  claim every method except [run_pumps] {
-    every index, chamber in old @chambers { @chambers[index].liquid == chamber.liquid }
-  }
+  claim every method except [run_pumps] { keeps_liquid(old self, self) }
 
 // Every chamber that was sealed is still there, with the same size, wall and builders.
 pub spec fn keeps_sealed(before: Shell, after: Shell) -> Bool {
@@ -34,6 +32,12 @@ pub spec fn keeps_sealed(before: Shell, after: Shell) -> Bool {
     after.chambers[index].shape == chamber.shape
       and after.chambers[index].builders == chamber.builders
   }
+}
+
+// Every chamber that was sealed holds what it did.
+pub spec fn keeps_liquid(before: Shell, after: Shell) -> Bool {
+  before.chambers.size <= after.chambers.size
+    and every index, chamber in before.chambers { after.chambers[index].liquid == chamber.liquid }
 }
 
 pub Shell is store.Row
@@ -170,7 +174,59 @@ pub fn Shell.in_rate(self) -> Size { (@volume() + 1_500_000) / 1_000 }
 
 // How much liquid one share can pump out each second.
 pub fn Shell.out_rate(self, depth: Depth) -> Size {
+  // At the surface it's half as fast as flooding, and at 600 m it's half of that. It never stops.
+  claim if depth == 0 { result == @in_rate() / 2 }
+  claim if depth == 600 * meter { result == @in_rate() / 4 }
+  claim 0 < result <= @in_rate() / 2
+
   @in_rate() / 2 * half_speed_depth / (half_speed_depth + depth)
+}
+
+pub proof fn deeper_never_empties_faster(shell: Shell, shallow: Depth, deep: Depth) {
+  require shallow <= deep
+  claim shell.out_rate(deep) <= shell.out_rate(shallow)
+}
+
+// Each chamber's liquid has gone toward its target by all that its shares can move in a second at
+// this depth, or else it has stopped at the target, and the shares are free.
+pub spec fn has_pumped(before: Shell, after: Shell, depth: Depth) -> Bool {
+  before.chambers.size <= after.chambers.size and every index, was in before.chambers {
+    spec now = after.chambers[index]
+    spec target = was.pump.target
+    now.liquid
+        == if target < was.liquid {
+          max(was.liquid - was.pump.shares * before.out_rate(depth), target)
+        } else {
+          min(was.liquid + was.pump.shares * before.in_rate(), target)
+        }
+      and if now.liquid == target { now.pump.shares == 0 } else { now.pump == was.pump }
+  }
+}
+
+// All the liquid that has entered or left the chambers that were sealed before.
+pub spec fn liquid_moved(before: Shell, after: Shell) -> Int {
+  range_list(0, min(before.chambers.size, after.chambers.size))
+    .sum(index => (after.chambers[index].liquid - before.chambers[index].liquid).abs())
+}
+
+// However the shares are spread, a second's pumping moves no more than six of them can let in.
+pub proof fn pumping_is_limited(before: Shell, after: Shell, depth: Depth) {
+  require has_pumped(before, after, depth)
+  claim liquid_moved(before, after) <= 6 * before.in_rate()
+
+  spec rate = before.in_rate()
+  spec indexes = range_list(0, before.chambers.size)
+  prove every index in 0..before.chambers.size {
+    (after.chambers[index].liquid - before.chambers[index].liquid).abs()
+      <= before.chambers[index].pump.shares * rate
+  }
+
+  prove liquid_moved(before, after)
+    <= indexes.sum(index => before.chambers[index].pump.shares * rate)
+  prove indexes.sum(index => before.chambers[index].pump.shares * rate)
+    == indexes.sum(index => before.chambers[index].pump.shares) * rate
+  prove indexes.sum(index => before.chambers[index].pump.shares)
+    == before.chambers.sum(chamber => chamber.pump.shares)
 }
 
 // Pumps for one second, and returns the indexes of the chambers that reached their targets.
@@ -184,6 +240,8 @@ pub fn Shell.run_pumps(edit self, depth: Depth) -> List<Int> {
       and before.liquid - liquid <= before.pump.shares * old @out_rate(depth)
       and liquid - before.liquid <= before.pump.shares * old @in_rate()
   }
+
+  claim has_pumped(old self, self, depth)
 
   out_rate = @out_rate(depth)
   in_rate = @in_rate()

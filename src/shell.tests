@@ -112,6 +112,13 @@ test seconds_to_empty {
   6, 60_000 => 66
 }
 
+test "a larger animal has a larger pump" {
+  var shell = hatchling()
+  expect shell.in_rate() == 2_531
+  shell.seal(Shape { radius: 2_000, wall: 1_000 }, [])
+  expect shell.in_rate() == 4_531
+}
+
 test "a pump stops at its level, and gives its shares back" {
   var shell = hatchling()
   _ = shell.assign_pump(PumpOrder { index: 6, flow: :inward, shares: none, level: 20 })
