@@ -28,7 +28,12 @@ pub fn drift(weight: Int, volume: Int) -> Int {
 }
 
 // A tilted animal aims badly. Returns the percentage of its effort that's of any use.
-pub fn efficiency(tilt: Int) -> Int { (110 - 2 * tilt.abs()).clamp(25, 100) }
+pub fn efficiency(tilt: Int) -> Int {
+  // Each degree past 5 takes 2%, down to a quarter.
+  claim result == max(100 - 2 * max(tilt.abs() - 5, 0), 25)
+
+  (110 - 2 * tilt.abs()).clamp(25, 100)
+}
 
 // The jet burns one food a second for each whole meter a second that it gives. Anything gentler is
 // just breathing, and is free.
@@ -37,6 +42,10 @@ pub fn fuel_for(thrust: Int) -> Int { thrust.abs() / meter }
 // The most that the jet can give.
 pub fn power(tilt: Int, food: Size) -> Size {
   claim 0 < result and fuel_for(result) <= food
+
+  // A level jet gives 4 m/s. Only tilt or hunger makes it give less.
+  claim result <= 4 * meter * efficiency(tilt) / 100
+  claim if food >= 4 { result == 4 * meter * efficiency(tilt) / 100 }
 
   min(max_thrust * efficiency(tilt) / 100, (food + 1) * meter - 1)
 }
@@ -54,5 +63,14 @@ pub fn thrust(course: Course, depth: Depth, drift: Int, power: Size) -> Int {
 
 // The depth after one second. Drag caps the speed, and the surface and the floor stop it.
 pub fn moved(depth: Depth, drift: Int, thrust: Int) -> Depth {
+  spec speed = drift + thrust
+
+  // It goes the way that weight and jet together push it, by all of that unless it meets a limit.
+  claim min(speed, 0) <= result - depth <= max(speed, 0)
+  claim (result - depth).abs() <= 5 * meter
+  claim result == depth + speed
+    or (result - depth).abs() == 5 * meter
+    or result == if speed < 0 { 0 } else { sea_floor }
+
   (depth + (drift + thrust).clamp(-max_speed, max_speed)).clamp(0, sea_floor)
 }

@@ -63,6 +63,20 @@ pub fn Nautilus.is_in_danger(self) -> Bool { @fate is :alive and @headroom() <= 
 pub fn Nautilus.drift(self) -> Int { motion.drift(@shell.weight(), @shell.volume()) }
 
 pub fn Nautilus.thrust(self) -> Int {
+  // The jet gives at most 4 m/s, less what the shell's tilt takes, and only what food can pay for.
+  claim result.abs() <= 4 * meter * motion.efficiency(@shell.tilt()) / 100
+  claim result.abs() / meter <= @food
+  claim if @course is :drift { result == 0 }
+
+  // Within its power, it does all that it can to reach the depth that was ordered.
+  claim if @course is :hold(target) {
+    spec power = motion.power(@shell.tilt(), @food)
+    every other in -power..=power {
+      (motion.moved(@depth, @drift(), result) - target).abs()
+        <= (motion.moved(@depth, @drift(), other) - target).abs()
+    }
+  }
+
   motion.thrust(@course, @depth, @drift(), motion.power(@shell.tilt(), @food))
 }
 
@@ -132,7 +146,20 @@ pub fn Nautilus.tick(edit self, hands: Hands) -> List<Event> {
   claim if @headroom() <= 60 * meter { @headroom() >= old @headroom() - 5 * meter }
   claim if was_alive { (@fate is :crushed) == (@headroom() < 0) }
 
-  // **Floating.** With the jet off, only its weight moves it.
+  // **Floating.** Only its weight and its jet move it, and the jet has no more power than its tilt
+  // leaves it.
+  claim if was_alive {
+    spec drift = motion.drift(old @shell.weight(), old @shell.volume())
+    @depth == motion.moved(old @depth, drift, old @thrust())
+      and (old @thrust()).abs() <= 4 * meter * motion.efficiency(old @shell.tilt()) / 100
+  } else {
+    self == old self and result.is_empty()
+  }
+
+  // No jet holds up a shell that's too heavy for it.
+  claim if old @drift() > 4 * meter { @depth >= old @depth }
+
+  // With the jet off, only its weight moves it.
   claim if was_alive and old @course is :drift {
     @depth == motion.moved(old @depth, motion.drift(old @shell.weight(), old @shell.volume()), 0)
   }

@@ -47,6 +47,23 @@ test "a crew that turns back is told when it's safe, and is warned again next ti
   expect animal.run(50) == [:warning]
 }
 
+// A hatchling with a full eighth chamber, which lifts its nose by 21 degrees.
+fn tilted() -> Nautilus {
+  var grown = shell.hatchling()
+  grown.seal(Shape { radius: 1_070, wall: 500 }, [])
+  Nautilus { ..hatch(1), shell: grown, depth: 400 * meter - 1 }
+}
+
+test "a tilted nautilus has less of its jet to set against its weight" {
+  var animal = tilted()
+  expect animal.shell.tilt() == 21 and animal.drift() == 588
+  animal.steer(:hold(0))
+  expect animal.thrust() == -272  // 68% of 4 m/s.
+  depth = animal.depth
+  _ = animal.run(1, nobody)
+  expect animal.depth == depth + 588 - 272 and animal.food == 198
+}
+
 // ## Pumping
 
 test "flooding a chamber sinks the nautilus, and emptying it brings it back up" {
@@ -104,6 +121,12 @@ test "hunters fill the stomach, and no further" {
   expect animal.food == 300
   _ = animal.run(1_000)
   expect animal.food == max_food
+}
+
+test "a tilted nautilus catches less, of what lives at the depth that it has come to" {
+  var animal = tilted()
+  _ = animal.run(1, Hands { hunters: 3 })
+  expect animal.food == 200 + 14  // 68% of 20, rounded up.
 }
 
 test "a feast takes a hunter within ten meters, and is eaten once" {
