@@ -40,6 +40,7 @@ pub data Site { shape: Shape, work_left: Size, builders: List<Name> = [] }
 // Adds one second of each builder's work.
 pub fn Site.work(edit self, builders: [Name]) {
   require @work_left > 0
+  claim @shape == old @shape and @work_left == max(old @work_left - builders.size, 0)
   claim every name: Name {
     @builders.has(name) == ((old @builders).has(name) or builders.has(name))
   }

@@ -50,11 +50,23 @@ fn Crew.count_second(edit self) -> Int {
 }
 
 fn Crew.set_job(edit self, name: Name, job: Job) {
+  // Only this player's job changes.
+  claim @members.size == old @members.size and every index, member in old @members {
+    @members[index] == if member.name == name { Member { name, job } } else { member }
+  }
+
   index = @members.find_where(member => member.name == name) else panic("a player has a berth")
   @members[index].job = job
 }
 
 fn Crew.hands(self) -> Hands {
+  // The builders are just those aboard whose job is to build, and everyone has one job.
+  claim every name: Name {
+    result.builders.has(name) == @members.has(Member { name, job: :build })
+  }
+
+  claim result.hunters + result.builders.size == @members.size
+
   Hands {
     hunters: @members.count(member => member.job is :hunt),
     builders: @members.filter(member => member.job is :build).map(member => member.name),

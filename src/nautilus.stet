@@ -47,6 +47,11 @@ pub type Nautilus {
   }
   // No order moves any liquid, or makes time pass.
   claim every method except [tick] { shell.keeps_liquid(old @shell, @shell) and @age == old @age }
+  // A site begins with no names and with work to do. No order changes it, except to scrap it.
+  claim every method except [tick, build] {
+    if old @site is none and @site is some(site) { site.builders.is_empty() and site.work_left > 0 }
+  }
+  claim every method except [tick, build, scrap] { old @site is none or @site == old @site }
 
 pub Nautilus is store.Row
 
@@ -127,11 +132,45 @@ pub fn Nautilus.check_site(self) {
 
 // The food and the work that went into the site are lost.
 pub fn Nautilus.scrap(edit self) {
+  claim if succeeds { @site is none } else { @site == old @site }
+
   @check_site()
   @site = none
 }
 
 // ## Time
+
+// A second's work has gone into the site, if there was one. It's still open, or else it's finished
+// and has been sealed full, as it was planned. Either way it names just those who have worked on
+// it.
+pub spec fn has_built(before: Nautilus, after: Nautilus, builders: [Name]) -> Bool {
+  count = before.shell.chambers.size
+  site = before.site else return after.site is none and after.shell.chambers.size == count
+  work_left = max(site.work_left - builders.size, 0)
+  if after.site is some(open) {
+    is_too_deep =
+      site.shape.bears() < after.shell.limit() and site.shape.bears() - after.depth <= 60 * meter
+    return after.shell.chambers.size == count
+      and (work_left > 0 or is_too_deep)
+      and open.work_left == work_left
+      and open.shape == site.shape
+      and names_workers(open.builders, site, builders)
+  }
+
+  sealed = after.shell.chambers.get(count) else return false
+  after.shell.chambers.size == count + 1
+    and work_left == 0
+    and sealed.liquid == sealed.shape.volume()
+    and sealed.shape == site.shape
+    and names_workers(sealed.builders, site, builders)
+}
+
+// These are the site's names, and this second's builders if it had work for them, and no others.
+pub spec fn names_workers(names: [Name], site: Site, builders: [Name]) -> Bool {
+  every name: Name {
+    names.has(name) == (site.builders.has(name) or (site.work_left > 0 and builders.has(name)))
+  }
+}
 
 // Lets one second pass.
 pub fn Nautilus.tick(edit self, hands: Hands) -> List<Event> {
@@ -179,6 +218,13 @@ pub fn Nautilus.tick(edit self, hands: Hands) -> List<Event> {
     if was_alive and @fate is not :crushed { shell.pumping_is_limited(old @shell, @shell, @depth) }
   }
 
+  // **Builders.** Every second carries the site's names on, up to the chamber that it becomes.
+  claim if was_alive and @fate is not :crushed {
+    has_built(old self, self, hands.builders)
+  } else {
+    @site == old @site
+  }
+
   if @fate is not :alive { return [] }
   headroom_before = @headroom()
   @age += 1
@@ -211,16 +257,7 @@ fn Nautilus.build(edit self, builders: [Name]) -> Event? {
   claim @depth == old @depth and @fate == old @fate
   claim @shell.limit() == old @shell.limit() or @headroom() > danger_zone
   claim (old @shell.chambers).is_prefix_of(@shell.chambers)
-
-  // The chamber that's sealed is the one that was planned, and it names just those who worked on
-  // it.
-  claim if @shell.chambers.size > old @shell.chambers.size {
-    spec sealed = @shell.chambers[@shell.chambers.size - 1]
-    old @site is some(site) and sealed.shape == site.shape and every name: Name {
-      sealed.builders.has(name)
-        == (site.builders.has(name) or (site.work_left > 0 and builders.has(name)))
-    }
-  }
+  claim has_built(old self, self, builders)
 
   var site = try @site
   had_work = site.work_left > 0

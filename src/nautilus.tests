@@ -168,6 +168,23 @@ test "a new chamber is sealed full, and sinks the shell and lifts its nose" {
   expect animal.drift() > 2 * meter and animal.shell.tilt() > 10
 }
 
+test "a chamber names all who worked on it, through idle seconds and other orders" {
+  var animal = hatch(1)
+  _ = animal.begin_chamber(roomy_medium)
+  _ = animal.run(3, Hands { hunters: 0, builders: ["cy"] })
+  animal.scrap()
+
+  _ = animal.begin_chamber(roomy_medium)
+  _ = animal.run(1, Hands { hunters: 0, builders: ["bo"] })
+  animal.steer(:hold(0))
+  _ = animal.assign_pump(PumpOrder { index: 6, flow: :outward, shares: 1, level: 0 })
+  _ = animal.smell_feast(5)
+  expect animal.begin_chamber(roomy_medium) fails :site_taken
+  _ = animal.run(100)
+  expect animal.run(24, one_builder) == [:sealed]
+  expect animal.shell.chambers[7].builders == ["bo", "ann"]
+}
+
 test "builders hunt only while they have nothing to build" {
   var animal = hatch(1)
   _ = animal.run(5, one_builder)
