@@ -9,7 +9,7 @@ import ./nautilus { Nautilus }
 import ./refusal { Refusal }
 import ./report
 import ./shell { PumpOrder }
-import ./state { State }
+import ./state { has_logged, State }
 
 const seconds_between_readings = 10
 const seconds_between_feasts = 90
@@ -73,13 +73,26 @@ fn describe_pumping(order: PumpOrder, shares: Shares, player: Name) -> Text {
 
 // Lets one second pass. `luck` is a random number.
 pub fn tick(edit state: State, hands: Hands, luck: Size) {
+  // A warning that's due is written in the log, by the same change that makes it due.
+  claim if nautilus.is_warning_due(old state.nautilus, state.nautilus) {
+    has_logged(old state, state, report.warning(state.nautilus))
+  }
+
   events = state.nautilus.tick(hands)
   animal = state.nautilus
 
   // The cutaway comes first, so that it can't push a warning off a player's screen.
   has_sealed = events.has(:sealed)
   if has_sealed or events.has(:grew_up) { state.write_log(cutaway.of(animal)) }
-  for event in events { state.write_log(report.event(animal, event)) }
+  spec first = state.log_end
+  spec at = events.find(:warning) else 0
+  spec is_due = events.has(:warning)
+  for done, event in events {
+    invariant state.log_end == first + done and state.nautilus == animal
+    invariant if is_due and at < done { state.entry(first + at) == report.warning(animal) }
+
+    state.write_log(report.event(animal, event))
+  }
 
   if animal.fate is not :alive { return }
   if animal.age % seconds_between_feasts == first_feast_age {
@@ -90,4 +103,7 @@ pub fn tick(edit state: State, hands: Hands, luck: Size) {
   if has_sealed or animal.age % seconds_between_readings == 0 {
     state.write_log(report.readings(animal))
   }
+
+  prove if is_due { state.entry(first + at) == report.warning(animal) }
+  prove if is_due { report.warning(state.nautilus) == report.warning(animal) }
 }

@@ -77,3 +77,17 @@ test "a player who builds and never pumps is warned, and then crushed" {
   expect log.count(entry => entry.starts_with("!! WARNING")) >= 6
   expect log[log.size - 1].contains("the shell implodes")
 }
+
+test "each warning is in the log by the end of its own second" {
+  var state = State(), warned = List<Int>()
+  type_in(edit state, "steer 900")
+  while state.nautilus.fate is :alive {
+    first = state.log_end
+    tick(edit state, Hands { hunters: 1 }, 0)
+    left = 750 - state.nautilus.depth / meter
+    warning = "!! WARNING: chamber 1 bears only 750 m. That's {left} m below us."
+    if state.log_from(first).has(warning) { warned.push(left) }
+  }
+
+  expect warned == [60, 48, 40, 28, 20, 8, 0]
+}

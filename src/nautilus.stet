@@ -172,6 +172,12 @@ pub spec fn names_workers(names: [Name], site: Site, builders: [Name]) -> Bool {
   }
 }
 
+// The nautilus has survived coming to one of the marks at 60 m, 50 m and so on above its limit.
+pub spec fn is_warning_due(before: Nautilus, after: Nautilus) -> Bool {
+  mark = after.headroom().ceil_div(10 * meter) * 10 * meter
+  after.fate is not :crushed and mark <= 60 * meter and mark < before.headroom()
+}
+
 // Lets one second pass.
 pub fn Nautilus.tick(edit self, hands: Hands) -> List<Event> {
   spec was_alive = old @fate is :alive
@@ -182,6 +188,8 @@ pub fn Nautilus.tick(edit self, hands: Hands) -> List<Event> {
     result.has(:warning)
   }
 
+  // It's repeated for each 10 m nearer, and there are no others.
+  claim result.has(:warning) == is_warning_due(old self, self)
   claim if @headroom() <= 60 * meter { @headroom() >= old @headroom() - 5 * meter }
   claim if was_alive { (@fate is :crushed) == (@headroom() < 0) }
 
@@ -224,6 +232,9 @@ pub fn Nautilus.tick(edit self, hands: Hands) -> List<Event> {
   } else {
     @site == old @site
   }
+
+  // There are too few events to push one another out of the log.
+  claim result.size <= 10
 
   if @fate is not :alive { return [] }
   headroom_before = @headroom()

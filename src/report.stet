@@ -173,12 +173,16 @@ fn plan_row(shell: Shell, plan: Plan) -> List<Text> {
 
 // Only a warning begins with "!!".
 pub fn warning(animal: Nautilus) -> Text {
+  claim result.starts_with("!! WARNING: ")
+
   "!! WARNING: chamber {animal.shell.weakest() + 1} bears only {meters(animal.shell.limit())}."
     + " That's {meters(animal.headroom())} below us."
 }
 
 // Describes an event of the second that has just passed.
 pub fn event(animal: Nautilus, event: Event) -> Text {
+  claim if event is :warning { result == warning(animal) }
+
   match event {
     :warning => warning(animal)
     :pump_finished(index) => "Chamber {index + 1} is now"

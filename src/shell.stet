@@ -242,11 +242,15 @@ pub fn Shell.run_pumps(edit self, depth: Depth) -> List<Int> {
   }
 
   claim has_pumped(old self, self, depth)
+  claim result.size <= 6
 
   out_rate = @out_rate(depth)
   in_rate = @in_rate()
   var finished = List<Int>()
   for index in 0..@chambers.size {
+    invariant finished.size <= (old @chambers)[..index].sum(chamber => chamber.pump.shares)
+    invariant every later in index..@chambers.size { @chambers[later] == (old @chambers)[later] }
+
     was_pumping = @chambers[index].pump.shares > 0
     @chambers[index] = @chambers[index].pumped(out_rate, in_rate)
     if was_pumping and @chambers[index].pump.shares == 0 { finished.push(index) }

@@ -49,7 +49,18 @@ pub fn State.hatch_next(edit self) fails Refusal {
 
 // ## The log
 
+pub spec fn State.entry(self, number: Int) -> Text? { @log.row(number)?.text }
+
+// This text is in one of the entries that were added, and is still there.
+pub spec fn has_logged(before: State, after: State, text: Str) -> Bool {
+  any number in before.log_end..after.log_end { after.entry(number) == text }
+}
+
 pub fn State.write_log(edit self, text: Str) {
+  claim @log_end == old @log_end + 1 and @entry(old @log_end) == text
+  claim every number in @log_end - 1_000..old @log_end { @entry(number) == old @entry(number) }
+  claim @nautilus == old @nautilus and identical(@past, old @past)
+
   @log.insert(@log_end, Entry { text })
   @log.remove(@log_end - max_log_size)
   @log_end += 1
