@@ -167,6 +167,23 @@ test "everyone is warned before the shell implodes, even someone who boards late
   })
 }
 
+test "players who all talk during a dive each get every warning, before the end" {
+  with_server(() => {
+    players = ["ann", "bo", "cy"]
+    for player in players { _ = board(player) }
+    _ = send("ann", "steer 800")
+    wait(155s)
+
+    // Each sends enough to be slowed down for the whole of the danger.
+    logs = tasks.map(players, player => send(player, "say dive\n".repeat(70)) + listen(player, 25))
+    for log in logs {
+      (before, after) = log.cut_text("the shell implodes")
+      expect after is not none
+      expect [60, 48, 40, 28, 20, 8, 0].all(left => before.contains("That's {left} m below us."))
+    }
+  })
+}
+
 test "a player who is partway through a line, however long, is still warned" {
   with_server(() => {
     _ = board("ann")

@@ -47,6 +47,10 @@ fn tilt(degrees: Int) -> Text {
 
 // The line that the log shows at regular times, followed by the warning if one stands.
 pub fn readings(animal: Nautilus) -> Text {
+  claim if animal.fate is :alive and animal.headroom() <= 60 * meter {
+    result.ends_with(warning(animal))
+  }
+
   rate = if animal.fate is :alive { animal.next_depth() - animal.depth } else { 0 }
   parts = [
     "depth {meters(animal.depth)} of {meters(animal.shell.limit())}, {movement(rate)}",

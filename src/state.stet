@@ -70,5 +70,9 @@ pub fn State.write_log(edit self, text: Str) {
 pub fn State.log_start(self) -> Int { @log_end - @log.size() }
 
 pub fn State.log_from(self, first: Int) -> List<Text> {
+  claim every number in first..@log_end {
+    if @entry(number) is some(text) { result.has(text) }
+  }
+
   @log.all().from(first).values().map(entry => entry.text)
 }
