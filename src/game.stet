@@ -9,13 +9,19 @@ import ./nautilus { Nautilus }
 import ./refusal { Refusal }
 import ./report
 import ./shell { PumpOrder }
-import ./state { has_logged, State }
+import ./state { is_at_most_a_second, logs_any_warning, State }
 
 const seconds_between_readings = 10
 const seconds_between_feasts = 90
 const first_feast_age = 30
 
 pub fn obey(edit state: State, player: Name, order: Order) fails Refusal {
+  // An order takes no time, so it moves neither the nautilus nor its liquid.
+  claim if order is not :hatch {
+    state.nautilus.age == old state.nautilus.age
+      and is_at_most_a_second(old state.nautilus, state.nautilus)
+  }
+
   match order {
     :say(words) => state.write_log("<{player}> {words}")
     :steer(course) => {
@@ -74,8 +80,13 @@ fn describe_pumping(order: PumpOrder, shares: Shares, player: Name) -> Text {
 // Lets one second pass. `luck` is a random number.
 pub fn tick(edit state: State, hands: Hands, luck: Size) {
   // A warning that's due is written in the log, by the same change that makes it due.
-  claim if nautilus.is_warning_due(old state.nautilus, state.nautilus) {
-    has_logged(old state, state, report.warning(state.nautilus))
+  claim logs_any_warning(old state, state)
+
+  // If the nautilus is alive, it lives through just one second.
+  claim is_at_most_a_second(old state.nautilus, state.nautilus)
+  claim if old state.nautilus.fate is :alive { state.nautilus.age == old state.nautilus.age + 1 }
+  claim if old state.nautilus.fate is :alive and state.nautilus.fate is not :crushed {
+    nautilus.has_built(old state.nautilus, state.nautilus, hands.builders)
   }
 
   events = state.nautilus.tick(hands)

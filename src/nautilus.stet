@@ -40,7 +40,9 @@ pub type Nautilus {
 }
   // A living nautilus is never deeper than any of its chambers can bear.
   claim @fate is not :alive or every chamber in @shell.chambers { @depth <= chamber.shape.bears() }
-  claim every method { shell.keeps_sealed(old @shell, @shell) }
+  claim every method {
+    @generation == old @generation and shell.keeps_sealed(old @shell, @shell)
+  }
   // No order moves the nautilus, ends its life or seals a chamber. Only time does.
   claim every method except [tick, build] {
     @depth == old @depth and @fate == old @fate and @shell.chambers.size == old @shell.chambers.size
@@ -60,7 +62,12 @@ pub fn hatch(generation: Int) -> Nautilus { Nautilus { generation, shell: shell.
 // ## Readings
 
 // How much deeper the nautilus can go before its weakest chamber gives way.
-pub fn Nautilus.headroom(self) -> Int { @shell.limit() - @depth }
+pub fn Nautilus.headroom(self) -> Int {
+  claim every chamber in @shell.chambers { @depth + result <= chamber.shape.bears() }
+  claim any chamber in @shell.chambers { @depth + result == chamber.shape.bears() }
+
+  @shell.limit() - @depth
+}
 
 pub fn Nautilus.is_in_danger(self) -> Bool { @fate is :alive and @headroom() <= danger_zone }
 

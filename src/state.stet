@@ -3,6 +3,8 @@ import server/saved_state
 import server/store
 import ./nautilus { Nautilus }
 import ./refusal { Refusal }
+import ./report
+import ./shell
 
 const max_log_size = 1_000
 
@@ -26,8 +28,24 @@ pub const database = saved_state.Database<State>.new()
 pub State is saved_state.Stored {
   // This runs after every change, and nothing is saved if a rule is broken.
   fn rules(before: State, after: State, edit tx: saved_state.Tx) {
-    tx.guard_rule("a sealed chamber never changes", keeps_chambers(before.nautilus, after.nautilus))
-    tx.guard_rule("a past shell never changes", after.past.all_old_rows(before.past, _ => false))
+    kept_chambers = tx.keeps_rule(
+      "a sealed chamber never changes",
+      keeps_chambers(before.nautilus, after.nautilus),
+    )
+    proved require kept_chambers
+    kept_past =
+      tx.keeps_rule("a past shell never changes", after.past.all_old_rows(before.past, _ => false))
+    proved require kept_past
+
+    // These are only proved, so they cost nothing as the server runs. They cover any change that's
+    // added later, which a claim on `game.obey` or `game.tick` wouldn't.
+    if tx.skips_proof { return }
+    if after.nautilus.generation == before.nautilus.generation {
+      proved require is_at_most_a_second(before.nautilus, after.nautilus)
+      proved require logs_any_warning(before, after)
+    } else {
+      proved require after.past.row(before.nautilus.generation) == before.nautilus
+    }
   }
 }
 
@@ -37,6 +55,32 @@ fn keeps_chambers(before: Nautilus, after: Nautilus) -> Bool {
   sealed = before.shell.chambers.map(chamber => (chamber.shape, chamber.builders))
   after.shell.chambers.first_items(sealed.size).map(chamber => (chamber.shape, chamber.builders))
     == sealed
+}
+
+// Either nothing has moved, or one second has passed, with its one move and its one turn of the
+// pumps.
+pub spec fn is_at_most_a_second(before: Nautilus, after: Nautilus) -> Bool {
+  if after.age == before.age {
+    return after.depth == before.depth
+      and after.fate == before.fate
+      and after.shell.chambers.size == before.shell.chambers.size
+      and shell.keeps_liquid(before.shell, after.shell)
+  }
+
+  after.age == before.age + 1
+    and after.depth == before.next_depth()
+    and if after.fate is :crushed {
+      after.shell == before.shell
+    } else {
+      shell.has_pumped(before.shell, after.shell, after.depth)
+    }
+}
+
+// A warning that has become due is in the log.
+pub spec fn logs_any_warning(before: State, after: State) -> Bool {
+  if nautilus.is_warning_due(before.nautilus, after.nautilus) {
+    has_logged(before, after, report.warning(after.nautilus))
+  }
 }
 
 pub fn State.new() -> State { State {} }
