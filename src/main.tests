@@ -2,6 +2,7 @@
 import tasks
 import server/scenarios {
   checkpoint, close, power_loss, start, send_sigterm, set_disk_fault, wait, write_bytes,
+  write_bytes_until,
 }
 
 with scenarios
@@ -74,6 +75,14 @@ test "a player who stays quiet gives up their berth" {
     expect receive("ann").ends_with("You've been quiet for too long. Goodbye.\n")
     _ = board("bo")
     expect send("bo", "who") == "Aboard: bo (hunter).\n"
+  })
+}
+
+test "the log's news doesn't keep a quiet player aboard" {
+  with_server(() => {
+    _ = board("ann")
+    for _ in 0..14 { expect not listen("ann", 60).contains("Goodbye") }
+    expect listen("ann", 70).ends_with("You've been quiet for too long. Goodbye.\n")
   })
 }
 
@@ -368,6 +377,40 @@ test "whatever fails, a chamber is paid for only if it's begun, and one in the l
       greeting.contains("food 111") and greeting.contains("chamber 8 needs 25 s more work")
     was_dropped = greeting.contains("food 200") and greeting.contains("nothing is being built")
     expect was_saved or (was_dropped and not reply.contains("ann begins chamber 8"))
+  })
+}
+
+// This too runs with a fault at each write and sync, but here they're those of the game's seconds.
+test "whatever fails, a chamber that an onlooker saw sealed is kept, with its builders" {
+  set_time_limit(120s)
+  with_server(() => {
+    for player in ["ann", "bo"] { _ = board(player) }
+    _ = send("ann", "build snug thin")
+    expect not listen("bo", 13).contains("is sealed")
+    seen = simulate(() => write_bytes("bo", "", 3s).bytes().utf8_lossy())
+    power_loss()
+    start([])
+
+    _ = board("cy")
+    log = send("cy", "log")
+    is_kept = log.contains("100%  ann\n")
+    expect is_kept == log.contains("Chamber 8 is sealed")
+    expect is_kept or not seen.contains("Chamber 8 is sealed")
+    expect is_kept or send("cy", "look").contains("chamber 8 needs")
+  })
+}
+
+test "a disk that stalls in danger doesn't use up the time that a warning gives" {
+  with_server(() => {
+    _ = board("ann")
+    _ = send("ann", "steer 800")
+    wait(155s)
+    set_disk_fault(:slow(1m))
+    wait(2m)
+    set_disk_fault(:ok)
+    _ = write_bytes_until("ann", "", 2m, reply => reply.bytes().contains("60 m below us"))
+    log = listen("ann", 12)
+    expect log.contains("20 m below us") and not log.contains("implodes")
   })
 }
 
