@@ -35,3 +35,10 @@ test "build takes a whole plan or none" {
   expect parse("build") == :order(:help_build)
   expect parse(each("build vast", "build thin vast", "build vast thin now")) fails Mistake { .. }
 }
+
+test "only hunting and building change a player's job" {
+  lines = ["hunt", "build", "build snug thin", "say hi", "steer 0", "pump 1", "scrap", "hatch"]
+  jobs =
+    lines.map(line => if parse(line) is :order(order) { order.job() } else { panic("an order") })
+  expect jobs == [:hunt, :build, :build, none, none, none, none, none]
+}

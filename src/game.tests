@@ -53,6 +53,7 @@ test "a careful player can raise an adult on any plan" {
   expect state.nautilus.fate is :grown_up
   expect state.nautilus.shell.chambers[7..].all(chamber => chamber.builders == ["ann"])
   expect state.log_from(0).last() is some(news) and news.contains("It's grown up")
+  expect state.log_from(state.log_end - 3).any(entry => entry.starts_with("Cutaway"))
 }
 
 // Lives at one depth, and builds whenever the shell floats.
@@ -78,15 +79,73 @@ test "a player who builds and never pumps is warned, and then crushed" {
   expect log[log.size - 1].contains("the shell implodes")
 }
 
+// ## The log
+
+// Lets one second pass, and returns the entries that it wrote.
+fn news_of_second(
+  edit state: State,
+  hands: Hands = Hands { hunters: 0 },
+  luck: Size = 0,
+) -> List<Text> {
+  first = state.log_end
+  tick(edit state, hands, luck)
+  state.log_from(first)
+}
+
+test "the readings come every 10 seconds, and a feast every 90" {
+  var state = State(), readings = List<Int>(), feasts = List<Int>()
+  for second in 1..=220 {
+    news = news_of_second(edit state, luck: 12)
+    if news.any(entry => entry.contains("] depth 50 m of 750 m")) { readings.push(second) }
+    if news.has("We smell a feast at 120 m, worth 240 food, for 60 s more.") { feasts.push(second) }
+  }
+
+  expect readings == List.filled_by(22, index => 10 * (index + 1))
+  expect feasts == [30, 120, 210]
+}
+
+test "a sealed chamber brings the cutaway, the news and the readings, in that order" {
+  var state = State(), news = List<Text>()
+  type_in(edit state, "build snug thin")
+  for _ in 0..15 {
+    news = news_of_second(edit state, Hands { hunters: 0, builders: ["ann"] })
+  }
+
+  expect news.size == 3 and news[0].starts_with("Cutaway of nautilus 1, with 8 chambers")
+  expect news[1].starts_with("Chamber 8 is sealed") and news[2].starts_with("[0:15] depth 50 m")
+}
+
+test "steering is warned of only if it's past the limit, and is obeyed either way" {
+  var state = State()
+  for line in ["steer 750", "steer off", "steer 751"] { type_in(edit state, line) }
+  expect state.log_from(0) == [
+    "ann steers for 750 m.",
+    "ann stops the jet.",
+    "ann steers for 751 m.\n!! WARNING: that's past the 750 m that the shell can bear.",
+  ]
+  expect state.nautilus.course == :hold(751 * meter)
+}
+
+test "once a voyage is over, only talking and hatching are left" {
+  var state = play(state => type_in(edit state, "steer 900"))
+  end = state.log_end
+  for line in ["hunt", "build", "build snug thin", "scrap", "steer 0", "pump 7", "flood 1"] {
+    type_in(edit state, line)
+  }
+
+  expect news_of_second(edit state) == [] and state.log_end == end
+  type_in(edit state, "say oops")
+  expect state.log_from(end) == ["<ann> oops"]
+}
+
 test "each warning is in the log by the end of its own second" {
   var state = State(), warned = List<Int>()
   type_in(edit state, "steer 900")
   while state.nautilus.fate is :alive {
-    first = state.log_end
-    tick(edit state, Hands { hunters: 1 }, 0)
+    news = news_of_second(edit state, Hands { hunters: 1 })
     left = 750 - state.nautilus.depth / meter
     warning = "!! WARNING: chamber 1 bears only 750 m. That's {left} m below us."
-    if state.log_from(first).has(warning) { warned.push(left) }
+    if news.has(warning) { warned.push(left) }
   }
 
   expect warned == [60, 48, 40, 28, 20, 8, 0]

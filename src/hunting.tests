@@ -16,3 +16,8 @@ test feast_depth {
   28_000, 28_000, 14 => 27_000
   28_000, 28_000, 15 => 13_000
 }
+
+test "each prey begins at its depth" {
+  depths = [0, 99, 100, 199, 200, 399, 400, 599, 600, 900]
+  expect depths.map(depth => prey_at(depth * meter).food) == [1, 1, 3, 3, 5, 5, 10, 10, 16, 16]
+}

@@ -218,6 +218,21 @@ test "someone who boards a nautilus that was left on the brink has time to save 
   })
 }
 
+test "time waits for 20 seconds aboard a nautilus in danger, and no longer" {
+  with_server(() => {
+    _ = board("ann")
+    _ = send("ann", "steer 800")
+    wait(174.5s)
+    close("ann")
+    wait(1m)
+
+    _ = board("bo")
+    wait(19.5s)
+    expect receive("bo") == ""
+    expect listen("bo", 1).contains("That's 0 m below us.")
+  })
+}
+
 test "no time passes while nobody is aboard" {
   with_server(() => {
     _ = board("ann")

@@ -200,6 +200,11 @@ pub fn Nautilus.tick(edit self, hands: Hands) -> List<Event> {
   claim if @headroom() <= 60 * meter { @headroom() >= old @headroom() - 5 * meter }
   claim if was_alive { (@fate is :crushed) == (@headroom() < 0) }
 
+  // **Winning.** It grows up as soon as it's full size and floats, and no sooner.
+  claim if was_alive and @fate is not :crushed {
+    (@fate is :grown_up) == (@is_full_size() and @shell.weight() <= 0)
+  }
+
   // **Floating.** Only its weight and its jet move it, and the jet has no more power than its tilt
   // leaves it.
   claim if was_alive {
@@ -293,6 +298,10 @@ fn Nautilus.build(edit self, builders: [Name]) -> Event? {
 // Puts a feast somewhere near, by any random number.
 pub fn Nautilus.smell_feast(edit self, luck: Size) -> Feast {
   require @fate is :alive
+
+  // It never lures the crew past the limit: the whole of its reach can be borne.
+  claim result.depth + 10 * meter <= @shell.limit()
+  claim (result.depth - @depth).abs() <= 150 * meter
 
   depth = hunting.feast_depth(@depth, @shell.limit(), luck)
   feast = Feast { depth, until_age: @age + hunting.feast_lasts }

@@ -142,6 +142,15 @@ test "a feast takes a hunter within ten meters, and is eaten once" {
   expect animal.run(100) == [:feasted(feast)] and animal.food == food + 240 + 100
 }
 
+test "builders with nothing to build add to the catch, and can seize a feast" {
+  var animal = Nautilus { ..hatch(1), depth: 400 * meter }
+  _ = animal.run(1, Hands { hunters: 1, builders: ["ann", "bo"] })
+  expect animal.food == 220
+
+  feast = animal.smell_feast(15)
+  expect feast.depth == 400 * meter and animal.run(1, one_builder) == [:feasted(feast)]
+}
+
 test "a feast is gone after a minute" {
   var animal = hatch(1)
   _ = animal.smell_feast(0)
