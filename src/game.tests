@@ -1,6 +1,10 @@
 // Whole voyages, played by typing commands as a crew would.
 import ./building { Plan, Room, Thickness }
 import ./chamber { meter }
+import ./command { Question }
+import ./motion { Course }
+import ./questions
+import ./shell { Flow, Percent }
 
 // Gives ann's order, and ignores a refusal as a player would.
 fn type_in(edit state: State, line: Str) {
@@ -53,6 +57,7 @@ test "a careful player can raise an adult on any plan" {
   expect state.nautilus.fate is :grown_up
   expect state.nautilus.shell.chambers[7..].all(chamber => chamber.builders == ["ann"])
   expect state.log_from(0).last() is some(news) and news.contains("It's grown up")
+  expect report.status(state.nautilus).starts_with("Nautilus 1 grew up")
   expect state.log_from(state.log_end - 3).any(entry => entry.starts_with("Cutaway"))
 }
 
@@ -149,4 +154,65 @@ test "each warning is in the log by the end of its own second" {
   }
 
   expect warned == [60, 48, 40, 28, 20, 8, 0]
+}
+
+// ## Any voyage
+
+type Sailor = ann | bo | cy
+type Seconds = Int where 1 <= it <= 60
+type Index = Int where 0 <= it <= 9
+
+type Step =
+  | begin(Plan)
+  | scrap
+  | steer(Course)
+  | pump(Index, Flow, Shares?, Percent)
+  | hatch
+  | work(Seconds, builders: List<Sailor>, luck: u16)
+
+type Steps = List<Step> where it.size <= 40
+
+// Who built what, worked out from the orders that were given and the seconds that were worked.
+data Ledger { work_left: Int = 0, names: List<Text> = [] }
+
+fn Ledger.work(edit self, builders: [Name]) {
+  if @work_left <= 0 { return }
+  @work_left -= builders.size
+  for name in builders { @names.push_unique(name) }
+}
+
+// A panic in a second would stop the game's time for good, since every later one would meet it too.
+test "on any voyage, time goes on, questions are answered, and the log names the builders" (
+  steps: Steps,
+) {
+  set_time_limit(120s)
+  var state = State(), ledger = Ledger {}
+  for step in steps {
+    order: Order = match step {
+      :begin(plan) => :begin_chamber(plan)
+      :scrap => :scrap
+      :steer(course) => :steer(course)
+      :pump(index, flow, shares, level) => :pump(PumpOrder { index, flow, shares, level })
+      :hatch => :hatch
+      :work(seconds, sailors, luck) => {
+        builders: List<Name> = Sailor.all.filter(it => sailors.has(it)).map(it => Name(it.name))
+        for _ in 0..seconds {
+          ledger.work(builders)
+          news = news_of_second(edit state, Hands { hunters: 1, builders }, luck)
+          if news.any(entry => entry.contains("is sealed, full")) {
+            expect ledger.work_left <= 0 and news[0].ends_with("100%  {ledger.names.join(", ")}")
+          }
+        }
+
+        continue
+      }
+    }
+
+    obey(edit state, "ann", order) catch _ { continue }
+    if step is :begin(plan) { ledger = Ledger { work_left: plan.labor() } }
+  }
+
+  for question in [Question.look, :cutaway, :log, :plans, :past, :past_shell(1)] {
+    expect not questions.answer(state, [], question).is_empty()
+  }
 }
