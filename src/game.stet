@@ -5,11 +5,11 @@ import ./command { Order }
 import ./crew { Hands }
 import ./cutaway
 import ./name { Name }
-import ./nautilus { Nautilus }
+import ./nautilus { Event, Nautilus }
 import ./refusal { Refusal }
 import ./report
 import ./shell { PumpOrder }
-import ./state { is_at_most_a_second, logs_any_warning, State }
+import ./state { has_logged, is_at_most_a_second, logs_any_warning, State }
 
 const seconds_between_readings = 10
 const seconds_between_feasts = 90
@@ -81,6 +81,9 @@ fn describe_pumping(order: PumpOrder, shares: Shares, player: Name) -> Text {
 pub fn tick(edit state: State, hands: Hands, luck: Size) {
   // A warning that's due is written in the log, by the same change that makes it due.
   claim logs_any_warning(old state, state)
+  claim if nautilus.is_warning_due(old state.nautilus, state.nautilus) {
+    has_logged(old state, state, report.warning(state.nautilus))
+  }
 
   // If the nautilus is alive, it lives through just one second.
   claim is_at_most_a_second(old state.nautilus, state.nautilus)
@@ -89,21 +92,22 @@ pub fn tick(edit state: State, hands: Hands, luck: Size) {
     nautilus.has_built(old state.nautilus, state.nautilus, hands.builders)
   }
 
+  // It keeps every sealed chamber and past shell.
+  claim identical(state.past, old state.past)
+  claim state.nautilus.generation == old state.nautilus.generation
+  claim shell.keeps_sealed(old state.nautilus.shell, state.nautilus.shell)
+
   events = state.nautilus.tick(hands)
   animal = state.nautilus
+  prove is_at_most_a_second(old state.nautilus, animal)
 
   // The cutaway comes first, so that it can't push a warning off a player's screen.
   has_sealed = events.has(:sealed)
   if has_sealed or events.has(:grew_up) { state.write_log(cutaway.of(animal)) }
-  spec first = state.log_end
   spec at = events.find(:warning) else 0
-  spec is_due = events.has(:warning)
-  for done, event in events {
-    invariant state.log_end == first + done and state.nautilus == animal
-    invariant if is_due and at < done { state.entry(first + at) == report.warning(animal) }
-
-    state.write_log(report.event(animal, event))
-  }
+  spec warning_entry = state.log_end + at
+  log_events(edit state, events)
+  prove if events.has(:warning) { state.entry(warning_entry) == report.warning(animal) }
 
   if animal.fate is not :alive { return }
   if animal.age % seconds_between_feasts == first_feast_age {
@@ -115,6 +119,31 @@ pub fn tick(edit state: State, hands: Hands, luck: Size) {
     state.write_log(report.readings(animal))
   }
 
-  prove if is_due { state.entry(first + at) == report.warning(animal) }
-  prove if is_due { report.warning(state.nautilus) == report.warning(animal) }
+  prove if events.has(:warning) { state.entry(warning_entry) == report.warning(animal) }
+  prove if events.has(:warning) { report.warning(state.nautilus) == report.warning(animal) }
+  prove if events.has(:warning) {
+    old state.log_end <= warning_entry < state.log_end
+      and state.entry(warning_entry) is some(text)
+      and text.starts_with("!! WARNING: ")
+  }
+}
+
+fn log_events(edit state: State, events: [Event]) {
+  proved require events.size <= 10
+  claim identical(state.nautilus, old state.nautilus) and identical(state.past, old state.past)
+  claim state.log_end == old state.log_end + events.size
+  claim if events.find(:warning) is some(at) {
+    state.entry(old state.log_end + at) == report.warning(state.nautilus)
+  }
+
+  for done, event in events {
+    invariant identical(state.nautilus, old state.nautilus)
+      and identical(state.past, old state.past)
+    invariant state.log_end == old state.log_end + done
+    invariant if events.find(:warning) is some(at) and at < done {
+      state.entry(old state.log_end + at) == report.warning(state.nautilus)
+    }
+
+    state.write_log(report.event(state.nautilus, event))
+  }
 }

@@ -299,6 +299,8 @@ fn Nautilus.build(edit self, builders: [Name]) -> Event? {
 pub fn Nautilus.smell_feast(edit self, luck: Size) -> Feast {
   require @fate is :alive
 
+  claim identical(self, Nautilus { ..old self, feast: result })
+
   // It never lures the crew past the limit: the whole of its reach can be borne.
   claim result.depth + 10 * meter <= @shell.limit()
   claim (result.depth - @depth).abs() <= 150 * meter

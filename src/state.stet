@@ -3,7 +3,6 @@ import server/saved_state
 import server/store
 import ./nautilus { Nautilus }
 import ./refusal { Refusal }
-import ./report
 import ./shell
 
 const max_log_size = 1_000
@@ -79,7 +78,9 @@ pub spec fn is_at_most_a_second(before: Nautilus, after: Nautilus) -> Bool {
 // A warning that has become due is in the log.
 pub spec fn logs_any_warning(before: State, after: State) -> Bool {
   if nautilus.is_warning_due(before.nautilus, after.nautilus) {
-    has_logged(before, after, report.warning(after.nautilus))
+    any number in before.log_end..after.log_end {
+      after.entry(number) is some(text) and text.starts_with("!! WARNING: ")
+    }
   }
 }
 
@@ -93,7 +94,9 @@ pub fn State.hatch_next(edit self) fails Refusal {
 
 // ## The log
 
-pub spec fn State.entry(self, number: Int) -> Text? { @log.row(number)?.text }
+pub spec fn State.entry(self, number: Int) -> Text? {
+  if @log.row(number) is some(entry) { entry.text } else { none }
+}
 
 // This text is in one of the entries that were added, and is still there.
 pub spec fn has_logged(before: State, after: State, text: Str) -> Bool {
@@ -103,7 +106,7 @@ pub spec fn has_logged(before: State, after: State, text: Str) -> Bool {
 pub fn State.write_log(edit self, text: Str) {
   claim @log_end == old @log_end + 1 and @entry(old @log_end) == text
   claim every number in @log_end - 1_000..old @log_end { @entry(number) == old @entry(number) }
-  claim @nautilus == old @nautilus and identical(@past, old @past)
+  claim identical(@nautilus, old @nautilus) and identical(@past, old @past)
 
   @log.insert(@log_end, Entry { text })
   @log.remove(@log_end - max_log_size)
