@@ -9,7 +9,7 @@ import ./nautilus { Event, Nautilus }
 import ./refusal { Refusal }
 import ./report
 import ./shell { PumpOrder }
-import ./state { has_logged, is_at_most_a_second, logs_any_warning, State }
+import ./state { has_logged, is_at_most_a_second, logs_any_warning, State, warning_is_logged }
 
 const seconds_between_readings = 10
 const seconds_between_feasts = 90
@@ -107,6 +107,7 @@ pub fn tick(edit state: State, hands: Hands, luck: Size) {
   spec at = events.find(:warning) else 0
   spec warning_entry = state.log_end + at
   log_events(edit state, events)
+  prove if events.has(:warning) { state.is_warning(warning_entry) }
   prove if events.has(:warning) { state.entry(warning_entry) == report.warning(animal) }
 
   if animal.fate is not :alive { return }
@@ -121,10 +122,8 @@ pub fn tick(edit state: State, hands: Hands, luck: Size) {
 
   prove if events.has(:warning) { state.entry(warning_entry) == report.warning(animal) }
   prove if events.has(:warning) { report.warning(state.nautilus) == report.warning(animal) }
-  prove if events.has(:warning) {
-    old state.log_end <= warning_entry < state.log_end
-      and state.entry(warning_entry) is some(text)
-      and text.starts_with("!! WARNING: ")
+  prove logs_any_warning(old state, state) by {
+    if events.has(:warning) { warning_is_logged(old state, state, warning_entry) }
   }
 }
 
@@ -134,6 +133,7 @@ fn log_events(edit state: State, events: [Event]) {
   claim state.log_end == old state.log_end + events.size
   claim if events.find(:warning) is some(at) {
     state.entry(old state.log_end + at) == report.warning(state.nautilus)
+      and state.is_warning(old state.log_end + at)
   }
 
   for done, event in events {
@@ -142,6 +142,7 @@ fn log_events(edit state: State, events: [Event]) {
     invariant state.log_end == old state.log_end + done
     invariant if events.find(:warning) is some(at) and at < done {
       state.entry(old state.log_end + at) == report.warning(state.nautilus)
+        and state.is_warning(old state.log_end + at)
     }
 
     state.write_log(report.event(state.nautilus, event))

@@ -223,8 +223,6 @@ pub proof fn pumping_is_limited(before: Shell, after: Shell, depth: Depth) {
 
   prove liquid_moved(before, after)
     <= indexes.sum(index => before.chambers[index].pump.shares * rate)
-  prove indexes.sum(index => before.chambers[index].pump.shares * rate)
-    == indexes.sum(index => before.chambers[index].pump.shares) * rate
   prove indexes.sum(index => before.chambers[index].pump.shares)
     == before.chambers.sum(chamber => chamber.pump.shares)
 }

@@ -78,10 +78,13 @@ pub spec fn is_at_most_a_second(before: Nautilus, after: Nautilus) -> Bool {
 // A warning that has become due is in the log.
 pub spec fn logs_any_warning(before: State, after: State) -> Bool {
   if nautilus.is_warning_due(before.nautilus, after.nautilus) {
-    any number in before.log_end..after.log_end {
-      after.entry(number) is some(text) and text.starts_with("!! WARNING: ")
-    }
+    any number in before.log_end..after.log_end { after.is_warning(number) }
   }
+}
+
+pub proof fn warning_is_logged(before: State, after: State, number: Int) {
+  require before.log_end <= number < after.log_end and after.is_warning(number)
+  claim logs_any_warning(before, after)
 }
 
 pub fn State.new() -> State { State {} }
@@ -96,6 +99,10 @@ pub fn State.hatch_next(edit self) fails Refusal {
 
 pub spec fn State.entry(self, number: Int) -> Text? {
   if @log.row(number) is some(entry) { entry.text } else { none }
+}
+
+pub spec fn State.is_warning(self, number: Int) -> Bool {
+  @entry(number) is some(text) and text.starts_with("!! WARNING: ")
 }
 
 // This text is in one of the entries that were added, and is still there.
