@@ -107,7 +107,6 @@ pub fn tick(edit state: State, hands: Hands, luck: Size) {
   spec at = events.find(:warning) else 0
   spec warning_entry = state.log_end + at
   log_events(edit state, events)
-  prove if events.has(:warning) { state.is_warning(warning_entry) }
   prove if events.has(:warning) { state.entry(warning_entry) == report.warning(animal) }
 
   if animal.fate is not :alive { return }
@@ -121,7 +120,6 @@ pub fn tick(edit state: State, hands: Hands, luck: Size) {
   }
 
   prove if events.has(:warning) { state.entry(warning_entry) == report.warning(animal) }
-  prove if events.has(:warning) { report.warning(state.nautilus) == report.warning(animal) }
   prove logs_any_warning(old state, state) by {
     if events.has(:warning) { warning_is_logged(old state, state, warning_entry) }
   }
@@ -137,9 +135,6 @@ fn log_events(edit state: State, events: [Event]) {
   }
 
   for done, event in events {
-    invariant identical(state.nautilus, old state.nautilus)
-      and identical(state.past, old state.past)
-    invariant state.log_end == old state.log_end + done
     invariant if events.find(:warning) is some(at) and at < done {
       state.entry(old state.log_end + at) == report.warning(state.nautilus)
         and state.is_warning(old state.log_end + at)

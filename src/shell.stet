@@ -223,8 +223,6 @@ pub proof fn pumping_is_limited(before: Shell, after: Shell, depth: Depth) {
 
   prove liquid_moved(before, after)
     <= indexes.sum(index => before.chambers[index].pump.shares * rate)
-  prove indexes.sum(index => before.chambers[index].pump.shares)
-    == before.chambers.sum(chamber => chamber.pump.shares)
 }
 
 // Pumps for one second, and returns the indexes of the chambers that reached their targets.
@@ -247,7 +245,6 @@ pub fn Shell.run_pumps(edit self, depth: Depth) -> List<Int> {
   var finished = List<Int>()
   for index in 0..@chambers.size {
     invariant finished.size <= (old @chambers)[..index].sum(chamber => chamber.pump.shares)
-    invariant every later in index..@chambers.size { @chambers[later] == (old @chambers)[later] }
 
     was_pumping = @chambers[index].pump.shares > 0
     @chambers[index] = @chambers[index].pumped(out_rate, in_rate)
