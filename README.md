@@ -61,20 +61,42 @@ in front (1 to 5 o'clock) drops it.
 
 ## What's proved
 - **Floating.** The weight counts every chamber's shell, liquid and gas, and sealing a chamber always
-  adds to it. With the jet off, a heavy nautilus never rises and a light one never sinks. The
-  leverage that tilts it is the sum of each weight times its place on the spiral. Turning that into
-  degrees is only tested, against trigonometry, and so are the sizes and weights of the chambers.
-- **Sealed chambers.** No order and no passing of time changes a sealed chamber's size, wall or
-  builders, or removes it. The store also checks this on every change, and that past shells stay as
-  they were.
-- **Warnings.** The second in which the nautilus comes within 60 m of its limit produces a warning.
-  From there the limit comes at most 5 m nearer each second, even if a chamber is sealed, and the
-  shell implodes exactly when it passes the limit. That the warning reaches each player is only tested.
-- **Pumps.** At most six shares are in use. A chamber is sealed full, only the pumps change what it
-  holds, and they move no more than its shares allow. That they finish the job is only tested.
-- **Builders.** A second's work adds just that second's builders to a chamber's names, and sealing
-  keeps them. Finding who is building, and printing the cutaway, are only tested.
+  adds to it. Each second the nautilus moves by the pull of that weight plus its jet, up to 5 m and
+  between the surface and the floor, and no order moves it. With the jet off, a heavy nautilus never
+  rises and a light one never sinks. The leverage that tilts it is the sum of each weight times its
+  place on the spiral. Turning that into degrees is only tested, against trigonometry, and so are
+  the sizes and weights of the chambers, and how fast a given weight pulls.
+- **The jet** gives at most 4 m/s, less 2% for each degree of tilt past 5, down to a quarter, and no
+  more than the food can pay for. Within that, it comes as near to the ordered depth as it can. That
+  the food is then burned is only tested.
+- **Sealed chambers.** Nothing that's saved changes a sealed chamber's size, wall or builders, or
+  removes it. A nautilus is replaced only once its voyage is over, and is then kept as a past shell,
+  which never changes. That chambers and past shells don't change is also checked on every save.
+- **Warnings.** The second in which the nautilus comes within 60 m of its limit writes a warning in
+  the log, and so does each 10 m nearer. From there the limit comes at most 5 m nearer each second,
+  even if a chamber is sealed, and the shell implodes exactly when it passes the limit. The news
+  that's gathered for a player has every kept entry that they lack. If they've fallen too far behind,
+  it has the readings instead, which end with any warning that stands. Sending that news, the
+  numbers in a warning, how long a second takes and a newcomer's 20 seconds are only tested.
+- **Pumps.** At most six shares are in use, a chamber is sealed full, and no order moves any liquid.
+  Each second a chamber is pumped toward its level by just what its shares can move, and they're
+  freed when it gets there. So all the chambers together move at most six shares' worth. Emptying
+  goes at the rate of the nautilus's depth: it's never faster deeper down, is half as fast at 600 m
+  as at the surface, and never stops. What one share moves at the surface, and that an order sets
+  the shares and level that it asks for, are only tested.
+- **Builders.** A chamber is begun with no names. Each second of work adds just that second's
+  builders, no order but `scrap` changes an unsealed chamber, and sealing keeps its names. A crew's
+  builders are just those whose job is to build. Changing a job when its order is saved, handing the
+  builders to each second, and printing the cutaway are only tested.
+- **Feasts** appear within 150 m, and at least 10 m short of the limit as it is then.
+- **Winning.** The nautilus grows up in just the second that it ends at full size and afloat.
 - **The crew** is at most eight, and no two aboard share a name.
 
-The rest is only tested. That includes the commands, hunting, players who act at the same time,
-that what's in the log survives a crash or a power failure, and that every plan can be won.
+Four of these are proved of every change that the server can save, including any that's added later:
+chambers and past shells are kept, and within a voyage the change moves the nautilus by at most one
+second, pumps for at most one second, and logs a warning that it makes due. The proofs take the
+store's word for how its tables behave. They don't rule out a panic, which saves nothing.
+
+The rest is only tested. That includes the commands, hunting, a new hatchling, players who act at
+the same time, that what's in the log survives a crash or a power failure, and that every plan can
+be won.
