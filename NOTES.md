@@ -25,7 +25,7 @@ SPEC.md is a short brief. These are the larger choices made where it's silent.
 - If a nautilus is in danger, time waits until it has had a crew for 20 seconds without a break. Time also stands still while the game can't be saved, and isn't made up later.
 - A chamber that's weaker than all the others isn't sealed until the nautilus is more than 60 m above what it bears.
 - One chamber is built at a time. Its food is paid when it's begun, and isn't returned if it's scrapped. It weighs nothing until it's sealed.
-- Players board as hunters. A job changes from the moment that the log says so. A builder stays one for later chambers, and hunts while there's nothing to build. Each hunter after the first adds half a catch.
+- Players board as hunters. A job changes from the moment that the log says so, unless the player is told that their order may not have been saved. A builder stays one for later chambers, and hunts while there's nothing to build. Each hunter after the first adds half a catch.
 - The stomach holds 2,000 food. Nobody starves: with no food the jet still gives just under 1 m/s.
 - The jet gives at most 4 m/s, and burns one food a second for each whole m/s. Nothing moves faster than 5 m/s.
 - Each degree of tilt past 5 takes 2% from the jet and the hunt, down to a quarter.

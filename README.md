@@ -89,7 +89,8 @@ in front (1 to 5 o'clock) drops it.
   builders are just those whose job is to build. Changing a job when its order is saved, handing the
   builders to each second, and printing the cutaway are only tested.
 - **Feasts** appear within 150 m, and at least 10 m short of the limit as it is then.
-- **Winning.** The nautilus grows up in just the second that it ends at full size and afloat.
+- **Winning.** A nautilus that hasn't imploded grows up as soon as it's full size and floats, and no
+  sooner. What counts as full size is only tested.
 - **The crew** is at most eight, and no two aboard share a name.
 
 Four of these are proved of every change that the server can save, including any that's added later:

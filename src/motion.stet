@@ -45,7 +45,7 @@ pub fn power(tilt: Int, food: Size) -> Size {
 
   // A level jet gives 4 m/s. Only tilt or hunger makes it give less.
   claim result <= 4 * meter * efficiency(tilt) / 100
-  claim if food >= 4 { result == 4 * meter * efficiency(tilt) / 100 }
+  claim result == 4 * meter * efficiency(tilt) / 100 or (result + 1) / meter > food
 
   min(max_thrust * efficiency(tilt) / 100, (food + 1) * meter - 1)
 }
