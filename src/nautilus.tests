@@ -115,6 +115,20 @@ test "the jet burns food, and without any it only creeps" {
   expect animal.food == 0 and animal.depth == 349 * meter
 }
 
+test "a nautilus that floats at the surface stays there for nothing" {
+  var animal = hatch(1)
+  _ = animal.begin_chamber(Plan { room: :snug, thickness: :thin })
+  _ = animal.run(15, one_builder)
+  _ = animal.assign_pump(PumpOrder { index: 7, flow: :outward, shares: none, level: 0 })
+  _ = animal.run(300)
+  expect animal.depth == 0 and animal.drift() < -meter
+
+  food = animal.food
+  animal.steer(:hold(0))
+  _ = animal.run(60, nobody)
+  expect animal.depth == 0 and animal.food == food
+}
+
 test "hunters fill the stomach, and no further" {
   var animal = Nautilus { ..hatch(1), depth: 400 * meter }
   _ = animal.run(10)
