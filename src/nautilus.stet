@@ -89,6 +89,11 @@ pub fn Nautilus.thrust(self) -> Int {
     }
   }
 
+  // It burns no food for nothing: any gentler push would leave it at another depth.
+  claim every other in 1 - result.abs()..result.abs() {
+    motion.moved(@depth, @drift(), other) != motion.moved(@depth, @drift(), result)
+  }
+
   motion.thrust(@course, @depth, @drift(), motion.power(@shell.tilt(), @food))
 }
 
