@@ -27,7 +27,7 @@ SPEC.md is a short brief. These are the larger choices made where it's silent.
 - One chamber is built at a time. Its food is paid when it's begun, and isn't returned if it's scrapped. It weighs nothing until it's sealed.
 - Players board as hunters. A job changes from the moment that the log says so, unless the player is told that their order may not have been saved. A builder stays one for later chambers, and hunts while there's nothing to build. Each hunter after the first adds half a catch.
 - The stomach holds 2,000 food. Nobody starves: with no food the jet still gives just under 1 m/s.
-- The jet gives at most 4 m/s, and burns one food a second for each whole m/s. Nothing moves faster than 5 m/s.
+- The jet gives at most 4 m/s, and burns one food a second for each whole m/s. It rests when it would make no difference, as when the surface holds a light nautilus. Nothing moves faster than 5 m/s.
 - Each degree of tilt past 5 takes 2% from the jet and the hunt, down to a quarter.
 - A chamber empties half as fast at 600 m as at the surface, and floods twice as fast as it empties at the surface. Shares are freed when it reaches its level.
 - Every 90 seconds a feast appears within 150 m, short of the limit. It lasts a minute, and takes a hunter within 10 m.

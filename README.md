@@ -67,8 +67,8 @@ in front (1 to 5 o'clock) drops it.
   place on the spiral. Turning that into degrees is only tested, against trigonometry, and so are
   the sizes and weights of the chambers, and how fast a given weight pulls.
 - **The jet** gives at most 4 m/s, less 2% for each degree of tilt past 5, down to a quarter, and no
-  more than the food can pay for. Within that, it comes as near to the ordered depth as it can. That
-  the food is then burned is only tested.
+  more than the food can pay for. Within that, it comes as near to the ordered depth as it can, by
+  the gentlest push that does so. That the food is then burned is only tested.
 - **Sealed chambers.** Nothing that's saved changes a sealed chamber's size, wall or builders, or
   removes it. A nautilus is replaced only once its voyage is over, and is then kept as a past shell,
   which never changes. That chambers and past shells don't change is also checked on every save.

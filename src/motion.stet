@@ -50,15 +50,16 @@ pub fn power(tilt: Int, food: Size) -> Size {
   min(max_thrust * efficiency(tilt) / 100, (food + 1) * meter - 1)
 }
 
-// The push that best follows the course, with a jet that can give at most `power`.
+// The gentlest push that best follows the course, with a jet that can give at most `power`.
 pub fn thrust(course: Course, depth: Depth, drift: Int, power: Size) -> Int {
   claim result.abs() <= power
   claim if course is :drift { result == 0 }
 
-  match course {
-    :drift => 0
-    :hold(target) => ((target - depth).clamp(-max_speed, max_speed) - drift).clamp(-power, power)
-  }
+  :hold(target) = course else return 0
+  push = ((target - depth).clamp(-max_speed, max_speed) - drift).clamp(-power, power)
+
+  // The surface, the floor or drag may leave it just where it would have been without the jet.
+  if moved(depth, drift, push) == moved(depth, drift, 0) { 0 } else { push }
 }
 
 // The depth after one second. Drag caps the speed, and the surface and the floor stop it.

@@ -20,6 +20,9 @@ test "the jet cancels the drift when it can, and stops on its target" {
 
 test "the jet adds nothing that drag would waste" {
   expect thrust(:hold(80_000), 1_000, 300, 400) == 200
+  expect thrust(:hold(80_000), 1_000, 800, 400) == 0
+  expect thrust(:hold(0), 1_000, 900, 400) == 0
+  expect thrust(:hold(0), 1_000, 899, 400) == -400
 }
 
 test moved {
