@@ -86,6 +86,27 @@ test "the log's news doesn't keep a quiet player aboard" {
   })
 }
 
+test "a player who pauses partway through a line has the same 15 minutes" {
+  with_server(() => {
+    _ = board("ann")
+    _ = write_bytes("ann", each("say hi", "x".repeat(500)), 200ms)
+    for _ in 0..14 { expect not listen("ann", 60).contains("Goodbye") }
+    expect listen("ann", 70).ends_with("You've been quiet for too long. Goodbye.\n")
+  })
+}
+
+test "a line may be typed as slowly as a player likes" {
+  with_still_server(() => {
+    _ = board("ann")
+    for piece in ["sa", "y h"] {
+      _ = write_bytes("ann", piece, 200ms)
+      wait(14m)
+    }
+
+    expect send("ann", "i") == "<ann> hi\n"
+  })
+}
+
 // ## Talking
 
 test "the crew hears what a player says" {
