@@ -28,7 +28,6 @@ const briefing = """
 
 pub const options: listener.Options = listener.Options {
   idle_timeout: 15m,
-  request_read_timeout: 2m,
   shutdown_timeout: 4s,
   files_per_connection: 0,
   memory_per_connection: 64 << 10,
