@@ -224,11 +224,16 @@ test "a player who is partway through a line, however long, is still warned" {
   })
 }
 
+// Ann boards, and dives to two seconds from the end.
+fn dive_to_the_brink() {
+  _ = board("ann")
+  _ = send("ann", "steer 800")
+  wait(174.5s)  // Each second of the game runs a little late, so this is 174 of them.
+}
+
 test "someone who boards a nautilus that was left on the brink has time to save it" {
   with_server(() => {
-    _ = board("ann")
-    _ = send("ann", "steer 800")
-    wait(174.5s)  // Each second of the game runs a little late, so this is 174 of them.
+    dive_to_the_brink()
     close("ann")
     wait(each(10ms, 1m))  // The first is so short that no second finds the nautilus empty.
 
@@ -241,9 +246,7 @@ test "someone who boards a nautilus that was left on the brink has time to save 
 
 test "time waits for 20 seconds aboard a nautilus in danger, and no longer" {
   with_server(() => {
-    _ = board("ann")
-    _ = send("ann", "steer 800")
-    wait(174.5s)
+    dive_to_the_brink()
     close("ann")
     wait(1m)
 
@@ -251,6 +254,63 @@ test "time waits for 20 seconds aboard a nautilus in danger, and no longer" {
     wait(19.5s)
     expect receive("bo") == ""
     expect listen("bo", 1).contains("That's 0 m below us.")
+  })
+}
+
+// Boards while the disk is slow, and returns the greeting. Later saves aren't slowed.
+fn board_in_stall(player: Str) -> Text {
+  _ = write_bytes(player, "{player}\n", 10ms)
+  set_disk_fault(:ok)
+  write_bytes_until(player, "", 5m, reply => reply.bytes().contains("Welcome")).bytes().utf8_lossy()
+}
+
+fn expect_time_to_save_it(player: Str) {
+  expect not listen(player, 17).contains("!!")
+  _ = send(player, "steer 600")
+  expect listen(player, 30).contains("We're out of danger.")
+}
+
+test "a slow disk doesn't use up a newcomer's time before they're warned" {
+  with_server(() => {
+    dive_to_the_brink()
+    close("ann")
+    wait(1m)
+    set_disk_fault(:slow(25s))
+    expect board_in_stall("bo").contains("That's 4 m below us.")
+    expect_time_to_save_it("bo")
+  })
+}
+
+test "a full disk doesn't use up a newcomer's time while their orders are refused" {
+  with_server(() => {
+    dive_to_the_brink()
+    close("ann")
+    wait(1m)
+    set_disk_fault(:full)
+    expect board("bo").contains("That's 4 m below us.")
+    expect send("bo", "steer 600").starts_with("The game can't be saved just now")
+    wait(30s)
+    set_disk_fault(:ok)
+    expect_time_to_save_it("bo")
+  })
+}
+
+test "a newcomer has time to act, even if the last player's leaving is still being saved" {
+  with_server(() => {
+    dive_to_the_brink()
+    set_disk_fault(:slow(300ms))
+    close("ann")
+    expect board_in_stall("bo").contains("That's 4 m below us.")
+    expect_time_to_save_it("bo")
+  })
+}
+
+test "a newcomer has time to act if those who've had the warning leave" {
+  with_server(() => {
+    dive_to_the_brink()
+    expect board("bo").contains("That's 4 m below us.")
+    close("ann")
+    expect_time_to_save_it("bo")
   })
 }
 
