@@ -1,7 +1,7 @@
 // These tests run the real main on a simulated network, disk and clock.
 import tasks
 import server/scenarios {
-  checkpoint, close, power_loss, start, send_sigterm, set_disk_fault, wait, write_bytes,
+  checkpoint, close, kill, power_loss, start, send_sigterm, set_disk_fault, wait, write_bytes,
   write_bytes_until,
 }
 
@@ -311,6 +311,63 @@ test "a newcomer has time to act if those who've had the warning leave" {
     expect board("bo").contains("That's 4 m below us.")
     close("ann")
     expect_time_to_save_it("bo")
+  })
+}
+
+type Regular = ann | bo
+type Pause = Int where 1 <= it <= 30
+type Happening = comes(Regular) | goes(Regular) | passes(Pause) | restart
+type History = List<Happening> where it.size <= 6
+type DiskTrouble = well | full(Pause) | stalls(Pause)
+
+fn close_all(edit players: Set<Regular>) {
+  for player in replace(edit players, Set()) { close(player.name) }
+}
+
+// The time on the game's clock.
+fn clock_seen_by(player: Str) -> Text {
+  (_, shown) = send(player, "look").cut_last('[')
+  (shown else "").cut(']').0
+}
+
+test "whatever came before, a player who's left alone in danger has time to act, and no more" (
+  history: History,
+  trouble: DiskTrouble,
+  do_others_go_first: Bool,
+) {
+  set_time_limit(120s)
+  with_server(() => {
+    _ = board("ann")
+    _ = send("ann", "steer 700")
+    wait(165s)
+    var others = Set.of([Regular.ann])
+    for happening in history {
+      match happening {
+        :comes(player) => if others.add(player) { _ = board(player.name) }
+        :goes(player) => if others.swap_remove(player) { close(player.name) }
+        :passes(seconds) => wait(1s * seconds)
+        :restart => {
+          kill()
+          close_all(edit others)
+          start([])
+        }
+      }
+    }
+
+    if trouble is :full(_) { set_disk_fault(:full) }
+    if trouble is :stalls(seconds) { set_disk_fault(:slow(1s * seconds)) }
+    if do_others_go_first { close_all(edit others) }
+    greeting = if trouble is :stalls(_) { board_in_stall("cy") } else { board("cy") }
+    expect greeting.contains("!! WARNING: ")
+    close_all(edit others)
+    if trouble is :full(seconds) { wait(1s * seconds) }
+    set_disk_fault(:ok)
+
+    warned_at = clock_seen_by("cy")
+    wait(17s)
+    expect clock_seen_by("cy") == warned_at
+    wait(5s)
+    expect clock_seen_by("cy") != warned_at
   })
 }
 
