@@ -2,7 +2,7 @@
 // Each function edits a draft of the State, which is discarded if the order is refused.
 import ./chamber { Shares }
 import ./command { Order }
-import ./crew { Hands }
+import ./crew { Boarding, Hands }
 import ./cutaway
 import ./name { Name }
 import ./nautilus { Event, Nautilus }
@@ -14,6 +14,21 @@ import ./state { has_logged, is_at_most_a_second, logs_any_warning, State, warni
 const seconds_between_readings = 10
 const seconds_between_feasts = 90
 const first_feast_age = 30
+
+// In danger, time waits until someone has been aboard for this long, to read the warning and act.
+const grace_seconds = 20
+
+// Makes these players the crew, and logs who has gone and who has come.
+pub fn muster(edit state: State, aboard: [Boarding]) {
+  claim identical(state.nautilus, old state.nautilus) and identical(state.past, old state.past)
+  claim state.log_end >= old state.log_end
+
+  gone = state.crew.members.filter(member => not aboard.has(member.boarding))
+  come = aboard.filter(boarding => state.crew.member(boarding) is none)
+  for member in gone { state.write_log("{member.boarding.name} leaves.") }
+  for boarding in come { state.write_log("{boarding.name} comes aboard.") }
+  state.crew = state.crew.mustered(aboard)
+}
 
 pub fn obey(edit state: State, player: Name, order: Order) fails Refusal {
   // An order takes no time, so it moves neither the nautilus nor its liquid.
@@ -57,6 +72,8 @@ pub fn obey(edit state: State, player: Name, order: Order) fails Refusal {
       state.write_log(report.readings(state.nautilus))
     }
   }
+
+  if order.job() is some(job) { state.crew.set_job(player, job) }
 }
 
 fn describe_course(animal: Nautilus, player: Name) -> Text {
@@ -77,8 +94,25 @@ fn describe_pumping(order: PumpOrder, shares: Shares, player: Name) -> Text {
     + " until it's {order.level}% full."
 }
 
-// Lets one second pass. `luck` is a random number.
-pub fn tick(edit state: State, hands: Hands, luck: Size) {
+// Counts a second aboard for each of the crew, and lets it pass in the sea unless that has to wait.
+// A second that's waited is saved like any other, so it counts only if an order could have been
+// too.
+pub fn pass_second(edit state: State, luck: Size) {
+  claim logs_any_warning(old state, state)
+  claim is_at_most_a_second(old state.nautilus, state.nautilus)
+  claim identical(state.past, old state.past)
+  claim state.nautilus.generation == old state.nautilus.generation
+  claim shell.keeps_sealed(old state.nautilus.shell, state.nautilus.shell)
+
+  state.crew.count_second()
+  wait = if state.nautilus.is_in_danger() { grace_seconds } else { 0 }
+  if state.crew.members.any(member => member.seconds_aboard > wait) {
+    tick(edit state, state.crew.hands(), luck)
+  }
+}
+
+// Lets one second pass in the sea. `luck` is a random number.
+fn tick(edit state: State, hands: Hands, luck: Size) {
   // A warning that's due is written in the log, by the same change that makes it due.
   claim logs_any_warning(old state, state)
   claim if nautilus.is_warning_due(old state.nautilus, state.nautilus) {

@@ -6,10 +6,17 @@ import ./motion { Course }
 import ./questions
 import ./shell { Flow, Percent }
 
+const ann = Boarding { name: "ann", ticket: 1 }
+
+fn obey_ann(edit state: State, order: Order) {
+  if state.crew.members.is_empty() { state.crew = state.crew.mustered([ann]) }
+  obey(edit state, "ann", order)
+}
+
 // Gives ann's order, and ignores a refusal as a player would.
 fn type_in(edit state: State, line: Str) {
   :order(order) = (command.parse(line) catch _ { panic("a command") }) else panic("an order")
-  obey(edit state, "ann", order) catch _ {}
+  obey_ann(edit state, order) catch _ {}
 }
 
 // Plays alone, with a turn every five seconds, until the voyage ends or two hours have passed.
@@ -156,6 +163,38 @@ test "each warning is in the log by the end of its own second" {
   expect warned == [60, 48, 40, 28, 20, 8, 0]
 }
 
+// ## The crew
+
+test "time needs a crew, and in danger it waits for their first 20 seconds" {
+  var state = State()
+  pass_second(edit state, 0)
+  expect state.nautilus.age == 0
+  muster(edit state, [ann])
+  pass_second(edit state, 0)
+  expect state.nautilus.age == 1
+
+  type_in(edit state, "steer 690")
+  for _ in 1..200 { pass_second(edit state, 0) }
+  muster(edit state, [Boarding { ..ann, ticket: 2 }])
+  for _ in 0..20 { pass_second(edit state, 0) }
+  expect state.nautilus.age == 200
+  pass_second(edit state, 0)
+  expect state.nautilus.age == 201
+}
+
+test "a player keeps their job as others come and go, but boards again as a hunter" {
+  var state = State()
+  muster(edit state, [ann])
+  type_in(edit state, "build snug thin")
+  muster(edit state, [ann, Boarding { name: "bo", ticket: 2 }])
+  expect state.crew.hands() == Hands { hunters: 1, builders: ["ann"] }
+
+  first = state.log_end
+  muster(edit state, [Boarding { ..ann, ticket: 3 }])
+  expect state.crew.hands() == Hands { hunters: 1 }
+  expect state.log_from(first) == ["ann leaves.", "bo leaves.", "ann comes aboard."]
+}
+
 // ## Any voyage
 
 type Sailor = ann | bo | cy
@@ -208,7 +247,7 @@ test "on any voyage, time goes on, questions are answered, and the log names the
       }
     }
 
-    obey(edit state, "ann", order) catch _ { continue }
+    obey_ann(edit state, order) catch _ { continue }
     if step is :begin(plan) { ledger = Ledger { work_left: plan.labor() } }
   }
 

@@ -7,10 +7,11 @@ import system
 import tasks
 import server/listener
 import server/saved_state
-import ./crew
+import ./berths
 import ./state { database }
 import ./talk
 import ./timekeeper
+import ./turns
 
 data Options is cli.Cli {
   listen: net.Address,  // where players connect
@@ -42,8 +43,8 @@ fn main() {
 
   data: Path = options.data?.path() else "data"
   with saved_state.Store = database.open_in(data, saved_state.Options {}),
-      crew.Aboard = crew.new(),
-      crew.Turns = crew.new_turns() {
+      berths.Aboard = berths.new(),
+      turns.Turns = turns.new() {
     database.upkeep().run(() => serve(options))
   }
 }

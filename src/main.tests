@@ -588,6 +588,47 @@ test "what can't be saved isn't announced" {
   })
 }
 
+test "those who came and went while nothing could be saved are logged once it can be" {
+  with_server(() => {
+    for player in ["ann", "bo"] { _ = board(player) }
+    _ = receive("ann")
+    set_disk_fault(:full)
+    close("bo")
+    _ = board("cy")
+    expect send("ann", "who") == "Aboard: ann (hunter), cy (hunter).\n"
+    set_disk_fault(:ok)
+    expect listen("ann", 2) == "bo leaves.\ncy comes aboard.\n"
+  })
+}
+
+test "a builder who was aboard at a crash does no more work" {
+  with_server(() => {
+    _ = board("ann")
+    _ = send("ann", "build snug thin")
+    kill()
+    close("ann")
+    start([])
+    _ = board("ann")
+    expect send("ann", "who") == "Aboard: ann (hunter).\n"
+    expect not listen("ann", 20).contains("is sealed")
+  })
+}
+
+test "whatever fails, a player's job is the one that the log last gave them" {
+  with_still_server(() => {
+    for player in ["ann", "bo"] { _ = board(player) }
+    _ = send("bo", "build snug thin")
+    _ = simulate(() => send("bo", "hunt"))
+
+    _ = board("cy")
+    log = send("cy", "log")
+    who = send("cy", "who")
+    is_aboard = not log.contains("bo leaves.")
+    expect who.contains("bo (hunter)") == (is_aboard and log.contains("bo goes hunting."))
+    expect who.contains("bo (builder)") == (is_aboard and not log.contains("bo goes hunting."))
+  })
+}
+
 test "a shutdown doesn't wait for an idle player" {
   with_still_server(() => {
     _ = board("ann")

@@ -131,7 +131,7 @@ fn growth(animal: Nautilus) -> Text {
 }
 
 pub fn roll_call(members: [Member]) -> Text {
-  "Aboard: {members.map(member => "{member.name} ({member.job.title})").join(", ")}."
+  "Aboard: {members.map(member => "{member.boarding.name} ({member.job.title})").join(", ")}."
 }
 
 // One line about a voyage that's over.

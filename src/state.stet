@@ -1,6 +1,7 @@
 // What's saved, and the rules that every change to it has to follow.
 import server/saved_state
 import server/store
+import ./crew { Crew }
 import ./nautilus { Nautilus }
 import ./refusal { Refusal }
 import ./shell
@@ -12,6 +13,7 @@ data Entry { text: Text }
 
 pub type State {
   pub nautilus: Nautilus = nautilus.hatch(1),
+  pub crew: Crew = Crew(),
   pub readonly past: store.Table<Int, Nautilus> = store.Table(),  // By generation.
 
   // The latest entries, numbered from 0. Every player's connection follows this table, so a piece

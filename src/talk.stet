@@ -4,15 +4,14 @@ import net
 import rate_limit
 import tasks
 import server/listener
-import server/rules
+import ./berths { Berth }
 import ./command { Command, Order }
-import ./crew
-import ./game
 import ./name { Name }
 import ./questions
 import ./refusal { Refusal }
 import ./report
 import ./state { database }
+import ./turns
 
 const max_line_size = 400
 
@@ -36,17 +35,17 @@ pub const options: listener.Options = listener.Options {
 pub fn handle_connection(edit connection: listener.Connection) {
   connection.send("CREW OF THE NAUTILUS SHELL\n")
   berth = ask_to_board(edit connection) else return
-  announce_if_possible("{berth.name} comes aboard.")
-  play(edit connection, berth.name) catch reason {
-    announce_if_possible("{berth.name} leaves.")
+  announce_crew()
+  play(edit connection, take berth) catch reason {
+    announce_crew()
     fail reason
   }
 
-  announce_if_possible("{berth.name} leaves.")
+  announce_crew()
 }
 
 // Returns none if the player is turned away.
-fn ask_to_board(edit connection: listener.Connection) -> crew.Berth? {
+fn ask_to_board(edit connection: listener.Connection) -> Berth? {
   loop {
     connection.send("What's your name?\n")
     connection.mark_idle()
@@ -57,14 +56,14 @@ fn ask_to_board(edit connection: listener.Connection) -> crew.Berth? {
       return none
     }
 
-    return crew.board(player) catch reason {
+    return berths.board(player) catch reason {
       match reason {
         :name_taken => {
           connection.send("Someone called {player} is aboard.\n")
           continue
         }
         :crew_full => {
-          connection.send("All {crew.max_size} berths are taken. Try again later.\n")
+          connection.send("All {berths.count} berths are taken. Try again later.\n")
           return none
         }
       }
@@ -72,16 +71,18 @@ fn ask_to_board(edit connection: listener.Connection) -> crew.Berth? {
   }
 }
 
-fn play(edit connection: listener.Connection, player: Name) {
+// The berth is given up as this ends.
+fn play(edit connection: listener.Connection, take berth: Berth) {
+  player = berth.name
   state = database.state()
-  var next_entry = state.log_end, turns = rate_limit.Bucket.full(pace, Clock.monotonic())
+  var next_entry = state.log_end, allowance = rate_limit.Bucket.full(pace, Clock.monotonic())
   var is_in_long_line = false
   connection.send("Welcome aboard, {player}.\n{briefing}\n")
   connection.send("{report.status(state.nautilus)}\n")
   loop {
     send_news(edit connection, edit next_entry)
     input = read_input_or_news(edit connection, next_entry) else continue
-    while turns.try_take(pace, Clock.monotonic()) is :wait(time) {
+    while allowance.try_take(pace, Clock.monotonic()) is :wait(time) {
       connection.flush()
       if tasks.sleep(time) is not :woke { return }
     }
@@ -139,40 +140,31 @@ fn read_input_or_news(edit connection: listener.Connection, next_entry: Int) -> 
 fn run(player: Name, request: Command) -> Text? {
   match request {
     :order(order) => give_order(player, order)
-    :ask(question) => questions.answer(database.state(), crew.members(), question)
+    :ask(question) => {
+      state = database.state()
+      questions.answer(state, state.crew.mustered(berths.held()).members, question)
+    }
     :quit => "Goodbye."
   }
 }
 
 // Returns the reason if the order wasn't carried out.
 fn give_order(player: Name, order: Order) -> Text? {
-  job = order.job() else return save_order(player, order)
-  crew.in_turn(() => {
-    reason = save_order(player, order)
-    if reason is none { crew.set_job(player, job) }
-    reason
-  }) catch _ {
-    fail listener.EndReason.aborted
-  }
-}
-
-fn save_order(player: Name, order: Order) -> Text? {
-  database.change(rules.no_caller(), (state, _) => game.obey(edit state, player, order)) catch e {
+  turns.save(:order(player, order)) catch e {
     return match e {
       Refusal(reason) => reason.advice
       error.Error(failure) => explain_unsaved(failure)
+      tasks.CancelReason(_) => fail listener.EndReason.aborted
     }
   }
 
   none
 }
 
-// Players can come and go even while nothing can be saved.
-fn announce_if_possible(news: Str) {
+// Logs who has come or gone. If that can't be saved now, the next change that's saved does it.
+fn announce_crew() {
   if listener.is_stopping() { return }
-  database.change(rules.no_caller(), (state, _) => state.write_log(news)) catch failure {
-    Log.line("can't save a notice: {failure}")
-  }
+  turns.save(:crew_only) catch failure { Log.line("can't save a notice: {failure}") }
 }
 
 fn explain_unsaved(failure: error.Error) -> Text {

@@ -1,0 +1,30 @@
+// Saves changes to the game. Each one first brings the saved crew up to date with who's connected.
+import semaphore
+import server/rules
+import ./berths
+import ./game
+import ./name { Name }
+import ./command { Order }
+import ./state { database }
+
+// The store may save overlapping changes in either order, and then an older list of who's connected
+// would replace a newer one. So they take turns.
+pub shared port Turns = semaphore.Semaphore
+
+pub fn new() -> semaphore.Semaphore { semaphore.Semaphore.new(1) }
+
+pub type Change = crew_only | order(Name, Order) | second(luck: Size)
+
+pub fn save(change: Change) {
+  semaphore.with_permit(Turns, () => {
+    aboard = berths.held()
+    database.change(rules.no_caller(), (state, _) => {
+      game.muster(edit state, aboard)
+      match change {
+        :crew_only => {}
+        :order(player, order) => game.obey(edit state, player, order)
+        :second(luck) => game.pass_second(edit state, luck)
+      }
+    })
+  })
+}
