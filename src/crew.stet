@@ -27,10 +27,32 @@ pub fn Crew.member(self, boarding: Boarding) -> Member? {
 
 // The crew of just these players. Those who were in it carry on as they were.
 pub fn Crew.mustered(self, aboard: [Boarding]) -> Crew {
+  claim result.members.size == aboard.size and every index, boarding in aboard {
+    spec member = result.members[index]
+    member.boarding == boarding
+      and if @members.any(other => other.boarding == boarding) {
+        @members.has(member)
+      } else {
+        member.job is :hunt and member.seconds_aboard == 0
+      }
+  }
+
   Crew { members: aboard.map(boarding => @member(boarding) else Member { boarding }) }
 }
 
+// Each of the crew has been aboard for one second more.
+pub spec fn has_counted_second(before: Crew, after: Crew) -> Bool {
+  after.members.size == before.members.size and every index, was in before.members {
+    spec now = after.members[index]
+    now.boarding == was.boarding
+      and now.job == was.job
+      and now.seconds_aboard == was.seconds_aboard + 1
+  }
+}
+
 pub fn Crew.count_second(edit self) {
+  claim has_counted_second(old self, self)
+
   for edit member in @members { member.seconds_aboard += 1 }
 }
 

@@ -9,7 +9,10 @@ import ./nautilus { Event, Nautilus }
 import ./refusal { Refusal }
 import ./report
 import ./shell { PumpOrder }
-import ./state { has_logged, is_at_most_a_second, logs_any_warning, State, warning_is_logged }
+import ./state {
+  has_logged, is_at_most_a_second, is_attended, is_ready_for, logs_any_warning, State,
+  warning_is_logged,
+}
 
 const seconds_between_readings = 10
 const seconds_between_feasts = 90
@@ -22,6 +25,7 @@ const grace_seconds = 20
 pub fn muster(edit state: State, aboard: [Boarding]) {
   claim identical(state.nautilus, old state.nautilus) and identical(state.past, old state.past)
   claim state.log_end >= old state.log_end
+  claim state.crew == (old state.crew).mustered(aboard)
 
   gone = state.crew.members.filter(member => not aboard.has(member.boarding))
   come = aboard.filter(boarding => state.crew.member(boarding) is none)
@@ -100,6 +104,14 @@ fn describe_pumping(order: PumpOrder, shares: Shares, player: Name) -> Text {
 pub fn pass_second(edit state: State, luck: Size) {
   claim logs_any_warning(old state, state)
   claim is_at_most_a_second(old state.nautilus, state.nautilus)
+  claim is_attended(old state.nautilus, state.nautilus, state.crew)
+
+  // It waits for nothing else.
+  claim if old state.nautilus.fate is :alive and is_ready_for(state.crew, old state.nautilus) {
+    state.nautilus.age == old state.nautilus.age + 1
+  }
+
+  claim crew.has_counted_second(old state.crew, state.crew)
   claim identical(state.past, old state.past)
   claim state.nautilus.generation == old state.nautilus.generation
   claim shell.keeps_sealed(old state.nautilus.shell, state.nautilus.shell)
@@ -127,7 +139,7 @@ fn tick(edit state: State, hands: Hands, luck: Size) {
   }
 
   // It keeps every sealed chamber and past shell.
-  claim identical(state.past, old state.past)
+  claim identical(state.past, old state.past) and identical(state.crew, old state.crew)
   claim state.nautilus.generation == old state.nautilus.generation
   claim shell.keeps_sealed(old state.nautilus.shell, state.nautilus.shell)
 
@@ -162,6 +174,7 @@ fn tick(edit state: State, hands: Hands, luck: Size) {
 fn log_events(edit state: State, events: [Event]) {
   proved require events.size <= 10
   claim identical(state.nautilus, old state.nautilus) and identical(state.past, old state.past)
+  claim identical(state.crew, old state.crew)
   claim state.log_end == old state.log_end + events.size
   claim if events.find(:warning) is some(at) {
     state.entry(old state.log_end + at) == report.warning(state.nautilus)

@@ -1,6 +1,7 @@
 // What's saved, and the rules that every change to it has to follow.
 import server/saved_state
 import server/store
+import ./chamber { meter }
 import ./crew { Crew }
 import ./nautilus { Nautilus }
 import ./refusal { Refusal }
@@ -44,6 +45,7 @@ pub State is saved_state.Stored {
     if after.nautilus.generation == before.nautilus.generation {
       proved require is_at_most_a_second(before.nautilus, after.nautilus)
       proved require logs_any_warning(before, after)
+      proved require is_attended(before.nautilus, after.nautilus, after.crew)
     } else {
       proved require after.past.row(before.nautilus.generation) == before.nautilus
     }
@@ -75,6 +77,18 @@ pub spec fn is_at_most_a_second(before: Nautilus, after: Nautilus) -> Bool {
     } else {
       shell.has_pumped(before.shell, after.shell, after.depth)
     }
+}
+
+// Someone is aboard, and in danger, someone has had 20 seconds to act.
+pub spec fn is_ready_for(aboard: Crew, animal: Nautilus) -> Bool {
+  any member in aboard.members {
+    member.seconds_aboard > if animal.headroom() <= 60 * meter { 20 } else { 0 }
+  }
+}
+
+// If a second has passed, the crew was ready for it.
+pub spec fn is_attended(before: Nautilus, after: Nautilus, aboard: Crew) -> Bool {
+  after.age == before.age or is_ready_for(aboard, before)
 }
 
 // A warning that has become due is in the log.
@@ -116,6 +130,7 @@ pub fn State.write_log(edit self, text: Str) {
   claim @log_end == old @log_end + 1 and @entry(old @log_end) == text
   claim every number in @log_end - 1_000..old @log_end { @entry(number) == old @entry(number) }
   claim identical(@nautilus, old @nautilus) and identical(@past, old @past)
+  claim identical(@crew, old @crew)
 
   @log.insert(@log_end, Entry { text })
   @log.remove(@log_end - max_log_size)
