@@ -6,7 +6,7 @@ import ./name { Name }
 pub const count = 8
 
 pub type Berths { held: List<Boarding> = [] }
-  claim @held.size <= count
+  claim @held.size <= 8
   // Nobody can take the name of someone who's aboard.
   claim every boarding in @held { @held.count(other => other.name == boarding.name) == 1 }
 

@@ -111,6 +111,11 @@ pub fn pass_second(edit state: State, luck: Size) {
     state.nautilus.age == old state.nautilus.age + 1
   }
 
+  // The second is worked by those whose job is to build, and it changes nobody's job.
+  claim if state.nautilus.age != old state.nautilus.age and state.nautilus.fate is not :crushed {
+    nautilus.has_built(old state.nautilus, state.nautilus, state.crew.hands().builders)
+  }
+
   claim crew.has_counted_second(old state.crew, state.crew)
   claim identical(state.past, old state.past)
   claim state.nautilus.generation == old state.nautilus.generation

@@ -48,6 +48,12 @@ pub State is saved_state.Stored {
       proved require is_attended(before.nautilus, after.nautilus, after.crew)
     } else {
       proved require after.past.row(before.nautilus.generation) == before.nautilus
+
+      // The next one starts with no work done, and far enough from its limit to get every warning.
+      proved require after.nautilus.site is none and after.nautilus.fate is :alive
+      proved require every chamber in after.nautilus.shell.chambers {
+        chamber.builders.is_empty() and chamber.shape.bears() - after.nautilus.depth > 60 * meter
+      }
     }
   }
 }
