@@ -57,7 +57,18 @@ pub type Nautilus {
 
 pub Nautilus is store.Row
 
-pub fn hatch(generation: Int) -> Nautilus { Nautilus { generation, shell: shell.hatchling() } }
+pub fn hatch(generation: Int) -> Nautilus {
+  claim is_fresh(result) and result.generation == generation
+
+  Nautilus { generation, shell: shell.hatchling() }
+}
+
+// Nobody has worked on it yet, and it's far enough from its limit to get every warning.
+pub spec fn is_fresh(animal: Nautilus) -> Bool {
+  animal.fate is :alive and animal.site is none and every chamber in animal.shell.chambers {
+    chamber.builders.is_empty() and chamber.shape.bears() - animal.depth > 60 * meter
+  }
+}
 
 // ## Readings
 

@@ -175,9 +175,15 @@ fn plan_row(shell: Shell, plan: Plan) -> List<Text> {
 
 // ## News
 
+// This is a warning, and it says how far below the limit is, without overstating it.
+pub spec fn is_warning_of(text: Str, animal: Nautilus) -> Bool {
+  text.starts_with("!! WARNING: ")
+    and text.ends_with(" That's {animal.headroom() / 100} m below us.")
+}
+
 // Only a warning begins with "!!".
 pub fn warning(animal: Nautilus) -> Text {
-  claim result.starts_with("!! WARNING: ")
+  claim is_warning_of(result, animal)
 
   "!! WARNING: chamber {animal.shell.weakest() + 1} bears only {meters(animal.shell.limit())}."
     + " That's {meters(animal.headroom())} below us."

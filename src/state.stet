@@ -5,6 +5,7 @@ import ./chamber { meter }
 import ./crew { Crew }
 import ./nautilus { Nautilus }
 import ./refusal { Refusal }
+import ./report
 import ./shell
 
 const max_log_size = 1_000
@@ -48,12 +49,7 @@ pub State is saved_state.Stored {
       proved require is_attended(before.nautilus, after.nautilus, after.crew)
     } else {
       proved require after.past.row(before.nautilus.generation) == before.nautilus
-
-      // The next one starts with no work done, and far enough from its limit to get every warning.
-      proved require after.nautilus.site is none and after.nautilus.fate is :alive
-      proved require every chamber in after.nautilus.shell.chambers {
-        chamber.builders.is_empty() and chamber.shape.bears() - after.nautilus.depth > 60 * meter
-      }
+      proved require nautilus.is_fresh(after.nautilus)
     }
   }
 }
@@ -124,7 +120,7 @@ pub spec fn State.entry(self, number: Int) -> Text? {
 }
 
 pub spec fn State.is_warning(self, number: Int) -> Bool {
-  @entry(number) is some(text) and text.starts_with("!! WARNING: ")
+  @entry(number) is some(text) and report.is_warning_of(text, @nautilus)
 }
 
 // This text is in one of the entries that were added, and is still there.
