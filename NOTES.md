@@ -6,6 +6,8 @@ SPEC.md is a short brief. These are the larger choices made where it's silent.
 - **Is there an end?** Yes: the nautilus wins by growing to adult size, and the crew can hatch its egg.
 - **Who may give orders?** Anyone aboard, and the latest order stands. There are no passwords, so anyone may take a name that isn't aboard.
 - **Does someone who joins a crew in danger get time to read the warning?** Not while someone who has had that time is still aboard, even one who's away from the keyboard. The alternative, a pause for each newcomer, would let anyone hold up the rest.
+- **Should a crew always be able to save the nautilus once it's warned?** Not as built. A hatchling that seals a roomy or vast chamber with a thick wall 61 m above its new limit implodes in about 20 seconds, even if the crew steers up and pumps at once. `plans` shows the pull beforehand. The alternative is to put off sealing a chamber that would sink the nautilus past its limit.
+- **Should the pace of lines outlast a connection?** It doesn't, so a script that keeps reconnecting can write thousands of entries a second, which buries warnings and pushes everything else out of the log. Anyone who can connect is trusted, since they could as well sink the nautilus. The alternative is a pace for each address, which players behind one router would share.
 - **Does the sea wait for the crew?** Yes. No time passes while nobody is aboard.
 
 ## Rules that must always hold
@@ -18,7 +20,7 @@ SPEC.md is a short brief. These are the larger choices made where it's silent.
 
 ## Other rules that a player would notice
 - A name is 2 to 12 letters, shown in lower case. A bad one closes the connection, but a mistyped command doesn't.
-- A player who sends nothing for 15 minutes gives up their berth. After a burst of 20 lines, a player is slowed to two a second. A line has at most 400 bytes, and no control characters. The log keeps coming while a player is partway through one.
+- A player who sends nothing for 15 minutes gives up their berth. After a burst of 20 lines, a connection is slowed to two a second. A line has at most 400 bytes, and no control characters. The log keeps coming while a player is partway through one.
 - Players can come and go while nothing can be saved, and the log says so once it can. Those who were aboard when the server stopped are logged as leaving when someone next boards.
 - The log shows the readings every 10 seconds, and the cutaway when a chamber is sealed or the nautilus grows up. It keeps 1,000 entries. A player who falls further behind is told so, and gets the readings.
 - The picture is a diagram: every shell has the same coil, and only the ten newest chambers are numbered. The table below it has them all.

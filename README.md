@@ -65,7 +65,7 @@ in front (1 to 5 o'clock) drops it.
   between the surface and the floor, and no order moves it. With the jet off, a heavy nautilus never
   rises and a light one never sinks. The leverage that tilts it is the sum of each weight times its
   place on the spiral. Turning that into degrees is only tested, against trigonometry, and so are
-  the sizes and weights of the chambers, and how fast a given weight pulls.
+  each chamber's size, weight and strength, and how fast a given weight pulls.
 - **The jet** gives at most 4 m/s, less 2% for each degree of tilt past 5, down to a quarter, and no
   more than the food can pay for. Within that, it comes as near to the ordered depth as it can, by
   the gentlest push that does so. That the food is then burned is only tested.
@@ -73,11 +73,16 @@ in front (1 to 5 o'clock) drops it.
   removes it. A nautilus is replaced only once its voyage is over, and is then kept as a past shell,
   which never changes. That chambers and past shells don't change is also checked on every save.
 - **Warnings.** The second in which the nautilus comes within 60 m of its limit writes a warning in
-  the log, and so does each 10 m nearer. From there the limit comes at most 5 m nearer each second,
-  even if a chamber is sealed, and the shell implodes exactly when it passes the limit. The news
-  that's gathered for a player has every kept entry that they lack. If they've fallen too far behind,
-  it has the readings instead, which end with any warning that stands. Sending that news, the
-  numbers in a warning, how long a second takes and a newcomer's 20 seconds are only tested.
+  the log that says how far below it is, and so does each 10 m nearer. From there the limit comes at
+  most 5 m nearer each second, even if a chamber is sealed, and the shell implodes exactly when it
+  passes the limit. The news that's gathered for a player has either every kept entry that they lack,
+  or the readings, which end with any warning that stands. Which of those they get, the order of the
+  news, sending it and how long a second takes are only tested. A warning doesn't promise that the
+  nautilus can still be saved.
+- **Time to act.** A second passes only if the saved game has someone aboard, and within 60 m of the
+  limit, someone who has been there for 20 saved seconds. A newcomer's count starts at nothing. That
+  the saved crew follows who's connected, and that a newcomer is greeted as their count starts, are
+  only tested.
 - **Pumps.** At most six shares are in use, a chamber is sealed full, and no order moves any liquid.
   Each second a chamber is pumped toward its level by just what its shares can move, and they're
   freed when it gets there. So all the chambers together move at most six shares' worth. Emptying
@@ -85,19 +90,20 @@ in front (1 to 5 o'clock) drops it.
   as at the surface, and never stops. What one share moves at the surface, and that an order sets
   the shares and level that it asks for, are only tested.
 - **Builders.** A chamber is begun with no names. Each second of work adds just that second's
-  builders, no order but `scrap` changes an unsealed chamber, and sealing keeps its names. A crew's
-  builders are just those whose job is to build. Changing a job when its order is saved, handing the
-  builders to each second, and printing the cutaway are only tested.
+  builders, no order but `scrap` changes an unsealed chamber, and sealing keeps its names. A second's
+  builders are just those of the saved crew whose job is to build. That an order sets its player's
+  job, and printing the cutaway, are only tested.
 - **Feasts** appear within 150 m, and at least 10 m short of the limit as it is then.
 - **Winning.** A nautilus that hasn't imploded grows up as soon as it's full size and floats, and no
   sooner. What counts as full size is only tested.
 - **The crew** is at most eight, and no two aboard share a name.
 
-Four of these are proved of every change that the server can save, including any that's added later:
-chambers and past shells are kept, and within a voyage the change moves the nautilus by at most one
-second, pumps for at most one second, and logs a warning that it makes due. The proofs take the
-store's word for how its tables behave. They don't rule out a panic, which saves nothing.
+Some of these are proved of every change that the server can save, including any that's added later.
+Chambers and past shells are kept. A new voyage starts with no builders named, over 60 m above its
+limit. Within a voyage, a change moves and pumps for at most one second, does so only with a crew
+that's had time to act, and logs a warning that it makes due. The proofs take the store's word for
+how its tables behave. They don't rule out a panic, which saves nothing.
 
-The rest is only tested. That includes the commands, hunting, a new hatchling, players who act at
+The rest is only tested. That includes the commands, hunting, a hatchling's shape, players who act at
 the same time, that what's in the log survives a crash or a power failure, and that every plan can
 be won.
