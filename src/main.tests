@@ -29,8 +29,13 @@ fn listen(player: Str, seconds: Int) -> Text {
   receive(player)
 }
 
-// Connects as this player, and returns the greeting.
-fn board(player: Str) -> Text { send(player, player) }
+// Connects as this player, and returns the greeting, which waits for any save that's under way.
+fn board(player: Str) -> Text { send_until_greeted(player, "{player}\n") }
+
+fn send_until_greeted(player: Str, bytes: Str) -> Text {
+  reply = write_bytes_until(player, bytes, 5m, reply => reply.bytes().contains("Welcome"))
+  reply.bytes().utf8_lossy()
+}
 
 // Like `send`, for players who act at once. Their changes queue for the disk, so a reply may pause
 // for longer than `send` waits. This reads for a whole second more.
@@ -261,7 +266,7 @@ test "time waits for 20 seconds aboard a nautilus in danger, and no longer" {
 fn board_in_stall(player: Str) -> Text {
   _ = write_bytes(player, "{player}\n", 10ms)
   set_disk_fault(:ok)
-  write_bytes_until(player, "", 5m, reply => reply.bytes().contains("Welcome")).bytes().utf8_lossy()
+  send_until_greeted(player, "")
 }
 
 fn expect_time_to_save_it(player: Str) {
@@ -530,6 +535,16 @@ test "whatever fails, a chamber is paid for only if it's begun, and one in the l
       greeting.contains("food 111") and greeting.contains("chamber 8 needs 25 s more work")
     was_dropped = greeting.contains("food 200") and greeting.contains("nothing is being built")
     expect was_saved or (was_dropped and not reply.contains("ann begins chamber 8"))
+  })
+}
+
+test "a player who boards during a slow save is greeted with what it saved" {
+  with_still_server(() => {
+    _ = board("ann")
+    set_disk_fault(:slow(700ms))
+    expect send("ann", "build roomy medium") == ""
+    set_disk_fault(:ok)
+    expect board("bo").contains("chamber 8 needs 25 s more work")
   })
 }
 
