@@ -27,8 +27,15 @@ pub const total_shares = 6
 
 pub type Shares = Int where 0 <= it <= total_shares
 
-// The effort that's given to a chamber until it holds `target`. With no shares, it's idle.
-pub data Pump { shares: Shares = 0, target: Liquid = 0 }
+// What the crew can ask of the whole shell, leaving the nautilus to find the amount.
+pub table Goal | work: Str {
+  balance      | "balancing"
+}
+
+// The effort that's given to a chamber until it holds `target`. With no shares, it's idle. A pump
+// with a goal ignores `target`, since its own is worked out afresh each second.
+pub data Pump { shares: Shares = 0, target: Liquid = 0, goal: Goal? = none }
+  where goal is none or shares > 0
 
 // The chambers that a nautilus hatches with have no builders.
 pub data Chamber { shape: Shape, liquid: Liquid, pump: Pump = Pump {}, builders: List<Name> = [] }
@@ -41,7 +48,7 @@ pub fn Chamber.weight(self) -> Int { @shape.shell_weight() + @liquid - @shape.vo
 pub fn Chamber.percent_full(self) -> Int { (100 * @liquid).ceil_div(@shape.volume()) }
 
 // The chamber after a second of pumping, in which each share can move this much liquid out or in.
-pub fn Chamber.pumped(self, out_rate: Size, in_rate: Size) -> Chamber {
-  liquid = @pump.target.clamp(@liquid - @pump.shares * out_rate, @liquid + @pump.shares * in_rate)
-  Chamber { ..self, liquid, pump: if liquid == @pump.target { Pump {} } else { @pump } }
+pub fn Chamber.pumped(self, target: Liquid, out_rate: Size, in_rate: Size) -> Chamber {
+  liquid = target.clamp(@liquid - @pump.shares * out_rate, @liquid + @pump.shares * in_rate)
+  Chamber { ..self, liquid, pump: if liquid == target { Pump {} } else { @pump } }
 }

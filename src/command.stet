@@ -1,15 +1,16 @@
 // Turns a player's line into a command.
 import ./building { Plan, Room, Thickness }
-import ./chamber { meter, Shares, total_shares }
+import ./chamber { Goal, meter, Shares, total_shares }
 import ./crew { Job }
 import ./motion { Course, Depth }
-import ./shell { Flow, Percent, PumpOrder }
+import ./shell { Flow, GoalOrder, Percent, PumpOrder }
 
 // An order changes the saved game, and the whole crew reads of it in the log.
 pub type Order =
   | say(Text)
   | steer(Course)
   | pump(PumpOrder)
+  | seek(GoalOrder)
   | hunt
   | begin_chamber(Plan)
   | help_build
@@ -21,7 +22,7 @@ pub fn Order.job(self) -> Job? {
   match self {
     :hunt => :hunt
     :begin_chamber(_) | :help_build => :build
-    :say(_) | :steer(_) | :pump(_) | :scrap | :hatch => none
+    :say(_) | :steer(_) | :pump(_) | :seek(_) | :scrap | :hatch => none
   }
 }
 
@@ -45,6 +46,7 @@ pub const help = """
   pump N               empty chamber N, with all the free shares of effort
   pump N 2 30%         use 2 shares, and stop at 30% full (0 shares stops now)
   flood N 2 30%        the same, but let liquid in, as ballast
+  balance N            empty or flood chamber N until we weigh what water does
   hatch                begin the next nautilus, once this voyage is over
   past, past N         earlier voyages, or the cutaway of one
   say TEXT             talk to the crew
@@ -70,6 +72,7 @@ pub fn parse(line: [u8]) -> Command fails Mistake {
     }
     ["pump", ..] => :order(:pump(parse_pumping(:outward, words[1..])))
     ["flood", ..] => :order(:pump(parse_pumping(:inward, words[1..])))
+    ["balance", ..] => :order(:seek(parse_seeking(:balance, words[1..])))
     ["hunt"] => :order(:hunt)
     ["build"] => :order(:help_build)
     ["build", room, wall] if parse_plan(room, wall) is some(plan) => :order(:begin_chamber(plan))
@@ -108,7 +111,7 @@ fn parse_pumping(flow: Flow, words: [Str]) -> PumpOrder fails Mistake {
 }
 
 fn try_parse_pumping(flow: Flow, words: [Str]) -> PumpOrder? {
-  index = try Size.of((try parse_number(try words.first())) - 1)
+  index = try parse_index(try words.first())
   usual = PumpOrder { index, flow, shares: none, level: if flow is :outward { 0 } else { 100 } }
   match words[1..] {
     [] => usual
@@ -122,6 +125,24 @@ fn try_parse_pumping(flow: Flow, words: [Str]) -> PumpOrder? {
     else => none
   }
 }
+
+fn parse_seeking(goal: Goal, words: [Str]) -> GoalOrder fails Mistake {
+  try_parse_seeking(goal, words) else fail Mistake {
+    advice: "Give a chamber, and if you like 0 to {total_shares} shares, but no percentage,"
+      + " as in {goal.name} 8 2.",
+  }
+}
+
+fn try_parse_seeking(goal: Goal, words: [Str]) -> GoalOrder? {
+  index = try parse_index(try words.first())
+  match words[1..] {
+    [] => GoalOrder { index, goal, shares: none }
+    [shares] => GoalOrder { index, goal, shares: try parse_shares(shares) }
+    else => none
+  }
+}
+
+fn parse_index(word: Str) -> Size? { Size.of((try parse_number(word)) - 1) }
 
 fn parse_shares(word: Str) -> Shares? { Shares.of(try parse_number(word)) }
 

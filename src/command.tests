@@ -30,6 +30,19 @@ test "a pump order's shares and level may each be left out" {
   ) fails Mistake { .. }
 }
 
+test "an order with a goal may have shares, but no percentage" {
+  goal = each(Goal.all)
+  usual = GoalOrder { index: 7, goal, shares: none }
+  expect parse("{goal.name} 8") == :order(:seek(usual))
+  expect parse("{goal.name} 8 2") == :order(:seek(GoalOrder { ..usual, shares: 2 }))
+  expect parse("{goal.name} 8 0") == :order(:seek(GoalOrder { ..usual, shares: 0 }))
+  expect parse("{goal.name} {each("", "0", "8 7", "7 30%", "8 2 30%", "8 2 2")}") fails Mistake {
+    ..,
+  }
+
+  expect parse("{goal.name} 8") is :order(order) and order.job() is none
+}
+
 test "build takes a whole plan or none" {
   expect parse("build vast thin") == :order(:begin_chamber(Plan { room: :vast, thickness: :thin }))
   expect parse("build") == :order(:help_build)

@@ -8,7 +8,7 @@ import ./name { Name }
 import ./nautilus { Event, Nautilus }
 import ./refusal { Refusal }
 import ./report
-import ./shell { PumpOrder }
+import ./shell { GoalOrder, PumpOrder }
 import ./state {
   has_logged, is_at_most_a_second, is_attended, is_ready_for, logs_any_warning, State,
   warning_is_logged,
@@ -51,6 +51,10 @@ pub fn obey(edit state: State, player: Name, order: Order) fails Refusal {
       shares = state.nautilus.assign_pump(pumping)
       state.write_log(describe_pumping(pumping, shares, player))
     }
+    :seek(seeking) => {
+      shares = state.nautilus.assign_goal(seeking)
+      state.write_log(describe_seeking(seeking, shares, player))
+    }
     :hunt => {
       state.nautilus.check_alive()
       state.write_log("{player} goes hunting.")
@@ -89,13 +93,20 @@ fn describe_course(animal: Nautilus, player: Name) -> Text {
 }
 
 fn describe_pumping(order: PumpOrder, shares: Shares, player: Name) -> Text {
-  if shares == 0 {
-    return "{player} stops the pump in chamber {order.index + 1}."
-  }
-
+  if shares == 0 { return describe_stopping(order.index, player) }
   work = if order.flow is :outward { "emptying" } else { "flooding" }
   "{player} sets {shares.with_noun("share", "shares")} to {work} chamber {order.index + 1},"
     + " until it's {order.level}% full."
+}
+
+fn describe_seeking(order: GoalOrder, shares: Shares, player: Name) -> Text {
+  if shares == 0 { return describe_stopping(order.index, player) }
+  "{player} sets {shares.with_noun("share", "shares")} to {order.goal.work}"
+    + " with chamber {order.index + 1}."
+}
+
+fn describe_stopping(index: Size, player: Name) -> Text {
+  "{player} stops the pump in chamber {index + 1}."
 }
 
 // Counts a second aboard for each of the crew, and lets it pass in the sea unless that has to wait.

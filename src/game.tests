@@ -1,6 +1,6 @@
 // Whole voyages, played by typing commands as a crew would.
 import ./building { Plan, Room, Thickness }
-import ./chamber { meter }
+import ./chamber { Goal, meter }
 import ./command { Question }
 import ./motion { Course }
 import ./questions
@@ -145,6 +145,10 @@ test "once a voyage is over, only talking and hatching are left" {
     type_in(edit state, line)
   }
 
+  for goal in Goal.all {
+    expect reply_to(edit state, "{goal.name} 7") == Refusal.life_is_over.advice
+  }
+
   expect news_of_second(edit state) == [] and state.log_end == end
   type_in(edit state, "say oops")
   expect state.log_from(end) == ["<ann> oops"]
@@ -161,6 +165,123 @@ test "each warning is in the log by the end of its own second" {
   }
 
   expect warned == [60, 48, 40, 28, 20, 8, 0]
+}
+
+// ## Balancing and leveling
+
+// What ann reads after she types an order. One that's refused has to leave the game as it was.
+fn reply_to(edit state: State, line: Str) -> Text {
+  :order(order) = (command.parse(line) catch _ { panic("a command") }) else panic("an order")
+  before = copy state
+  obey_ann(edit state, order) catch reason {
+    expect state.nautilus == before.nautilus and state.log_end == before.log_end
+    return reason.advice
+  }
+
+  state.log_from(before.log_end).join("\n")
+}
+
+// Lets time pass until an entry begins with "Chamber", and returns it.
+fn next_chamber_news(edit state: State) -> Text {
+  for _ in 0..1_000 {
+    news = news_of_second(edit state, state.crew.hands())
+    if news.first_where(entry => entry.starts_with("Chamber")) is some(entry) { return entry }
+  }
+
+  panic("no news of a chamber")
+}
+
+// Chamber 8 has just been sealed.
+fn sealed() -> State {
+  var state = State()
+  for line in ["steer 50", "build roomy medium"] { type_in(edit state, line) }
+  expect next_chamber_news(edit state).starts_with("Chamber 8 is sealed")
+  state
+}
+
+fn balanced() -> State {
+  var state = sealed()
+  type_in(edit state, "balance 8")
+  _ = next_chamber_news(edit state)
+  state
+}
+
+// Chamber 8 has been balanced, and then pumped dry.
+fn too_light() -> State {
+  var state = balanced()
+  type_in(edit state, "pump 8")
+  expect next_chamber_news(edit state) == "Chamber 8 is now 0% full, and its shares are free."
+  state
+}
+
+test "balance empties a new chamber until the nautilus weighs just what water does" {
+  var state = sealed()
+  expect reply_to(edit state, "balance 8") == "ann sets 6 shares to balancing with chamber 8."
+  expect report.status(state.nautilus)
+    .contains("0 of 6 shares free, 6 balancing with chamber 8 (100% full)")
+  expect next_chamber_news(edit state)
+    == "Chamber 8 stops at 15% full: balanced, tilt 5 deg nose up."
+  expect state.nautilus.shell.weight() == 0 and state.nautilus.shell.shares_in_use() == 0
+  expect reply_to(edit state, "balance 8") == Refusal.already_balanced.advice
+}
+
+test "balance floods a chamber if the nautilus is light" {
+  var state = too_light()
+  type_in(edit state, "balance 1")
+  expect next_chamber_news(edit state)
+    == "Chamber 1 stops at 60% full: balanced, tilt 1 deg nose down."
+}
+
+test "a balance that would move nothing is refused, and the chamber keeps its order" {
+  var state = State()
+  type_in(edit state, "flood 1 1")
+  expect reply_to(edit state, "balance 1") == Refusal.no_liquid_left.advice
+  expect reply_to(edit state, "balance 9") == Refusal.no_such_chamber.advice
+}
+
+test "a chamber has one order, and the latest stands" {
+  var state = sealed()
+  type_in(edit state, "pump 8")
+  expect reply_to(edit state, "balance 8 1") == "ann sets 1 share to balancing with chamber 8."
+  expect reply_to(edit state, "balance 7 6") == Refusal.pumps_busy.advice
+  stop = each("balance 8 0", "pump 8 0")
+  expect reply_to(edit state, stop) == "ann stops the pump in chamber 8."
+  expect state.nautilus.shell.shares_in_use() == 0
+
+  for line in ["balance 8", "pump 8 90%"] { type_in(edit state, line) }
+  expect next_chamber_news(edit state) == "Chamber 8 is now 90% full, and its shares are free."
+}
+
+test "balance allows for another pump" {
+  var state = sealed()
+  for line in ["pump 7 3", "balance 8 3"] { type_in(edit state, line) }
+  expect next_chamber_news(edit state) == "Chamber 7 is now 0% full, and its shares are free."
+  expect next_chamber_news(edit state)
+    == "Chamber 8 stops at 25% full: balanced, tilt 5 deg nose up."
+}
+
+test "balance turns round when a chamber is sealed, and ends when it can do no more" {
+  var state = State()
+  for line in ["steer 50", "pump 7"] { type_in(edit state, line) }
+  _ = next_chamber_news(edit state)
+  type_in(edit state, "build roomy medium")
+  for _ in 0..20 { _ = news_of_second(edit state, state.crew.hands()) }
+
+  type_in(edit state, "balance 7 1")
+  expect next_chamber_news(edit state).starts_with("Chamber 8 is sealed")
+  expect state.nautilus.shell.chambers[6].liquid == 5 * 2_531
+  expect next_chamber_news(edit state)
+    == "Chamber 7 stops at 0% full: pulls down at 5.2 m/s, tilt 19 deg nose up."
+}
+
+test "an order that ends as a chamber is sealed gives the pull and tilt after the seal" {
+  var state = State()
+  type_in(edit state, "build roomy medium")
+  for _ in 0..24 { _ = news_of_second(edit state, state.crew.hands()) }
+
+  type_in(edit state, "balance 7")
+  expect next_chamber_news(edit state)
+    == "Chamber 7 stops at 13% full: pulls down at 5.9 m/s, tilt 21 deg nose up."
 }
 
 // ## The crew

@@ -413,6 +413,23 @@ test "players who grab the pumps at once can't take more shares than there are" 
   })
 }
 
+test "an order to balance outlasts a restart" {
+  with_server(() => {
+    _ = board("ann")
+    for line in ["steer 50", "build roomy medium"] { _ = send("ann", line) }
+    expect listen("ann", 25).contains("Chamber 8 is sealed")
+    expect send("ann", "balance 8").contains("ann sets 6 shares to balancing with chamber 8.\n")
+    expect not listen("ann", 10).contains("stops at")
+    power_loss()
+    close("ann")
+    start([])
+
+    expect board("ann").contains("6 balancing with chamber 8")
+    expect listen("ann", 40)
+      .contains("Chamber 8 stops at 15% full: balanced, tilt 5 deg nose up.\n")
+  })
+}
+
 // ## Hunting
 
 test "a larger crew catches more" {

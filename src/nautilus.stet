@@ -7,7 +7,7 @@ import ./hunting { Feast, Food, max_food }
 import ./motion { Course, Depth }
 import ./name { Name }
 import ./refusal { Refusal }
-import ./shell { PumpOrder, Shell }
+import ./shell { Finished, GoalOrder, PumpOrder, Shell }
 
 // The crew is warned within this distance of the limit, and again after each step nearer.
 pub const danger_zone = 60 * meter
@@ -21,6 +21,7 @@ pub type Event =
   | out_of_danger
   | imploded
   | pump_finished(index: Int)
+  | goal_finished(index: Int)
   | too_deep_to_seal(Shape)
   | sealed
   | feasted(Feast)
@@ -135,6 +136,11 @@ pub fn Nautilus.steer(edit self, course: Course) {
 pub fn Nautilus.assign_pump(edit self, order: PumpOrder) -> Shares {
   @check_alive()
   @shell.assign_pump(order)
+}
+
+pub fn Nautilus.assign_goal(edit self, order: GoalOrder) -> Shares {
+  @check_alive()
+  @shell.assign_goal(order)
 }
 
 // The food is paid at once. Returns the shape that the chamber will have.
@@ -275,7 +281,7 @@ pub fn Nautilus.tick(edit self, hands: Hands) -> List<Event> {
     return [:imploded]
   }
 
-  var events = @shell.run_pumps(@depth).map(index => Event.pump_finished(index))
+  var events = @shell.run_pumps(@depth).map(order => pump_news(order))
   if danger_news(headroom_before, @headroom()) is some(event) { events.push(event) }
 
   // Builders hunt while they have nothing to build.
@@ -342,6 +348,10 @@ fn Nautilus.seek_feast(edit self, hunters: Int) -> Event? {
 
 // What doesn't fit in the stomach is lost.
 fn Nautilus.eat(edit self, food: Size) { @food = min(@food + food, max_food) }
+
+fn pump_news(order: Finished) -> Event {
+  if order.goal is none { :pump_finished(order.index) } else { :goal_finished(order.index) }
+}
 
 fn danger_news(headroom_before: Int, headroom: Int) -> Event? {
   if headroom > danger_zone {

@@ -270,3 +270,18 @@ test "a shell of any plan floats once it's dry" {
   var animal = Nautilus { ..hatch(1), shell: grown }
   expect animal.run(5) == [:grew_up] and animal.fate is :grown_up
 }
+
+test "a full-size shell grows up in the second in which it's balanced" {
+  var grown = full_size(roomy_medium).shell
+  newest = grown.chambers.size - 1
+  for index in 6..newest {
+    _ = grown.assign_pump(PumpOrder { index, flow: :outward, shares: none, level: 0 })
+    while grown.run_pumps(0).is_empty() {}
+  }
+
+  var animal = Nautilus { ..hatch(1), shell: grown, course: :hold(0) }, news = List<Event>()
+  _ = animal.assign_goal(GoalOrder { index: newest, goal: :balance, shares: none })
+  while news.is_empty() { news = animal.tick(one_hunter) }
+
+  expect news == [:goal_finished(newest), :grew_up] and animal.shell.weight() == 0
+}

@@ -1,7 +1,7 @@
 // Puts the nautilus's condition, and what happens to it, into words.
 import unicode
 import ./building { Plan, Room, Thickness }
-import ./chamber { meter, total_shares, Wall }
+import ./chamber { Chamber, meter, total_shares, Wall }
 import ./crew { Member }
 import ./hunting { Feast, Prey }
 import ./motion
@@ -111,11 +111,16 @@ fn pumps(shell: Shell) -> Text {
   var parts: List<Text> = ["{total_shares - shell.shares_in_use()} of {total_shares} shares free"]
   for index, chamber in shell.chambers {
     if chamber.pump.shares == 0 { continue }
-    work = if chamber.pump.target < chamber.liquid { "emptying" } else { "flooding" }
-    parts.push("{chamber.pump.shares} {work} chamber {index + 1} ({chamber.percent_full()}% full)")
+    work = "{chamber.pump.shares} {pump_work(chamber)}"
+    parts.push("{work} chamber {index + 1} ({chamber.percent_full()}% full)")
   }
 
   parts.join(", ")
+}
+
+fn pump_work(chamber: Chamber) -> Text {
+  if chamber.pump.goal is some(goal) { return "{goal.work} with" }
+  if chamber.pump.target < chamber.liquid { "emptying" } else { "flooding" }
 }
 
 fn growth(animal: Nautilus) -> Text {
@@ -197,6 +202,9 @@ pub fn event(animal: Nautilus, event: Event) -> Text {
     :warning => warning(animal)
     :pump_finished(index) => "Chamber {index + 1} is now"
       + " {animal.shell.chambers[index].percent_full()}% full, and its shares are free."
+    :goal_finished(index) => "Chamber {index + 1} stops at"
+      + " {animal.shell.chambers[index].percent_full()}% full:"
+      + " {pull(animal.shell)}, {tilt(animal.shell.tilt())}."
     :too_deep_to_seal(shape) => "The new chamber is built, but bears only {meters(shape.bears())}."
       + " It will be sealed once we're above {meters(nautilus.sealing_depth(shape))}."
     :sealed => "Chamber {animal.shell.chambers.size} is sealed, full of liquid."

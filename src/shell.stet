@@ -3,7 +3,7 @@
 // Positions are hours on a clock, with the animal facing 3 o'clock. The newest chamber is always at
 // 8 o'clock, just behind the body, so each new one moves all the others on by an hour.
 import server/store
-import ./chamber { Chamber, meter, Pump, Radius, Shape, Shares, total_shares }
+import ./chamber { Chamber, Goal, Liquid, meter, Pump, Radius, Shape, Shares, total_shares }
 import ./motion { Depth }
 import ./name { Name }
 import ./refusal { Refusal }
@@ -156,16 +156,23 @@ pub fn Shell.shares_in_use(self) -> Int { @chambers.sum(chamber => chamber.pump.
 // Returns the shares that the chamber now has.
 pub fn Shell.assign_pump(edit self, order: PumpOrder) -> Shares fails Refusal {
   chamber = @chambers.get(order.index) else fail Refusal.no_such_chamber
-  free = total_shares - @shares_in_use() + chamber.pump.shares
-  shares = order.shares else free
   target = chamber.shape.volume() * order.level / 100
   if order.shares != 0 {
     if order.flow is :outward and target >= chamber.liquid { fail Refusal.dry_enough }
     if order.flow is :inward and target <= chamber.liquid { fail Refusal.wet_enough }
-    if shares == 0 or shares > free { fail Refusal.pumps_busy }
   }
 
+  shares = @shares_for(chamber, order.shares)
   @chambers[order.index] = Chamber { ..chamber, pump: Pump { shares, target } }
+  shares
+}
+
+// The shares that a new order gets. Those of the order that it replaces are free for it.
+fn Shell.shares_for(self, chamber: Chamber, asked: Shares?) -> Shares fails Refusal {
+  if asked == 0 { return 0 }
+  free = total_shares - @shares_in_use() + chamber.pump.shares
+  shares = asked else free
+  if shares == 0 or shares > free { fail Refusal.pumps_busy }
   shares
 }
 
@@ -225,8 +232,11 @@ pub proof fn pumping_is_limited(before: Shell, after: Shell, depth: Depth) {
     <= indexes.sum(index => before.chambers[index].pump.shares * rate)
 }
 
-// Pumps for one second, and returns the indexes of the chambers that reached their targets.
-pub fn Shell.run_pumps(edit self, depth: Depth) -> List<Int> {
+// An order that has ended, and freed its shares.
+pub data Finished { index: Int, goal: Goal? = none }
+
+// Pumps for one second. Orders with a goal go last, so that they can allow for the others.
+pub fn Shell.run_pumps(edit self, depth: Depth) -> List<Finished> {
   claim @chambers.size == old @chambers.size
 
   // Liquid moves only toward its target, and no faster than the chamber's shares allow.
@@ -242,16 +252,63 @@ pub fn Shell.run_pumps(edit self, depth: Depth) -> List<Int> {
 
   out_rate = @out_rate(depth)
   in_rate = @in_rate()
-  var finished = List<Int>()
+  var finished = List<Finished>()
   for index in 0..@chambers.size {
     invariant finished.size <= (old @chambers)[..index].sum(chamber => chamber.pump.shares)
 
-    was_pumping = @chambers[index].pump.shares > 0
-    @chambers[index] = @chambers[index].pumped(out_rate, in_rate)
-    if was_pumping and @chambers[index].pump.shares == 0 { finished.push(index) }
+    pump = @chambers[index].pump
+    if pump.goal is not none { continue }
+    @chambers[index] = @chambers[index].pumped(pump.target, out_rate, in_rate)
+    if pump.shares > 0 and @chambers[index].pump.shares == 0 { finished.push(Finished { index }) }
+  }
+
+  for index in 0..@chambers.size {
+    goal = @chambers[index].pump.goal else continue
+    @chambers[index] = @chambers[index].pumped(@target_for(index, goal), out_rate, in_rate)
+    if @chambers[index].pump.shares == 0 { finished.push(Finished { index, goal }) }
   }
 
   finished
+}
+
+// ## Goals
+
+// An order to pump a chamber whichever way brings the shell to a goal. Its shares are as in a
+// PumpOrder.
+pub data GoalOrder { index: Size, goal: Goal, shares: Shares? }
+
+// Returns the shares that the chamber now has.
+pub fn Shell.assign_goal(edit self, order: GoalOrder) -> Shares fails Refusal {
+  chamber = @chambers.get(order.index) else fail Refusal.no_such_chamber
+  if order.shares != 0 and @target_for(order.index, order.goal) == chamber.liquid {
+    fail @why_nothing_moves(order.goal)
+  }
+
+  shares = @shares_for(chamber, order.shares)
+  pump = if shares == 0 { Pump {} } else { Pump { shares, goal: order.goal } }
+  @chambers[order.index] = Chamber { ..chamber, pump }
+  shares
+}
+
+// How much more liquid would bring the shell to the goal. It's negative if there's too much.
+fn Shell.shortfall(self, goal: Goal) -> Int {
+  match goal {
+    :balance => -@weight()
+  }
+}
+
+// What the chamber would hold once it had done all that it can for the goal, as the shell is now.
+fn Shell.target_for(self, index: Int, goal: Goal) -> Liquid {
+  chamber = @chambers[index]
+  (chamber.liquid + @shortfall(goal)).clamp(0, chamber.shape.volume())
+}
+
+fn Shell.why_nothing_moves(self, goal: Goal) -> Refusal {
+  match @shortfall(goal).sign() {
+    0 => :already_balanced
+    1 => :no_room_left
+    else => :no_liquid_left
+  }
 }
 
 // ## Strength

@@ -123,6 +123,6 @@ test "a pump stops at its level, and gives its shares back" {
   var shell = hatchling()
   _ = shell.assign_pump(PumpOrder { index: 6, flow: :inward, shares: none, level: 20 })
   expect shell.run_pumps(0) == []
-  expect shell.run_pumps(0) == [6]
+  expect shell.run_pumps(0) == [Finished { index: 6 }]
   expect shell.chambers[6].liquid == 50_000 and shell.shares_in_use() == 0
 }
