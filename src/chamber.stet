@@ -30,6 +30,7 @@ pub type Shares = Int where 0 <= it <= total_shares
 // What the crew can ask of the whole shell, leaving the nautilus to find the amount.
 pub table Goal | work: Str {
   balance      | "balancing"
+  level        | "leveling"
 }
 
 // The effort that's given to a chamber until it holds `target`. With no shares, it's idle. A pump

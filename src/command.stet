@@ -47,6 +47,8 @@ pub const help = """
   pump N 2 30%         use 2 shares, and stop at 30% full (0 shares stops now)
   flood N 2 30%        the same, but let liquid in, as ballast
   balance N            empty or flood chamber N until we weigh what water does
+  level N              empty or flood it until the weight is even fore and aft
+  balance N 2          use 2 shares (level N 2 does too, and 0 stops either)
   hatch                begin the next nautilus, once this voyage is over
   past, past N         earlier voyages, or the cutaway of one
   say TEXT             talk to the crew
@@ -73,6 +75,7 @@ pub fn parse(line: [u8]) -> Command fails Mistake {
     ["pump", ..] => :order(:pump(parse_pumping(:outward, words[1..])))
     ["flood", ..] => :order(:pump(parse_pumping(:inward, words[1..])))
     ["balance", ..] => :order(:seek(parse_seeking(:balance, words[1..])))
+    ["level", ..] => :order(:seek(parse_seeking(:level, words[1..])))
     ["hunt"] => :order(:hunt)
     ["build"] => :order(:help_build)
     ["build", room, wall] if parse_plan(room, wall) is some(plan) => :order(:begin_chamber(plan))

@@ -284,6 +284,80 @@ test "an order that ends as a chamber is sealed gives the pull and tilt after th
     == "Chamber 7 stops at 13% full: pulls down at 5.9 m/s, tilt 21 deg nose up."
 }
 
+test "level floods a chamber in front until it's full, if the nose is still up" {
+  var state = balanced()
+  expect reply_to(edit state, "level 1") == "ann sets 6 shares to leveling with chamber 1."
+  expect report.status(state.nautilus).contains("6 leveling with chamber 1 (0% full)")
+  expect next_chamber_news(edit state)
+    == "Chamber 1 stops at 100% full: pulls down at 1.6 m/s, tilt 1 deg nose up."
+  expect reply_to(edit state, "level 1") == Refusal.no_room_left.advice
+}
+
+test "level stops when the weight is even fore and aft" {
+  var state = too_light()
+  type_in(edit state, "level 2")
+  expect next_chamber_news(edit state)
+    == "Chamber 2 stops at 42% full: pulls up at 0.1 m/s, tilt 0 deg."
+  expect reply_to(edit state, "level 2") == Refusal.already_level.advice
+}
+
+test "a chamber at 12 o'clock can't level, but its pump can be stopped" {
+  var state = State()
+  type_in(edit state, "flood 3")
+  expect reply_to(edit state, "level 3") == Refusal.cannot_level.advice
+  expect reply_to(edit state, "level 3 0") == "ann stops the pump in chamber 3."
+}
+
+test "level ends once a seal has moved its chamber to 12 o'clock" {
+  var state = State()
+  for line in ["steer 50", "build roomy medium", "flood 1"] { type_in(edit state, line) }
+  for _ in 0..24 { _ = news_of_second(edit state, state.crew.hands()) }
+
+  expect reply_to(edit state, "level 4 1") == "ann sets 1 share to leveling with chamber 4."
+  expect next_chamber_news(edit state).starts_with("Chamber 8 is sealed")
+  expect news_of_second(edit state)[0].starts_with("Chamber 4 stops at 2% full")
+  expect state.nautilus.shell.chambers[3].liquid == 2_531
+}
+
+test "level needs shares that are free" {
+  var state = sealed()
+  for line in ["pump 7 3", "balance 8 3"] { type_in(edit state, line) }
+  expect reply_to(edit state, "level 1") == Refusal.pumps_busy.advice
+}
+
+// Chamber 8 has been balanced, and the nautilus taken to this depth. Its limit is 460 m.
+fn balanced_at(meters: Int) -> State {
+  var state = balanced()
+  type_in(edit state, "steer {meters}")
+  while state.nautilus.depth != meters * meter {
+    _ = news_of_second(edit state, state.crew.hands())
+  }
+
+  state
+}
+
+test "within 60 m of the limit, level may empty a chamber but not flood one" {
+  var state = balanced_at(each(400, 420))
+  expect reply_to(edit state, "level 1") == Refusal.too_deep_to_level.advice
+  expect reply_to(edit state, "level 8") == "ann sets 6 shares to leveling with chamber 8."
+  expect next_chamber_news(edit state).starts_with("Chamber 8 stops at 0% full")
+  expect reply_to(edit state, "balance 1") == "ann sets 6 shares to balancing with chamber 1."
+  expect next_chamber_news(edit state).starts_with("Chamber 1 stops at 60% full: balanced")
+}
+
+test "a level that's flooding ends in the second that comes within 60 m of the limit" {
+  var state = balanced_at(399)
+  type_in(edit state, "level 1 1")
+  _ = news_of_second(edit state)
+  liquid = state.nautilus.shell.chambers[0].liquid
+
+  type_in(edit state, "steer 400")
+  news = news_of_second(edit state)
+  expect news[0].starts_with("Chamber 1 stops at 4% full") and news[1].starts_with("!! WARNING")
+  expect state.nautilus.shell.chambers[0].liquid == liquid
+  expect state.nautilus.shell.shares_in_use() == 0
+}
+
 // ## The crew
 
 test "time needs a crew, and in danger it waits for their first 20 seconds" {

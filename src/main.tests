@@ -413,6 +413,18 @@ test "players who grab the pumps at once can't take more shares than there are" 
   })
 }
 
+test "players who pump, balance and level at once can't take more shares than there are" {
+  with_still_server(() => {
+    orders = [("ann", "flood 2 3"), ("bo", "balance 7 3"), ("cy", "level 1 3")]
+    for (player, _) in orders { _ = board(player) }
+
+    replies =
+      simulate(only: [], () => tasks.map(orders, ((player, line)) => send_in_crowd(player, line)))
+    expect replies.count(reply => reply.contains("Too few shares are free.")) == 1
+    expect send("ann", "look").contains("0 of 6 shares free")
+  })
+}
+
 test "an order to balance outlasts a restart" {
   with_server(() => {
     _ = board("ann")

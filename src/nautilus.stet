@@ -7,10 +7,9 @@ import ./hunting { Feast, Food, max_food }
 import ./motion { Course, Depth }
 import ./name { Name }
 import ./refusal { Refusal }
-import ./shell { Finished, GoalOrder, PumpOrder, Shell }
+import ./shell { danger_zone, Finished, GoalOrder, PumpOrder, Shell }
 
-// The crew is warned within this distance of the limit, and again after each step nearer.
-pub const danger_zone = 60 * meter
+// The crew is warned on coming into the danger zone, and again after each step nearer.
 const warning_step = 10 * meter
 
 pub type Fate = alive | crushed | grown_up
@@ -140,7 +139,7 @@ pub fn Nautilus.assign_pump(edit self, order: PumpOrder) -> Shares {
 
 pub fn Nautilus.assign_goal(edit self, order: GoalOrder) -> Shares {
   @check_alive()
-  @shell.assign_goal(order)
+  @shell.assign_goal(order, @depth)
 }
 
 // The food is paid at once. Returns the shape that the chamber will have.

@@ -101,6 +101,11 @@ table forward_at(hour: Int) -> Int {
   else    => 0
 }
 
+// What a unit of weight in this chamber adds to the leverage, fore and aft.
+fn Shell.arm(self, index: Int) -> Int {
+  @chambers[index].shape.radius * forward_at(@hour_of(index))
+}
+
 fn up_at(hour: Int) -> Int { forward_at((hour + 3) % 12) }
 
 // The sum of each weight times its position.
@@ -264,7 +269,8 @@ pub fn Shell.run_pumps(edit self, depth: Depth) -> List<Finished> {
 
   for index in 0..@chambers.size {
     goal = @chambers[index].pump.goal else continue
-    @chambers[index] = @chambers[index].pumped(@target_for(index, goal), out_rate, in_rate)
+    target = @target_for(index, goal, depth)
+    @chambers[index] = @chambers[index].pumped(target, out_rate, in_rate)
     if @chambers[index].pump.shares == 0 { finished.push(Finished { index, goal }) }
   }
 
@@ -278,10 +284,10 @@ pub fn Shell.run_pumps(edit self, depth: Depth) -> List<Finished> {
 pub data GoalOrder { index: Size, goal: Goal, shares: Shares? }
 
 // Returns the shares that the chamber now has.
-pub fn Shell.assign_goal(edit self, order: GoalOrder) -> Shares fails Refusal {
+pub fn Shell.assign_goal(edit self, order: GoalOrder, depth: Depth) -> Shares fails Refusal {
   chamber = @chambers.get(order.index) else fail Refusal.no_such_chamber
-  if order.shares != 0 and @target_for(order.index, order.goal) == chamber.liquid {
-    fail @why_nothing_moves(order.goal)
+  if order.shares != 0 and @target_for(order.index, order.goal, depth) == chamber.liquid {
+    fail @why_nothing_moves(order.index, order.goal)
   }
 
   shares = @shares_for(chamber, order.shares)
@@ -290,28 +296,38 @@ pub fn Shell.assign_goal(edit self, order: GoalOrder) -> Shares fails Refusal {
   shares
 }
 
-// How much more liquid would bring the shell to the goal. It's negative if there's too much.
-fn Shell.shortfall(self, goal: Goal) -> Int {
+// How much more liquid in this chamber would bring the shell nearest to the goal, without going
+// past it. It's negative if there's too much.
+fn Shell.shortfall(self, index: Int, goal: Goal) -> Int {
   match goal {
     :balance => -@weight()
+    :level => if @arm(index) == 0 { 0 } else { -@leverage().forward / @arm(index) }
   }
 }
 
 // What the chamber would hold once it had done all that it can for the goal, as the shell is now.
-fn Shell.target_for(self, index: Int, goal: Goal) -> Liquid {
+fn Shell.target_for(self, index: Int, goal: Goal, depth: Depth) -> Liquid {
   chamber = @chambers[index]
-  (chamber.liquid + @shortfall(goal)).clamp(0, chamber.shape.volume())
+  may_flood = goal is :balance or @limit() - depth > danger_zone
+  most = if may_flood { chamber.shape.volume() } else { chamber.liquid }
+  (chamber.liquid + @shortfall(index, goal)).clamp(0, most)
 }
 
-fn Shell.why_nothing_moves(self, goal: Goal) -> Refusal {
-  match @shortfall(goal).sign() {
-    0 => :already_balanced
-    1 => :no_room_left
+// Why a chamber's target is just what it already holds.
+fn Shell.why_nothing_moves(self, index: Int, goal: Goal) -> Refusal {
+  if goal is :level and @arm(index) == 0 { return :cannot_level }
+  chamber = @chambers[index]
+  match @shortfall(index, goal).sign() {
+    0 => if goal is :balance { :already_balanced } else { :already_level }
+    1 => if chamber.liquid == chamber.shape.volume() { :no_room_left } else { :too_deep_to_level }
     else => :no_liquid_left
   }
 }
 
 // ## Strength
+
+// A nautilus is in danger within this distance of its limit.
+pub const danger_zone = 60 * meter
 
 // The index of the chamber that bears the least depth.
 pub fn Shell.weakest(self) -> Int {
