@@ -27,7 +27,16 @@ pub fn Order.job(self) -> Job? {
 }
 
 // A question is answered only to the player who asked.
-pub type Question = look | cutaway | log | plans | past | past_shell(generation: Int) | who | help
+pub type Question =
+  | look
+  | cutaway
+  | log
+  | plans
+  | trim
+  | past
+  | past_shell(generation: Int)
+  | who
+  | help
 
 pub type Command = order(Order) | ask(Question) | quit
 
@@ -49,6 +58,7 @@ pub const help = """
   balance N            empty or flood chamber N until we weigh what water does
   level N              empty or flood it until the weight is even fore and aft
   balance N 2          use 2 shares (level N 2 does too, and 0 stops either)
+  trim                 where balance and level would stop, for each chamber
   hatch                begin the next nautilus, once this voyage is over
   past, past N         earlier voyages, or the cutaway of one
   say TEXT             talk to the crew
@@ -88,6 +98,7 @@ pub fn parse(line: [u8]) -> Command fails Mistake {
     ["shell"] => :ask(:cutaway)
     ["log"] => :ask(:log)
     ["plans"] => :ask(:plans)
+    ["trim"] => :ask(:trim)
     ["past"] => :ask(:past)
     ["past", word] if parse_number(word) is some(generation) => :ask(:past_shell(generation))
     ["who"] => :ask(:who)

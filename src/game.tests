@@ -358,6 +358,43 @@ test "a level that's flooding ends in the second that comes within 60 m of the l
   expect state.nautilus.shell.shares_in_use() == 0
 }
 
+// The words of this chamber's row in the answer to trim.
+fn trim_row(state: State, number: Int) -> Text {
+  lines = questions.answer(state, [], :trim).lines().map(line => line.words().list().join(" "))
+  lines.first_where(line => line.starts_with("{number} ")) else panic("the chamber has a row")
+}
+
+test "trim shows where an order will stop, and when, whatever other pumps are set" {
+  var state = sealed()
+  row = trim_row(state, 8)
+  expect row == "8 8 15% 34 s balanced 5 up 0% 40 s up 1.0 2 up"
+  type_in(edit state, "pump 7")
+  expect trim_row(state, 8) == row
+
+  expect trim_row(too_light(), 1).starts_with("1 3 60% 3 s balanced 1 down ")
+  expect trim_row(balanced(), 1) == "1 3 - 100% 5 s down 1.6 1 up"
+}
+
+test "within 60 m of the limit, trim has a dash for a level that would flood" {
+  state = balanced_at(420)
+  expect trim_row(state, 1) == "1 3 - -"
+  expect trim_row(state, 8) == "8 8 - 0% 9 s up 1.0 2 up"
+}
+
+test "all through a voyage, trim shows the ten newest chambers within 80 columns" {
+  plan = each(Plan { room: :snug, thickness: :thin }, Plan { room: :vast, thickness: :thick })
+  state = play(state => {
+    careful_turn(edit state, plan)
+    lines = questions.answer(state, [], :trim).lines()
+    count = state.nautilus.shell.chambers.size
+    expect lines.all(line => line.size <= 80)
+    expect lines[3..].map(line => line.words().first()?.to_int())
+      == List.filled_by(min(count, 10), row => some(max(count - 10, 0) + row + 1))
+  })
+
+  expect questions.answer(state, [], :trim) == questions.answer(state, [], :plans)
+}
+
 // ## The crew
 
 test "time needs a crew, and in danger it waits for their first 20 seconds" {
@@ -446,7 +483,7 @@ test "on any voyage, time goes on, questions are answered, and the log names the
     if step is :begin(plan) { ledger = Ledger { work_left: plan.labor() } }
   }
 
-  for question in [Question.look, :cutaway, :log, :plans, :past, :past_shell(1)] {
+  for question in [Question.look, :cutaway, :log, :plans, :trim, :past, :past_shell(1)] {
     expect not questions.answer(state, [], question).is_empty()
   }
 }

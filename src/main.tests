@@ -425,6 +425,21 @@ test "players who pump, balance and level at once can't take more shares than th
   })
 }
 
+test "trim is shown only to the asker, and neither it nor a refused order is logged" {
+  with_still_server(() => {
+    for player in ["bo", "ann"] { _ = board(player) }
+    _ = receive("bo")
+    before = send("ann", "look")
+
+    expect send("ann", "trim").contains("7     8      13%    1 s  balanced  1 up")
+    expect send("ann", "level 3").starts_with("A chamber at 6 or 12 o'clock can't level")
+    expect send("ann", "balance 1").contains("it's already dry")
+    expect send("ann", "balance 9") == "There's no such chamber.\n"
+    expect send("ann", "balance 7 30%").contains("no percentage")
+    expect receive("bo") == "" and send("ann", "look") == before
+  })
+}
+
 test "an order to balance outlasts a restart" {
   with_server(() => {
     _ = board("ann")

@@ -4,6 +4,7 @@ import ./crew { Member }
 import ./cutaway
 import ./report
 import ./state { State }
+import ./trim_table
 
 const recent_entries = 20
 
@@ -13,6 +14,7 @@ pub fn answer(state: State, members: [Member], question: Question) -> Text {
     :cutaway => cutaway.of(state.nautilus)
     :log => "{recent_news(state)}\n{cutaway.of(state.nautilus)}\n{report.readings(state.nautilus)}"
     :plans => report.plans(state.nautilus)
+    :trim => trim_table.of(state.nautilus)
     :past => {
       latest = state.past.all().reversed().limit(recent_entries).values().reversed()
       if latest.is_empty() { return "This is the first voyage." }

@@ -21,7 +21,9 @@ pub fn milliliters(volume: Int) -> Text { "{(F64(volume) / 1_000_000.0).to_fixed
 
 pub fn clock(seconds: Int) -> Text { "{seconds / 60}:{(seconds % 60).zero_pad(2)}" }
 
-fn speed(rate: Int) -> Text { "{(F64(rate.abs()) / F64(meter)).to_fixed(1)} m/s" }
+fn meters_a_second(rate: Int) -> Text { (F64(rate.abs()) / F64(meter)).to_fixed(1) }
+
+fn speed(rate: Int) -> Text { "{meters_a_second(rate)} m/s" }
 
 fn movement(rate: Int) -> Text {
   if rate.abs() <= slowest_shown { return "steady" }
@@ -29,10 +31,18 @@ fn movement(rate: Int) -> Text {
 }
 
 // What the jet would have to make up for. This can be more than the speed that drag allows.
-fn pull(shell: Shell) -> Text {
+pub data Pull { direction: Text, meters_a_second: Text }
+
+// Returns none if the shell is balanced.
+pub fn pull_of(shell: Shell) -> Pull? {
   drift = motion.drift(shell.weight(), shell.volume())
-  if drift.abs() <= slowest_shown { return "balanced" }
-  "pulls {if drift > 0 { "down" } else { "up" }} at {speed(drift)}"
+  if drift.abs() <= slowest_shown { return none }
+  Pull { direction: if drift > 0 { "down" } else { "up" }, meters_a_second: meters_a_second(drift) }
+}
+
+fn pull(shell: Shell) -> Text {
+  found = pull_of(shell) else return "balanced"
+  "pulls {found.direction} at {found.meters_a_second} m/s"
 }
 
 fn tilt(degrees: Int) -> Text {

@@ -324,6 +324,21 @@ fn Shell.why_nothing_moves(self, index: Int, goal: Goal) -> Refusal {
   }
 }
 
+// The shell as an order would leave it, and how long that would take with all the shares.
+pub data Forecast { shell: Shell, seconds: Int }
+
+// Supposes that nothing else changes. Returns none if the order would move nothing.
+pub fn Shell.forecast(self, index: Int, goal: Goal, depth: Depth) -> Forecast? {
+  target = @target_for(index, goal, depth)
+  change = target - @chambers[index].liquid
+  if change == 0 { return none }
+
+  var chambers = @chambers
+  chambers[index].liquid = target
+  rate = if change < 0 { @out_rate(depth) } else { @in_rate() }
+  Forecast { shell: Shell { chambers }, seconds: change.abs().ceil_div(total_shares * rate) }
+}
+
 // ## Strength
 
 // A nautilus is in danger within this distance of its limit.
