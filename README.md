@@ -27,14 +27,21 @@ that depth the shell implodes. You win when the shell is full size and floats.
 | `plans` | compare the nine choices for the next chamber |
 | `build roomy medium` | begin a `snug`, `roomy` or `vast` chamber, with a `thin`, `medium` or `thick` wall |
 | `build`, `hunt`, `scrap` | help to build, go back to hunting, or give up the unsealed chamber |
+| `balance 8`, `balance 8 2` | empty or flood chamber 8 until the nautilus weighs just what water does, with all free shares or with 2 |
+| `level 1`, `level 1 2` | empty or flood chamber 1 until the weight is even fore and aft |
+| `trim` | see where `balance` and `level` would stop for the ten newest chambers, how long they'd take, and the pull and tilt that they'd leave |
 | `pump 8`, `pump 8 2 30%` | empty chamber 8 with all free shares; or with 2, until it's 30% full |
-| `flood 3 2 50%`, `pump 3 0` | let liquid in as ballast; stop a chamber's pump |
+| `flood 3 2 50%`, `pump 3 0` | let liquid in as ballast; stop a chamber's pump, whatever its order |
 | `hatch`, `past`, `past 1` | begin the next nautilus once a voyage is over; see earlier ones |
 | `say hello`, `who`, `help`, `quit` | |
 
-A good start is `steer 200`, `build roomy medium`, and `pump 8` as soon as it's sealed. A tilted
-nautilus jets and hunts badly: liquid behind the middle (7 to 11 o'clock) lifts its nose, and liquid
-in front (1 to 5 o'clock) drops it.
+A good start is `steer 200`, `build roomy medium`, and `balance 8` as soon as it's sealed. Pumping
+every chamber dry makes the shell so light that the jet burns the catch to stay down.
+
+A tilted nautilus jets and hunts badly: liquid behind the middle (7 to 11 o'clock) lifts its nose,
+and liquid in front (1 to 5 o'clock) drops it. `level` finds the amount, but that changes the weight
+too, so look at `trim` first. A chamber at 6 or 12 o'clock can't level, and within 60 m of the limit
+`level` lets no liquid in.
 
                   .......
              .--''  \    ''--.

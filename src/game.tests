@@ -82,6 +82,16 @@ test "stronger walls pay for themselves in deeper food" {
   expect deep.age < shallow.age
 }
 
+test "a lone player who follows the advice to balance each new chamber raises an adult" {
+  state = play(state => {
+    type_in(edit state, "steer 200")
+    type_in(edit state, "balance {state.nautilus.shell.chambers.size}")
+    if state.nautilus.shell.shares_in_use() == 0 { type_in(edit state, "build roomy medium") }
+  })
+
+  expect state.nautilus.fate is :grown_up and state.nautilus.age < 3_600
+}
+
 test "a player who builds and never pumps is warned, and then crushed" {
   wall = each(Thickness.all)
   state = play(state => type_in(edit state, "build snug {wall.name}"))
@@ -124,7 +134,9 @@ test "a sealed chamber brings the cutaway, the news and the readings, in that or
   }
 
   expect news.size == 3 and news[0].starts_with("Cutaway of nautilus 1, with 8 chambers")
-  expect news[1].starts_with("Chamber 8 is sealed") and news[2].starts_with("[0:15] depth 50 m")
+  expect news[1]
+    == "Chamber 8 is sealed, full of liquid. Type balance 8, or trim to see the choices."
+  expect news[2].starts_with("[0:15] depth 50 m")
 }
 
 test "steering is warned of only if it's past the limit, and is obeyed either way" {

@@ -138,7 +138,8 @@ test "a mistake doesn't end a player's game, but quit does" {
     _ = board("ann")
     expect send("ann", "dance") == "That isn't a command. Type help for the list.\n"
     expect send("ann", "say {"x".repeat(5_000)}") == "That line is too long.\n"
-    expect send("ann", "help").contains("say TEXT")
+    help = send("ann", "help")
+    expect ["say TEXT", "balance N", "level N", "trim"].all(usage => help.contains(usage))
     expect write_bytes("ann", "quit\n", 1s).is_closed()
   })
 }

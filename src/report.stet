@@ -218,7 +218,7 @@ pub fn event(animal: Nautilus, event: Event) -> Text {
     :too_deep_to_seal(shape) => "The new chamber is built, but bears only {meters(shape.bears())}."
       + " It will be sealed once we're above {meters(nautilus.sealing_depth(shape))}."
     :sealed => "Chamber {animal.shell.chambers.size} is sealed, full of liquid."
-      + " Type pump {animal.shell.chambers.size} to empty it."
+      + " Type balance {animal.shell.chambers.size}, or trim to see the choices."
     :grew_up => "Nautilus {animal.generation} floats at full size, after {clock(animal.age)}."
       + " It's grown up, and lays an egg. Well done! Type hatch to raise it."
     :feasted(feast) => "The hunters seize the feast, worth {feast.food()} food!"

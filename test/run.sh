@@ -31,6 +31,10 @@ await() {
 start_server
 send 'build roomy thick'
 await 'Chamber 8 is sealed'
+send 'trim'
+await 'N  hour  balance'
+send 'balance 8'
+await 'Chamber 8 stops at 5% full: balanced'
 send 'pump 8'
 await 'Chamber 8 is now 0% full'
 
