@@ -450,6 +450,7 @@ type Step =
   | scrap
   | steer(Course)
   | pump(Index, Flow, Shares?, Percent)
+  | seek(Index, Goal, Shares?)
   | hatch
   | work(Seconds, builders: List<Sailor>, luck: u16)
 
@@ -476,6 +477,7 @@ test "on any voyage, time goes on, questions are answered, and the log names the
       :scrap => :scrap
       :steer(course) => :steer(course)
       :pump(index, flow, shares, level) => :pump(PumpOrder { index, flow, shares, level })
+      :seek(index, goal, shares) => :seek(GoalOrder { index, goal, shares })
       :hatch => :hatch
       :work(seconds, sailors, luck) => {
         builders: List<Name> = Sailor.all.filter(it => sailors.has(it)).map(it => Name(it.name))

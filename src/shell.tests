@@ -1,3 +1,4 @@
+import ./building { Plan }
 import ./chamber { meter, Wall }
 
 fn with_liquid(shell: Shell, index: Int, liquid: Int) -> Shell {
@@ -125,4 +126,134 @@ test "a pump stops at its level, and gives its shares back" {
   expect shell.run_pumps(0) == []
   expect shell.run_pumps(0) == [Finished { index: 6 }]
   expect shell.chambers[6].liquid == 50_000 and shell.shares_in_use() == 0
+}
+
+// ## Goals
+
+type Growth = List<(Plan, Percent)> where it.size <= 7
+
+// A hatchling with more chambers. They're at most a third full, so that it may be heavy or light.
+fn grown(growth: Growth) -> Shell {
+  var shell = hatchling()
+  for (plan, percent) in growth {
+    shape = plan.shape_after(shell.newest().radius)
+    shell.seal(shape, [])
+    shell = with_liquid(shell, shell.chambers.size - 1, shape.volume() * percent / 300)
+  }
+
+  shell
+}
+
+// Where each hour lies fore and aft, from 12 o'clock on.
+const model_forward = [0, 500, 866, 1_000, 866, 500, 0, -500, -866, -1_000, -866, -500]
+
+// What a unit of weight in this chamber adds to the distance from the goal.
+fn model_effect(chambers: [Chamber], index: Int, goal: Goal) -> Int {
+  if goal is :balance { return 1 }
+  chambers[index].shape.radius * model_forward[(8 + chambers.size - 1 - index) % 12]
+}
+
+fn model_distance(chambers: [Chamber], goal: Goal) -> Int {
+  body = chambers.sum(chamber => chamber.shape.volume()) * 47 / 100
+  var total = if goal is :balance {
+    body
+  } else {
+    body * -500 * chambers[chambers.size - 1].shape.radius
+  }
+
+  for index, chamber in chambers {
+    total += chamber.weight() * model_effect(chambers, index, goal)
+  }
+
+  total
+}
+
+// One order's turn, a drop at a time. Returns whether the order has ended.
+fn model_turn(edit chambers: List<Chamber>, index: Int, shell: Shell, depth: Depth) -> Bool {
+  pump = chambers[index].pump
+  var distance = chambers[index].liquid - pump.target, effect = 1
+  if pump.goal is some(goal) {
+    distance = model_distance(chambers, goal)
+    effect = model_effect(chambers, index, goal)
+  }
+
+  drop = -distance.sign() * effect.sign()
+  is_barred = drop > 0 and pump.goal == :level and shell.limit() - depth <= 60 * meter
+  var effort = pump.shares * if drop < 0 { shell.out_rate(depth) } else { shell.in_rate() }
+  loop {
+    next = chambers[index].liquid + drop
+    if drop == 0 or is_barred or effect.abs() > distance.abs() { return true }
+    if next < 0 or next > chambers[index].shape.volume() { return true }
+    if effort == 0 { return false }
+    chambers[index].liquid = next
+    distance += drop * effect
+    effort -= 1
+  }
+}
+
+fn model_second(shell: Shell, depth: Depth) -> (List<Chamber>, List<Finished>) {
+  var chambers = shell.chambers, finished = List<Finished>()
+  for is_goals_turn in [false, true] {
+    for index, chamber in shell.chambers {
+      goal = chamber.pump.goal
+      if chamber.pump.shares == 0 or (goal is not none) != is_goals_turn { continue }
+      if model_turn(edit chambers, index, shell, depth) {
+        chambers[index].pump = Pump {}
+        finished.push(Finished { index, goal })
+      }
+    }
+  }
+
+  (chambers, finished)
+}
+
+type Place = Int where 0 <= it <= 13
+type Few = Int where 1 <= it <= 3
+type Step = pump(Place, Flow, Few, Percent) | seek(Place, Goal, Few) | seal | run(Few, Depth)
+type Steps = List<Step> where it.size <= 30
+
+test "any mix of orders pumps as a model does that moves one drop at a time" (
+  growth: Growth,
+  steps: Steps,
+) {
+  set_time_limit(120s)
+  var shell = grown(growth)
+  for step in steps {
+    count = shell.chambers.size
+    match step {
+      :pump(place, flow, shares, level) => {
+        _ = shell.assign_pump(PumpOrder { index: place % count, flow, shares, level }) catch _ {}
+      }
+      :seek(place, goal, shares) => {
+        _ = shell.assign_goal(GoalOrder { index: place % count, goal, shares }, 0) catch _ {}
+      }
+      :seal => shell.seal(shell.newest(), [])
+      :run(seconds, depth) => for _ in 0..seconds {
+        (chambers, finished) = model_second(shell, depth)
+        expect shell.run_pumps(depth) == finished and shell.chambers == chambers
+      }
+    }
+  }
+}
+
+test "an order that runs alone ends as and when it was forecast, or else is refused" (
+  growth: Growth,
+  goal: Goal,
+  depth: Depth,
+) {
+  set_time_limit(120s)
+  start = grown(growth)
+  for index in 0..start.chambers.size {
+    var shell = copy start, seconds = 1
+    order = GoalOrder { index, goal, shares: none }
+    forecast = start.forecast(index, goal, depth) else {
+      expect shell.assign_goal(order, depth) fails _
+      continue
+    }
+
+    expect shell.assign_goal(order, depth) == 6
+    while shell.run_pumps(depth).is_empty() { seconds += 1 }
+
+    expect shell == forecast.shell and seconds == forecast.seconds
+  }
 }
