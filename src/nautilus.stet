@@ -281,7 +281,9 @@ pub fn Nautilus.tick(edit self, hands: Hands) -> List<Event> {
   }
 
   var events = @shell.run_pumps(@depth).map(order => pump_news(order))
+  prove not events.has(:warning)
   if danger_news(headroom_before, @headroom()) is some(event) { events.push(event) }
+  prove events.has(:warning) == is_warning_due(old self, self)
 
   // Builders hunt while they have nothing to build.
   has_work = @site is some(site) and site.work_left > 0

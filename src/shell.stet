@@ -199,19 +199,34 @@ pub proof fn deeper_never_empties_faster(shell: Shell, shallow: Depth, deep: Dep
   claim shell.out_rate(deep) <= shell.out_rate(shallow)
 }
 
-// Each chamber's liquid has gone toward its target by all that its shares can move in a second at
-// this depth, or else it has stopped at the target, and the shares are free.
+// The chamber's liquid has gone toward the target by all that its shares can move at these rates,
+// or else it has stopped at the target, and the shares are free.
+spec fn has_moved(was: Chamber, now: Chamber, target: Int, out_rate: Int, in_rate: Int) -> Bool {
+  now.liquid
+      == if target < was.liquid {
+        max(was.liquid - was.pump.shares * out_rate, target)
+      } else {
+        min(was.liquid + was.pump.shares * in_rate, target)
+      }
+    and if now.liquid == target { now.pump.shares == 0 } else { now.pump == was.pump }
+}
+
+// The chamber's liquid has moved no faster than its shares allow, and it has no new shares.
+spec fn has_kept_pace(was: Chamber, now: Chamber, out_rate: Int, in_rate: Int) -> Bool {
+  -was.pump.shares * out_rate <= now.liquid - was.liquid <= was.pump.shares * in_rate
+    and (now.pump == was.pump or now.pump.shares == 0)
+}
+
+// Each chamber has been pumped for a second at this depth: toward its target, or if it has a goal,
+// no faster than that.
 pub spec fn has_pumped(before: Shell, after: Shell, depth: Depth) -> Bool {
   before.chambers.size <= after.chambers.size and every index, was in before.chambers {
     spec now = after.chambers[index]
-    spec target = was.pump.target
-    now.liquid
-        == if target < was.liquid {
-          max(was.liquid - was.pump.shares * before.out_rate(depth), target)
-        } else {
-          min(was.liquid + was.pump.shares * before.in_rate(), target)
-        }
-      and if now.liquid == target { now.pump.shares == 0 } else { now.pump == was.pump }
+    if was.pump.goal is none {
+      has_moved(was, now, was.pump.target, before.out_rate(depth), before.in_rate())
+    } else {
+      has_kept_pace(was, now, before.out_rate(depth), before.in_rate())
+    }
   }
 }
 
@@ -244,10 +259,12 @@ pub data Finished { index: Int, goal: Goal? = none }
 pub fn Shell.run_pumps(edit self, depth: Depth) -> List<Finished> {
   claim @chambers.size == old @chambers.size
 
-  // Liquid moves only toward its target, and no faster than the chamber's shares allow.
+  // Liquid moves only toward any fixed target, and no faster than the chamber's shares allow.
   claim every index, before in old @chambers {
     spec liquid = @chambers[index].liquid
-    min(before.liquid, before.pump.target) <= liquid <= max(before.liquid, before.pump.target)
+    spec target = before.pump.target
+    (before.pump.goal is not none
+        or min(before.liquid, target) <= liquid <= max(before.liquid, target))
       and before.liquid - liquid <= before.pump.shares * old @out_rate(depth)
       and liquid - before.liquid <= before.pump.shares * old @in_rate()
   }
@@ -259,7 +276,7 @@ pub fn Shell.run_pumps(edit self, depth: Depth) -> List<Finished> {
   in_rate = @in_rate()
   var finished = List<Finished>()
   for index in 0..@chambers.size {
-    invariant finished.size <= (old @chambers)[..index].sum(chamber => chamber.pump.shares)
+    invariant finished.size + @shares_in_use() <= 6
 
     pump = @chambers[index].pump
     if pump.goal is not none { continue }
@@ -268,6 +285,8 @@ pub fn Shell.run_pumps(edit self, depth: Depth) -> List<Finished> {
   }
 
   for index in 0..@chambers.size {
+    invariant finished.size + @shares_in_use() <= 6
+
     goal = @chambers[index].pump.goal else continue
     target = @target_for(index, goal, depth)
     @chambers[index] = @chambers[index].pumped(target, out_rate, in_rate)
