@@ -91,11 +91,21 @@ too, so look at `trim` first. A chamber at 6 or 12 o'clock can't level, and with
   the saved crew follows who's connected, and that a newcomer is greeted as their count starts, are
   only tested.
 - **Pumps.** At most six shares are in use, a chamber is sealed full, and no order moves any liquid.
-  Each second a chamber is pumped toward its level by just what its shares can move, and they're
-  freed when it gets there. So all the chambers together move at most six shares' worth. Emptying
-  goes at the rate of the nautilus's depth: it's never faster deeper down, is half as fast at 600 m
-  as at the surface, and never stops. What one share moves at the surface, and that an order sets
-  the shares and level that it asks for, are only tested.
+  Each second `pump` and `flood` move a chamber toward its level by just what its shares can move,
+  and they're freed when it gets there. `balance` and `level` move no faster. So all the chambers
+  together move at most six shares' worth. Emptying goes at the rate of the nautilus's depth: it's
+  never faster deeper down, is half as fast at 600 m as at the surface, and never stops. What one
+  share moves at the surface, and that an order sets the shares and level that it asks for, are only
+  tested.
+- **Balance and level.** In a second's pumping, each of these orders sees what `pump`, `flood` and
+  older chambers have moved, and leaves the shell between where it found it and its goal. It ends
+  just when it's as near as it can get without going past, or can do no more. Within 60 m of the
+  limit, `level` lets nothing in. An order that would move nothing is refused, and changes nothing.
+  That other orders are accepted, the reasons given and the log's lines are only tested.
+- **Trim.** The shell that `trim` describes is the present one with that chamber at its order's
+  stop. While the order runs alone, with nothing sealed and no crossing of the 60 m mark, each
+  second's pumping brings it nearer to that same stop, and it ends just there, unless the voyage ends
+  first. The seconds, and printing the table, are only tested.
 - **Builders.** A chamber is begun with no names. Each second of work adds just that second's
   builders, no order but `scrap` changes an unsealed chamber, and sealing keeps its names. A second's
   builders are just those of the saved crew whose job is to build. That an order sets its player's

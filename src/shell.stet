@@ -2,6 +2,8 @@
 //
 // Positions are hours on a clock, with the animal facing 3 o'clock. The newest chamber is always at
 // 8 o'clock, just behind the body, so each new one moves all the others on by an hour.
+part goal_proofs
+
 import server/store
 import ./chamber { Chamber, Goal, Liquid, meter, Pump, Radius, Shape, Shares, total_shares }
 import ./motion { Depth }
@@ -80,6 +82,7 @@ pub fn Shell.weight(self) -> Int {
       + @chambers.sum(chamber => chamber.shape.shell_weight())
       + @chambers.sum(chamber => chamber.liquid)
       - @volume()
+  claim result == @excess(:balance)
 
   @body_weight() + @chambers.sum(chamber => chamber.weight())
 }
@@ -122,6 +125,7 @@ fn Shell.leverage(self) -> Leverage {
   claim result.forward
     == @body_weight() * @newest().radius * body_forward + @turning(@chambers.size, 0)
   claim result.up == @body_weight() * @newest().radius * body_up + @turning(@chambers.size, 3)
+  claim result.forward == @excess(:level)
 
   body = @body_weight() * @newest().radius
   var forward = body * body_forward, up = body * body_up
@@ -270,6 +274,7 @@ pub fn Shell.run_pumps(edit self, depth: Depth) -> List<Finished> {
   }
 
   claim has_pumped(old self, self, depth)
+  claim has_sought_goals(old self, self, depth)
   claim result.size <= 6
 
   out_rate = @out_rate(depth)
@@ -286,10 +291,18 @@ pub fn Shell.run_pumps(edit self, depth: Depth) -> List<Finished> {
 
   for index in 0..@chambers.size {
     invariant finished.size + @shares_in_use() <= 6
+    invariant has_same_shapes(old self, self)
+    invariant every later, was in old @chambers {
+      if later >= index and was.pump.goal is not none { @chambers[later] == was }
+    }
+
+    invariant every done in 0..index { has_had_turn(old self, self, done, depth) }
 
     goal = @chambers[index].pump.goal else continue
+    spec at_turn = self
     target = @target_for(index, goal, depth)
     @chambers[index] = @chambers[index].pumped(target, out_rate, in_rate)
+    proof turn_is_taken(old self, at_turn, self, index, goal, depth)
     if @chambers[index].pump.shares == 0 { finished.push(Finished { index, goal }) }
   }
 
@@ -304,6 +317,14 @@ pub data GoalOrder { index: Size, goal: Goal, shares: Shares? }
 
 // Returns the shares that the chamber now has.
 pub fn Shell.assign_goal(edit self, order: GoalOrder, depth: Depth) -> Shares fails Refusal {
+  claim if fails { self == old self }
+  claim if succeeds and result > 0 {
+    spec now = @chambers[order.index]
+    now.pump.goal == order.goal
+      and now.pump.shares == result
+      and (old self).stop(order.index, order.goal, old @excess(order.goal), depth) != now.liquid
+  }
+
   chamber = @chambers.get(order.index) else fail Refusal.no_such_chamber
   if order.shares != 0 and @target_for(order.index, order.goal, depth) == chamber.liquid {
     fail @why_nothing_moves(order.index, order.goal)
@@ -326,6 +347,8 @@ fn Shell.shortfall(self, index: Int, goal: Goal) -> Int {
 
 // What the chamber would hold once it had done all that it can for the goal, as the shell is now.
 fn Shell.target_for(self, index: Int, goal: Goal, depth: Depth) -> Liquid {
+  claim result == @stop(index, goal, @excess(goal), depth)
+
   chamber = @chambers[index]
   may_flood = goal is :balance or @limit() - depth > danger_zone
   most = if may_flood { chamber.shape.volume() } else { chamber.liquid }
@@ -348,6 +371,10 @@ pub data Forecast { shell: Shell, seconds: Int }
 
 // Supposes that nothing else changes. Returns none if the order would move nothing.
 pub fn Shell.forecast(self, index: Int, goal: Goal, depth: Depth) -> Forecast? {
+  spec stop = @stop(index, goal, @excess(goal), depth)
+  claim (result is none) == (stop == @chambers[index].liquid)
+  claim if result is some(forecast) { has_only_changed(self, forecast.shell, index, stop) }
+
   target = @target_for(index, goal, depth)
   change = target - @chambers[index].liquid
   if change == 0 { return none }
