@@ -64,6 +64,11 @@ spec fn has_sought_goals(before: Shell, after: Shell, depth: Depth) -> Bool {
 
 // ## The rules
 
+// This is the weight that moves the shell. `Shell.leverage` claims the same for `level`.
+pub proof fn balance_is_about_weight(shell: Shell) {
+  claim shell.weight() == shell.excess(:balance)
+}
+
 pub proof fn no_turn_goes_past_its_goal(
   before: Shell,
   after: Shell,

@@ -236,6 +236,8 @@ pub fn Nautilus.tick(edit self, hands: Hands) -> List<Event> {
     self == old self and result.is_empty()
   }
 
+  claim if was_alive { @age == old @age + 1 and @depth == old @next_depth() }
+
   // No jet holds up a shell that's too heavy for it.
   claim if old @drift() > 4 * meter { @depth >= old @depth }
 

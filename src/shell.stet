@@ -82,7 +82,6 @@ pub fn Shell.weight(self) -> Int {
       + @chambers.sum(chamber => chamber.shape.shell_weight())
       + @chambers.sum(chamber => chamber.liquid)
       - @volume()
-  claim result == @excess(:balance)
 
   @body_weight() + @chambers.sum(chamber => chamber.weight())
 }
@@ -224,6 +223,7 @@ spec fn has_kept_pace(was: Chamber, now: Chamber, out_rate: Int, in_rate: Int) -
 // Each chamber has been pumped for a second at this depth: toward its target, or if it has a goal,
 // no faster than that.
 pub spec fn has_pumped(before: Shell, after: Shell, depth: Depth) -> Bool {
+  opaque
   before.chambers.size <= after.chambers.size and every index, was in before.chambers {
     spec now = after.chambers[index]
     if was.pump.goal is none {

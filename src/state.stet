@@ -73,6 +73,7 @@ pub spec fn is_at_most_a_second(before: Nautilus, after: Nautilus) -> Bool {
   }
 
   after.age == before.age + 1
+    and before.next_depth() returns _
     and after.depth == before.next_depth()
     and if after.fate is :crushed {
       after.shell == before.shell
