@@ -182,6 +182,8 @@ fn tick(edit state: State, hands: Hands, luck: Size) {
   }
 
   prove if events.has(:warning) { state.entry(warning_entry) == report.warning(animal) }
+
+  // That entry is the one that `logs_any_warning` asks for.
   prove logs_any_warning(old state, state) by {
     if events.has(:warning) { warning_is_logged(old state, state, warning_entry) }
   }

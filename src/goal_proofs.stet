@@ -136,14 +136,12 @@ pub proof fn lone_order_keeps_to_forecast(
     or (now.pump == before.chambers[index].pump
       and (now.liquid - stop).abs() < (before.chambers[index].liquid - stop).abs())
 
-  prove has_only_changed(before, after, index, now.liquid)
   prove after.is_near_limit(forecast_at) == before.is_near_limit(forecast_at)
   only_one_adds(before, after, index, goal, before.chambers.size)
   excess_is_current(before, after, index + 1, goal)
   spec moved = now.liquid - before.chambers[index].liquid
   spec effect = before.effect(index, goal)
   prove after.effect(index, goal) == effect
-  prove after.excess(goal) == before.excess(goal) + moved * effect
   prove has_moved(before.chambers[index], now, stop, before.out_rate(depth), before.in_rate())
   if effect != 0 { part_way(before.excess(goal), effect, moved) }
 }
