@@ -1,8 +1,7 @@
 # Notes
 
 ## Open questions
-- **Should `trim` say that an order would win the game?** A full-size shell grows up as soon as it floats, so a `level` that empties it may never reach the stop that `trim` showed. As built, `trim` shows that stop all the same.
-- **Does a full-size shell grow up if it floats for only part of a second?** Not as built: it's weighed at the end of the second. So if `balance` reaches its goal, and a newer chamber's `level` then lets liquid in, the crew has to balance again.
+- **May a warning end a hush?** The ticket holds back every entry, but then a hushed player could pass the limit unwarned, against rule 3. As built, a warning that the limit is within 60 m ends the hush. Letting just the warning through would put it out of order, against rule 10.
 
 ## Rules that must always hold
 1. We rise, sink and tilt because of what each chamber and its contents weigh, and where they are. Only our jet moves us otherwise.
@@ -14,14 +13,20 @@
 7. What `balance` or `level` moves never takes the shell past that order's goal, or further from it.
 8. `trim` tells the truth. An order that runs alone, with nothing sealed and no crossing of the 60 m mark, ends at the percentage, pull and tilt that were shown.
 9. `balance` and `level` get no more shares, and move liquid no faster, than `pump` and `flood`.
+10. Unless they've missed more than the log keeps, a player who catches up has had every entry from their hush, once and in order.
+11. One player's hush changes nothing in what the rest of the crew is sent.
 
 ## Other rules that a player would notice
 - Anyone aboard may give orders, and the latest order stands. There are no passwords, so anyone may take a name that isn't aboard.
 - Past the depth that its weakest chamber can bear, the shell implodes at once. A nautilus wins by growing to adult size. Either way, the crew can hatch the next.
+- A full-size shell is weighed at the end of each second, so floating for part of one doesn't count.
 - A name is 2 to 12 letters, shown in lower case. A bad one closes the connection, but a mistyped command doesn't.
 - A player who sends nothing for 15 minutes gives up their berth. After a burst of 20 lines, a connection is slowed to two a second. That pace is for one connection, and starts afresh with the next. A line has at most 400 bytes, and no control characters. The log keeps coming while a player is partway through one.
 - Players can come and go while nothing can be saved, and the log says so once it can. Those who were aboard when the server stopped are logged as leaving when someone next boards.
 - The log shows the readings every 10 seconds, and the cutaway when a chamber is sealed or the nautilus grows up. It keeps 1,000 entries. A player who falls further behind is told so, and gets the readings.
+- `hush` holds the log back from one connection, even once the voyage is over, and nobody else is told. The player keeps their job and their berth, with the usual 15 minutes.
+- A hush ends with `hush off`, or with an order of the player's that's obeyed. They get `The log is back.` and then what was held. Questions, mistakes, and orders that are refused or can't be saved don't end it.
+- A warning that the limit is within 60 m ends a hush in the same way. So does its repeat with the readings, so a hush in danger lasts at most 10 of the game's seconds. The warning about steering past the limit is held like any other entry.
 - The picture is a diagram: every shell has the same coil, and only the ten newest chambers are numbered. The table below it has them all.
 - Warnings begin 60 m above the limit. They're repeated for each 10 m nearer, with the readings, and to anyone who boards. Steering for a depth past the limit brings a warning too, but is obeyed.
 - No time passes while nobody is aboard. If a nautilus is in danger, time passes only while someone is aboard who has been there for 20 seconds, so a newcomer doesn't pause a crew that has had its time to act. Time also stands still while the game can't be saved. That isn't made up later, and doesn't count toward the 20 seconds.
@@ -37,5 +42,5 @@
 - In each second, `pump` and `flood` move first. `balance` and `level` follow, oldest chamber first. Each works out its amount afresh from what has already moved, and turns round if it must.
 - Such an order ends in the second in which, at its turn, it reaches its goal or can do no more. The log gives the pull and the tilt as they are at the end of that second.
 - Within 60 m of the limit, `level` lets no liquid in: an order that would is refused, or ends if it's under way. That goes by the depth that the nautilus has come to in that second.
-- `trim` has a row for each of the ten newest chambers, oldest first, within 80 columns. It supposes six shares, the present depth, no other pump and no new chamber, and rounds the seconds up. A dash is an order that would move nothing. Once the voyage is over, it answers as `plans` does.
+- `trim` has a row for each of the ten newest chambers, oldest first, within 80 columns. It supposes six shares, the present depth, no other pump and no new chamber, and rounds the seconds up. A dash is an order that would move nothing. It shows where an order would stop even if the voyage would end first. Once the voyage is over, it answers as `plans` does.
 - Every 90 seconds a feast appears within 150 m, short of the limit. It lasts a minute, and takes a hunter within 10 m.
