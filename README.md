@@ -33,6 +33,7 @@ that depth the shell implodes. You win when the shell is full size and floats.
 | `pump 8`, `pump 8 2 30%` | empty chamber 8 with all free shares; or with 2, until it's 30% full |
 | `flood 3 2 50%`, `pump 3 0` | let liquid in as ballast; stop a chamber's pump, whatever its order |
 | `hatch`, `past`, `past 1` | begin the next nautilus once a voyage is over; see earlier ones |
+| `hush`, `hush off` | hold the log back while you read or type; catch up on it |
 | `say hello`, `who`, `help`, `quit` | |
 
 A good start is `steer 200`, `build roomy medium`, and `balance 8` as soon as it's sealed. Pumping
@@ -42,6 +43,10 @@ A tilted nautilus jets and hunts badly: liquid behind the middle (7 to 11 o'cloc
 and liquid in front (1 to 5 o'clock) drops it. `level` finds the amount, but that changes the weight
 too, so look at `trim` first. A chamber at 6 or 12 o'clock can't level, and within 60 m of the limit
 `level` lets no liquid in.
+
+If the log keeps pushing `plans` or `trim` off your screen, type `hush`. You keep your job, your
+questions are answered, and nobody else is told. `hush off`, or any order of yours that's obeyed,
+including `say`, brings what you missed, unless that's more than the 1,000 entries that the log keeps.
 
                   .......
              .--''  \    ''--.

@@ -38,7 +38,7 @@ pub type Question =
   | who
   | help
 
-pub type Command = order(Order) | ask(Question) | quit
+pub type Command = order(Order) | ask(Question) | hush | hush_off | quit
 
 // What to tell a player whose line isn't a command.
 pub data Mistake { advice: Text }
@@ -62,6 +62,7 @@ pub const help = """
   hatch                begin the next nautilus, once this voyage is over
   past, past N         earlier voyages, or the cutaway of one
   say TEXT             talk to the crew
+  hush, hush off       hold the log back; catch up (so does giving an order)
   who, help, quit
   """
 
@@ -103,6 +104,9 @@ pub fn parse(line: [u8]) -> Command fails Mistake {
     ["past", word] if parse_number(word) is some(generation) => :ask(:past_shell(generation))
     ["who"] => :ask(:who)
     ["help"] => :ask(:help)
+    ["hush"] => :hush
+    ["hush", "off"] => :hush_off
+    ["hush", ..] => fail Mistake { advice: "Type hush, or hush off." }
     ["quit"] => :quit
     else => fail Mistake { advice: "That isn't a command. Type help for the list." }
   }

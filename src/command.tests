@@ -49,6 +49,14 @@ test "build takes a whole plan or none" {
   expect parse(each("build vast", "build thin vast", "build vast thin now")) fails Mistake { .. }
 }
 
+test "hush takes off, or nothing" {
+  expect parse(each("hush", " HUSH ")) == :hush
+  expect parse(each("hush off", "Hush  Off")) == :hush_off
+  expect parse("hush {each("5", "on", "off now", "off off")}") fails Mistake {
+    advice: "Type hush, or hush off.",
+  }
+}
+
 test "only hunting and building change a player's job" {
   lines = ["hunt", "build", "build snug thin", "say hi", "steer 0", "pump 1", "scrap", "hatch"]
   jobs =

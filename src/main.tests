@@ -139,7 +139,9 @@ test "a mistake doesn't end a player's game, but quit does" {
     expect send("ann", "dance") == "That isn't a command. Type help for the list.\n"
     expect send("ann", "say {"x".repeat(5_000)}") == "That line is too long.\n"
     help = send("ann", "help")
-    expect ["say TEXT", "balance N", "level N", "trim"].all(usage => help.contains(usage))
+    expect ["say TEXT", "balance N", "level N", "trim", "hush off"].all(
+      usage => help.contains(usage)
+    )
     expect write_bytes("ann", "quit\n", 1s).is_closed()
   })
 }
@@ -171,6 +173,170 @@ test "a flood of lines is slowed down" {
     expect send("ann", "say hi\n".repeat(29) + "say hi").count("<ann>") == 20
     wait(5s)
     expect receive("ann").count("<ann>") == 10
+  })
+}
+
+// ## Hushing
+
+const held = "The log is held. Type hush off, or give an order, to catch up.\n"
+const back = "The log is back.\n"
+const not_held = "The log isn't held.\n"
+
+fn board_ann_and_bo() {
+  for player in ["ann", "bo"] { _ = board(player) }
+  _ = receive("ann")
+}
+
+fn board_both_and_hush_ann() {
+  board_ann_and_bo()
+  expect send("ann", "hush") == held
+}
+
+test "a hushed player gets nothing, and then just what the others have had" {
+  with_server(() => {
+    board_both_and_hush_ann()
+    expect send("bo", "say hello") == "<bo> hello\n"
+    expect send("bo", "steer 60") == "bo steers for 60 m.\n"
+    expect listen("ann", 25) == ""
+    readings = receive("bo")
+    expect readings.lines().map(line => line.cut(' ').0) == ["[0:10]", "[0:20]"]
+
+    expect send("ann", "hush off") == "{back}<bo> hello\nbo steers for 60 m.\n{readings}"
+    expect receive("bo") == ""
+    later = listen("ann", 10)
+    expect later.contains("[0:30]") and later == receive("bo")
+  })
+}
+
+test "questions, mistakes, refused orders and another hush leave the log held" {
+  with_still_server(() => {
+    board_both_and_hush_ann()
+    _ = send("bo", "say hello")
+    for question in ["plans", "trim", "who", "look", "shell", "log", "past", "help"] {
+      answer = send("ann", question)
+      expect answer != "" and answer == send("bo", question)
+    }
+
+    expect send("ann", "dance") == "That isn't a command. Type help for the list.\n"
+    expect send("ann", "pump 1")
+      == "That chamber is already that dry. To let liquid in, use flood.\n"
+    expect send("ann", "hush 5") == "Type hush, or hush off.\n"
+    expect send("ann", "say {"x".repeat(500)}") == "That line is too long.\n"
+    expect send("ann", "hush") == held
+    expect send("ann", "hush off") == "{back}<bo> hello\n"
+  })
+}
+
+test "an order that's obeyed ends the hush, and its line comes in its place" {
+  with_still_server(() => {
+    board_both_and_hush_ann()
+    _ = send("bo", "say hello")
+    (order, line) = each(("hunt", "ann goes hunting.\n"), ("say hi", "<ann> hi\n"))
+    expect send("ann", order) == "{back}<bo> hello\n{line}"
+    expect send("ann", "hush off") == not_held
+    expect receive("bo") == line
+  })
+}
+
+test "an order that can't be saved leaves the log held" {
+  with_still_server(() => {
+    board_both_and_hush_ann()
+    _ = send("bo", "say hello")
+    set_disk_fault(:full)
+    expect send("ann", "hunt").starts_with("The game can't be saved just now")
+    expect send("ann", "hush off") == "{back}<bo> hello\n"
+  })
+}
+
+test "a hushed builder goes on building, and catches up on the seal" {
+  with_server(() => {
+    board_ann_and_bo()
+    for line in ["steer 50", "build roomy medium"] { _ = send("ann", line) }
+    _ = receive("bo")
+    expect send("ann", "hush") == held
+    early = listen("bo", 23)
+    expect not early.contains("is sealed")
+    seal = listen("bo", 2)
+    expect seal.contains("100%  ann\n")
+    expect seal.contains(
+      "Chamber 8 is sealed, full of liquid. Type balance 8, or trim to see the choices.\n"
+    )
+    expect send("ann", "hush off") == back + early + seal
+  })
+}
+
+test "a hush lasts only for its connection" {
+  with_still_server(() => {
+    board_both_and_hush_ann()
+    _ = send("bo", "say hello")
+    expect send("ann", "quit") == "Goodbye.\n"
+    close("ann")
+    expect not (board("ann") + receive("ann")).contains("hello")
+    _ = send("bo", "say again")
+    expect receive("ann") == "<bo> again\n"
+  })
+}
+
+test "a hushed player who has missed more than the log keeps is told so" {
+  set_time_limit(120s)
+  with_still_server(() => {
+    board_both_and_hush_ann()
+    count = each(1_000, 1_001)
+    numbers = List.filled_by(count, number => number)
+    _ = write_bytes("bo", numbers.map(number => "say {number}\n").join(""), 200ms)
+    wait(10m)
+
+    reply = send("ann", "hush off")
+    if count == 1_000 {
+      expect reply == back + numbers.map(number => "<bo> {number}\n").join("")
+    } else {
+      readings = send("ann", "look").cut('\n').0
+      expect reply == "{back}You fell behind, and missed some of the log.\n{readings}\n"
+    }
+
+    expect send("ann", "say hi") == "<ann> hi\n"
+  })
+}
+
+test "a hush works once the voyage is over" {
+  with_server(() => {
+    board_ann_and_bo()
+    _ = send("bo", "steer 800")
+    expect listen("ann", 180).contains("implodes")
+    expect send("ann", "hush") == held
+    _ = send("bo", "say oops")
+    expect send("ann", "hunt") == "This voyage is over. Type hatch to begin the next.\n"
+    expect send("ann", "hatch").starts_with("{back}<bo> oops\nann hatches nautilus 2.\n")
+  })
+}
+
+test "a hushed player has the usual 15 minutes" {
+  with_server(() => {
+    _ = board("ann")
+    expect send("ann", "hush") == held
+    expect listen("ann", 14 * 60) == ""
+    expect listen("ann", 70) == "You've been quiet for too long. Goodbye.\n"
+  })
+}
+
+test "players who hush, talk and catch up at once all read the same log" {
+  with_still_server(() => {
+    scripts = [
+      ("ann", "hush\nhush off\nhush\nsay one\nhush\nhush off"),
+      ("bo", "say two\nhush\nhush\nsay three"),
+      ("cy", "say four\nsay five"),
+    ]
+    for (player, _) in scripts { _ = board(player) }
+    for (player, _) in scripts { _ = receive(player) }
+
+    replies = simulate(
+      only: [],
+      () => tasks.map(scripts, ((player, lines)) => send_in_crowd(player, lines)),
+    )
+    log = replies[2]
+    expect log.lines().sorted() == ["<ann> one", "<bo> three", "<bo> two", "<cy> five", "<cy> four"]
+    expect replies.map(reply => reply.count(back)) == [3, 1, 0]
+    expect replies.all(reply => reply.replace(held, "").replace(back, "") == log)
   })
 }
 

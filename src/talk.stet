@@ -6,6 +6,7 @@ import tasks
 import server/listener
 import ./berths { Berth }
 import ./command { Command, Order }
+import ./feed { Feed }
 import ./name { Name }
 import ./questions
 import ./refusal { Refusal }
@@ -75,13 +76,13 @@ fn ask_to_board(edit connection: listener.Connection) -> Berth? {
 fn play(edit connection: listener.Connection, take berth: Berth) {
   player = berth.name
   state = database.state()
-  var next_entry = state.log_end, allowance = rate_limit.Bucket.full(pace, Clock.monotonic())
+  var log = Feed(state), allowance = rate_limit.Bucket.full(pace, Clock.monotonic())
   var is_in_long_line = false
   connection.send("Welcome aboard, {player}.\n{briefing}\n")
   connection.send("{report.status(state.nautilus)}\n")
   loop {
-    send_news(edit connection, edit next_entry)
-    input = read_input_or_news(edit connection, next_entry) else continue
+    send_news(edit connection, edit log)
+    input = read_input_or_news(edit connection, log.next_unchecked) else continue
     while allowance.try_take(pace, Clock.monotonic()) is :wait(time) {
       connection.flush()
       if tasks.sleep(time) is not :woke { return }
@@ -104,16 +105,14 @@ fn play(edit connection: listener.Connection, take berth: Berth) {
       continue
     }
 
-    if run(player, request) is some(text) { connection.send("{text}\n") }
+    if run(player, request, edit log) is some(text) { connection.send("{text}\n") }
     if request is :quit { return }
   }
 }
 
-// Sends the entries of the log that the player hasn't had yet.
-fn send_news(edit connection: listener.Connection, edit next_entry: Int) {
-  state = database.state()
-  news = questions.news(state, next_entry)
-  next_entry = state.log_end
+// Sends the entries of the log that the player hasn't had yet, unless they're held back.
+fn send_news(edit connection: listener.Connection, edit log: Feed) {
+  news = log.take_news(database.state())
   connection.send(news.map(entry => "{entry}\n").join(""))
 }
 
@@ -122,8 +121,8 @@ fn send_news(edit connection: listener.Connection, edit next_entry: Int) {
 type Input = line(List<u8>) | piece_of_long_line
 
 // Returns none if the log grows first.
-fn read_input_or_news(edit connection: listener.Connection, next_entry: Int) -> Input? {
-  news = database.watch(state => state.log_end > next_entry) catch _ {
+fn read_input_or_news(edit connection: listener.Connection, next_unchecked: Int) -> Input? {
+  news = database.watch(state => state.log_end > next_unchecked) catch _ {
     fail listener.EndReason.aborted
   }
 
@@ -137,13 +136,15 @@ fn read_input_or_news(edit connection: listener.Connection, next_entry: Int) -> 
 }
 
 // Returns what only this player is told. What the whole crew should know goes in the log.
-fn run(player: Name, request: Command) -> Text? {
+fn run(player: Name, request: Command, edit log: Feed) -> Text? {
   match request {
-    :order(order) => give_order(player, order)
+    :order(order) => give_order(player, order) else log.end_hush()
     :ask(question) => {
       state = database.state()
       questions.answer(state, state.crew.mustered(berths.held()).members, question)
     }
+    :hush => log.hush()
+    :hush_off => log.end_hush() else "The log isn't held."
     :quit => "Goodbye."
   }
 }

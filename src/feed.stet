@@ -1,0 +1,39 @@
+// One connection's place in the log, and whether its player has hushed it. This isn't saved or
+// shared, so a hush ends with its connection, and nobody else can tell.
+import ./questions
+import ./state { State }
+
+const log_is_back = "The log is back."
+
+pub type Feed {
+  next_entry: Int,                   // The first that the player hasn't had.
+  pub readonly next_unchecked: Int,  // The first that has been neither sent nor held.
+  is_hushed: Bool = false,
+}
+
+// Follows the log from its present end.
+pub fn Feed.new(state: State) -> Feed {
+  Feed { next_entry: state.log_end, next_unchecked: state.log_end }
+}
+
+// Returns what to tell the player.
+pub fn Feed.hush(edit self) -> Text {
+  @is_hushed = true
+  "The log is held. Type hush off, or give an order, to catch up."
+}
+
+// Returns what to tell the player, or none if they weren't hushed.
+pub fn Feed.end_hush(edit self) -> Text? {
+  if not @is_hushed { return none }
+  @is_hushed = false
+  log_is_back
+}
+
+// What to send the player now.
+pub fn Feed.take_news(edit self, state: State) -> List<Text> {
+  @next_unchecked = state.log_end
+  if @is_hushed { return [] }
+  news = questions.news(state, @next_entry)
+  @next_entry = state.log_end
+  news
+}
