@@ -47,6 +47,7 @@ too, so look at `trim` first. A chamber at 6 or 12 o'clock can't level, and with
 If the log keeps pushing `plans` or `trim` off your screen, type `hush`. You keep your job, your
 questions are answered, and nobody else is told. `hush off`, or any order of yours that's obeyed,
 including `say`, brings what you missed, unless that's more than the 1,000 entries that the log keeps.
+A warning that the limit is within 60 m ends a hush too, so that you still have time to act.
 
                   .......
              .--''  \    ''--.

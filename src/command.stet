@@ -62,7 +62,7 @@ pub const help = """
   hatch                begin the next nautilus, once this voyage is over
   past, past N         earlier voyages, or the cutaway of one
   say TEXT             talk to the crew
-  hush, hush off       hold the log back; catch up (so does giving an order)
+  hush                 hold the log back, until hush off, an order or a warning
   who, help, quit
   """
 

@@ -1,9 +1,8 @@
 // One connection's place in the log, and whether its player has hushed it. This isn't saved or
 // shared, so a hush ends with its connection, and nobody else can tell.
 import ./questions
+import ./report
 import ./state { State }
-
-const log_is_back = "The log is back."
 
 pub type Feed {
   next_entry: Int,                   // The first that the player hasn't had.
@@ -26,14 +25,19 @@ pub fn Feed.hush(edit self) -> Text {
 pub fn Feed.end_hush(edit self) -> Text? {
   if not @is_hushed { return none }
   @is_hushed = false
-  log_is_back
+  "The log is back."
 }
 
-// What to send the player now.
+// What to send the player now. A warning ends a hush, or they could pass the limit unwarned. It
+// can't just be let through, since it would then be out of order.
 pub fn Feed.take_news(edit self, state: State) -> List<Text> {
-  @next_unchecked = state.log_end
-  if @is_hushed { return [] }
-  news = questions.news(state, @next_entry)
+  unchecked = replace(edit @next_unchecked, state.log_end)
+  if @is_hushed and not questions.news(state, unchecked).any(entry => report.has_warning(entry)) {
+    return []
+  }
+
+  var news = questions.news(state, @next_entry)
   @next_entry = state.log_end
+  if @end_hush() is some(notice) { news.insert(0, notice) }
   news
 }

@@ -319,6 +319,76 @@ test "a hushed player has the usual 15 minutes" {
   })
 }
 
+test "a warning ends a hush, with time to save the nautilus" {
+  with_server(() => {
+    board_both_and_hush_ann()
+    _ = send("bo", "steer 800")
+    expect listen("ann", 158) == ""
+    log = listen("ann", 3)
+    expect log.ends_with("!! WARNING: chamber 1 bears only 750 m. That's 60 m below us.\n")
+    expect log
+      == "{back}bo steers for 800 m.\n"
+        + "!! WARNING: that's past the 750 m that the shell can bear.\n{receive("bo")}"
+
+    close("bo")
+    expect listen("ann", 8).contains("That's 28 m below us.")
+    expect send("ann", "hush off") == not_held
+    _ = send("ann", "steer 600")
+    expect listen("ann", 30).contains("We're out of danger.")
+  })
+}
+
+test "a hushed player who is alone, and partway through a line, is still warned" {
+  with_server(() => {
+    _ = board("ann")
+    _ = send("ann", "steer 800")
+    expect send("ann", "hush") == held
+    _ = write_bytes("ann", "say {"x".repeat(each(10, 500))}", 200ms)
+    log = listen("ann", 163)
+    expect log.starts_with(back) and log.contains("That's 60 m below us.")
+  })
+}
+
+test "a player who hushes again and again during a dive gets every warning, once" {
+  with_server(() => {
+    _ = board("ann")
+    _ = send("ann", "steer 800")
+    wait(155s)
+
+    // This is enough to be slowed down for the whole of the danger.
+    log = send("ann", "hush\n".repeat(70)) + listen("ann", 30)
+
+    // The readings at 2:40 and 2:50 each repeat one.
+    warnings = log.lines().filter(line => line.starts_with("!!"))
+    expect warnings.join("\n")
+      == [60, 60, 48, 40, 28, 20, 20, 8, 0]
+        .map(left => "!! WARNING: chamber 1 bears only 750 m. That's {left} m below us.")
+        .join("\n")
+  })
+}
+
+test "a hush in danger lasts until the readings repeat the warning" {
+  with_server(() => {
+    board_ann_and_bo()
+    _ = send("bo", "steer 700")
+    expect listen("ann", 172).contains("[2:50] depth 700 m")
+    expect send("ann", "hush") == held
+    _ = send("bo", "say hello")
+    expect listen("ann", 5) == ""
+    log = listen("ann", 5)
+    expect log.starts_with("{back}<bo> hello\n[3:00] depth 700 m")
+    expect log.ends_with("That's 50 m below us.\n")
+  })
+}
+
+test "nobody can end another's hush by quoting a warning" {
+  with_still_server(() => {
+    board_both_and_hush_ann()
+    _ = send("bo", "say !! WARNING: chamber 1 bears only 750 m. That's 60 m below us.")
+    expect receive("ann") == ""
+  })
+}
+
 test "players who hush, talk and catch up at once all read the same log" {
   with_still_server(() => {
     scripts = [

@@ -204,6 +204,12 @@ pub fn warning(animal: Nautilus) -> Text {
     + " That's {meters(animal.headroom())} below us."
 }
 
+// Whether this entry of the log warns that the limit is near, by itself or after the readings. The
+// warning about a course past the limit doesn't count, since that may still be far below.
+pub fn has_warning(entry: Str) -> Bool {
+  entry.starts_with("!! WARNING: ") or entry.contains("\n!! WARNING: chamber ")
+}
+
 // Describes an event of the second that has just passed.
 pub fn event(animal: Nautilus, event: Event) -> Text {
   claim if event is :warning { result == warning(animal) }
