@@ -17,12 +17,16 @@ pub fn Feed.new(state: State) -> Feed {
 
 // Returns what to tell the player.
 pub fn Feed.hush(edit self) -> Text {
+  claim self == Feed { ..old self, is_hushed: true }
+
   @is_hushed = true
   "The log is held. Type hush off, or give an order, to catch up."
 }
 
 // Returns what to tell the player, or none if they weren't hushed.
 pub fn Feed.end_hush(edit self) -> Text? {
+  claim self == Feed { ..old self, is_hushed: false }
+
   if not @is_hushed { return none }
   @is_hushed = false
   "The log is back."
@@ -31,6 +35,24 @@ pub fn Feed.end_hush(edit self) -> Text? {
 // What to send the player now. A warning ends a hush, or they could pass the limit unwarned. It
 // can't just be let through, since it would then be out of order.
 pub fn Feed.take_news(edit self, state: State) -> List<Text> {
+  // A hush loses nothing: the player keeps their place in the log, and later gets the news from it.
+  claim if @is_hushed {
+    old @is_hushed and result.is_empty() and @next_entry == old @next_entry
+  } else {
+    spec missed = questions.news(state, old @next_entry)
+    @next_entry == state.log_end and result[if old @is_hushed { 1 } else { 0 }..] == missed
+  }
+
+  // Every new entry is checked, and a warning is never held.
+  claim @next_unchecked == state.log_end
+  claim if old @next_unchecked >= state.log_start() {
+    every number in old @next_unchecked..state.log_end {
+      if state.is_warning(number) { not @is_hushed }
+    }
+  } else {
+    if state.nautilus.is_in_danger() { not @is_hushed }
+  }
+
   unchecked = replace(edit @next_unchecked, state.log_end)
   if @is_hushed and not questions.news(state, unchecked).any(entry => report.has_warning(entry)) {
     return []

@@ -58,7 +58,7 @@ fn tilt(degrees: Int) -> Text {
 // The line that the log shows at regular times, followed by the warning if one stands.
 pub fn readings(animal: Nautilus) -> Text {
   claim if animal.fate is :alive and animal.headroom() <= 60 * meter {
-    result.ends_with(warning(animal))
+    result.ends_with(warning(animal)) and has_warning(result)
   }
 
   rate = if animal.fate is :alive { animal.next_depth() - animal.depth } else { 0 }
@@ -68,7 +68,15 @@ pub fn readings(animal: Nautilus) -> Text {
     "food {animal.food}",
   ]
   line = "[{clock(animal.age)}] {parts.join(" | ")}"
-  if animal.is_in_danger() { "{line}\n{warning(animal)}" } else { line }
+  if not animal.is_in_danger() { return line }
+  text = "{line}\n{warning(animal)}"
+  prove has_warning(text) by { contains_at(text, "\n!! WARNING: chamber ", line.size) }
+  text
+}
+
+proof fn contains_at(text: Str, part: Str, at: Size) {
+  require at <= text.size and text.bytes[at..].starts_with(part)
+  claim text.contains(part)
 }
 
 // The readings, and all that explains them.
@@ -198,7 +206,7 @@ pub spec fn is_warning_of(text: Str, animal: Nautilus) -> Bool {
 
 // Only a warning begins with "!!".
 pub fn warning(animal: Nautilus) -> Text {
-  claim is_warning_of(result, animal)
+  claim is_warning_of(result, animal) and result.starts_with("!! WARNING: chamber ")
 
   "!! WARNING: chamber {animal.shell.weakest() + 1} bears only {meters(animal.shell.limit())}."
     + " That's {meters(animal.headroom())} below us."

@@ -137,6 +137,9 @@ fn read_input_or_news(edit connection: listener.Connection, next_unchecked: Int)
 
 // Returns what only this player is told. What the whole crew should know goes in the log.
 fn run(player: Name, request: Command, edit log: Feed) -> Text? {
+  // Only an order is saved, so a hush leaves no trace in the log that the others follow.
+  claim if request is not :order(_) { turns.save never called }
+
   match request {
     :order(order) => give_order(player, order) else log.end_hush()
     :ask(question) => {
