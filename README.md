@@ -93,11 +93,11 @@ A warning that the limit is within 60 m ends a hush too, so that you still have 
   news, sending it and how long a second takes are only tested. A warning doesn't promise that the
   nautilus can still be saved.
 - **Hush.** A hushed player keeps their place in the log, and on catching up gets just the news that's
-  gathered from that place. When new entries are checked, one that warns that the limit is within
-  60 m ends the hush, and so does being in danger if some are no longer kept. Carrying out `hush` or
-  `hush off` saves nothing, so it can't change the log that the others follow. That each new entry is
-  checked promptly, that the readings' repeat of a warning ends a hush, which commands end one, and
-  that the entries arrive once and in order, are only tested.
+  gathered from that place. When new entries are checked, the hush ends if one of them warns of how
+  near the limit is now, by itself or with the readings, or if some are no longer kept and the
+  nautilus is in danger. Carrying out `hush` or `hush off` saves nothing, so it can't change the log
+  that the others follow. That entries are checked as they come, that nothing else is let through,
+  which commands end a hush, and that the entries arrive once and in order, are only tested.
 - **Time to act.** A second passes only if the saved game has someone aboard, and within 60 m of the
   limit, someone who has been there for 20 saved seconds. A newcomer's count starts at nothing. That
   the saved crew follows who's connected, and that a newcomer is greeted as their count starts, are

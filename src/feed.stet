@@ -45,21 +45,27 @@ pub fn Feed.take_news(edit self, state: State) -> List<Text> {
 
   // Every new entry is checked, and a warning is never held.
   claim @next_unchecked == state.log_end
-  claim if old @next_unchecked >= state.log_start() {
-    every number in old @next_unchecked..state.log_end {
-      if state.is_warning(number) { not @is_hushed }
+  claim every number in old @next_unchecked..state.log_end {
+    if state.is_warning(number) { not @is_hushed }
+  }
+
+  // Nor, in danger, is one that the log may have dropped, or a repeat with the readings.
+  claim if state.nautilus.is_in_danger() and @is_hushed { old @next_unchecked >= state.log_start() }
+  claim every number in old @next_unchecked..state.log_end {
+    if report.readings(state.nautilus) returns readings {
+      if state.nautilus.is_in_danger() and state.entry(number) == readings { not @is_hushed }
     }
-  } else {
-    if state.nautilus.is_in_danger() { not @is_hushed }
   }
 
   unchecked = replace(edit @next_unchecked, state.log_end)
-  if @is_hushed and not questions.news(state, unchecked).any(entry => report.has_warning(entry)) {
-    return []
-  }
-
+  if @is_hushed and not has_warned_since(state, unchecked) { return [] }
   var news = questions.news(state, @next_entry)
   @next_entry = state.log_end
   if @end_hush() is some(notice) { news.insert(0, notice) }
   news
+}
+
+fn has_warned_since(state: State, first: Int) -> Bool {
+  may_have_lost_one = first < state.log_start() and state.nautilus.is_in_danger()
+  may_have_lost_one or state.log_from(first).any(entry => report.has_warning(entry))
 }

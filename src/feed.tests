@@ -56,3 +56,12 @@ test "a hushed player who is too far behind for a warning's entry gets it with t
   expect news[..2] == ["The log is back.", "You fell behind, and missed some of the log."]
   expect news[2].ends_with("!! WARNING: chamber 1 bears only 750 m. That's 50 m below us.")
 }
+
+test "a warning that's still kept ends a hush, however many entries came with it" {
+  var state = State()
+  var log = Feed(state)
+  _ = log.hush()
+  for _ in 0..1_000 { state.write_log("chatter") }
+  state.write_log(report.warning(state.nautilus))
+  expect log.take_news(state).first() == "The log is back."
+}
