@@ -73,66 +73,71 @@ A warning that the limit is within 60 m ends a hush too, so that you still have 
                     ''---........----''
 
 ## What's proved
+A second here is one of the game's. The limit is the depth that the weakest chamber can bear, and
+the nautilus is in danger within 60 m of it.
+
 - **Floating.** The weight counts every chamber's shell, liquid and gas, and sealing a chamber always
   adds to it. Each second the nautilus moves by the pull of that weight plus its jet, up to 5 m and
-  between the surface and the floor, and no order moves it. With the jet off, a heavy nautilus never
-  rises and a light one never sinks. The leverage that tilts it is the sum of each weight times its
-  place on the spiral. Turning that into degrees is only tested, against trigonometry, and so are
-  each chamber's size, weight and strength, and how fast a given weight pulls.
+  between the surface and the floor. With the jet off, a heavy nautilus never rises and a light one
+  never sinks. The leverage that tilts it is the sum of each weight times its place on the spiral.
+  The figures are only tested: each chamber's size, weight, place and strength, how fast a given
+  weight pulls, and the tilt in degrees.
 - **The jet** gives at most 4 m/s, less 2% for each degree of tilt past 5, down to a quarter, and no
   more than the food can pay for. Within that, it comes as near to the ordered depth as it can, by
   the gentlest push that does so. That the food is then burned is only tested.
-- **Sealed chambers.** Nothing that's saved changes a sealed chamber's size, wall or builders, or
-  removes it. A nautilus is replaced only once its voyage is over, and is then kept as a past shell,
-  which never changes. That chambers and past shells don't change is also checked on every save.
-- **Warnings.** The second in which the nautilus comes within 60 m of its limit writes a warning in
-  the log that says how far below it is, and so does each 10 m nearer. From there the limit comes at
-  most 5 m nearer each second, even if a chamber is sealed, and the shell implodes exactly when it
-  passes the limit. The news that's gathered for a player has either every kept entry that they lack,
-  or the readings, which end with any warning that stands. Which of those they get, the order of the
-  news, sending it and how long a second takes are only tested. A warning doesn't promise that the
-  nautilus can still be saved.
-- **Hush.** A hushed player keeps their place in the log, and on catching up gets just the news that's
-  gathered from that place. When new entries are checked, the hush ends if one of them warns of how
-  near the limit is now, by itself or with the readings, or if some are no longer kept and the
-  nautilus is in danger. Carrying out `hush` or `hush off` saves nothing, so it can't change the log
-  that the others follow. That entries are checked as they come, that nothing else is let through,
-  which commands end a hush, and that the entries arrive once and in order, are only tested.
-- **Time to act.** A second passes only if the saved game has someone aboard, and within 60 m of the
-  limit, someone who has been there for 20 saved seconds. A newcomer's count starts at nothing. That
-  the saved crew follows who's connected, and that a newcomer is greeted as their count starts, are
-  only tested.
-- **Pumps.** At most six shares are in use, a chamber is sealed full, and no order moves any liquid.
-  Each second `pump` and `flood` move a chamber toward its level by just what its shares can move,
-  and they're freed when it gets there. `balance` and `level` move no faster. So all the chambers
-  together move at most six shares' worth. Emptying goes at the rate of the nautilus's depth: it's
-  never faster deeper down, is half as fast at 600 m as at the surface, and never stops. What one
-  share moves at the surface, and that an order sets the shares and level that it asks for, are only
-  tested.
-- **Balance and level.** In a second's pumping, each of these orders sees what `pump`, `flood` and
-  older chambers have moved, and leaves the shell between where it found it and its goal. It ends
-  just when it's as near as it can get without going past, or can do no more. Within 60 m of the
-  limit, `level` lets nothing in. An order that would move nothing is refused, and changes nothing.
-  That other orders are accepted, the reasons given and the log's lines are only tested.
-- **Trim.** The shell that `trim` describes is the present one with that chamber at its order's
-  stop. While the order runs alone, with nothing sealed and no crossing of the 60 m mark, each
-  second's pumping brings it nearer to that same stop, and it ends just there, unless the voyage ends
-  first. The seconds, and printing the table, are only tested.
-- **Builders.** A chamber is begun with no names. Each second of work adds just that second's
-  builders, no order but `scrap` changes an unsealed chamber, and sealing keeps its names. A second's
-  builders are just those of the saved crew whose job is to build. That an order sets its player's
-  job, and printing the cutaway, are only tested.
-- **Feasts** appear within 150 m, and at least 10 m short of the limit as it is then.
-- **Winning.** A nautilus that hasn't imploded grows up as soon as it's full size and floats, and no
-  sooner. What counts as full size is only tested.
+- **Sealed chambers** are never removed, and their size, wall and builders never change. A nautilus
+  is replaced only once its voyage is over, and is then kept as a past shell, which never changes.
+  That chambers and past shells don't change is also checked on every save.
+- **Warnings.** As the nautilus comes into danger, the log gets a warning that says how far below the
+  limit is, and another for each 10 m nearer. In danger, the limit comes at most 5 m nearer each
+  second, even if a chamber is sealed. The shell implodes exactly when it passes the limit. The
+  readings end with any warning that stands. A warning doesn't promise that the nautilus can still
+  be saved.
+- **Hush.** A hushed player keeps their place in the log, and catches up from there. Hushing saves
+  nothing, so it can't change the log that the others follow. When the server checks the log, a new
+  warning that still gives the right distance ends the hush. In danger, so does losing an entry
+  before it's checked. That a warning also ends it if the nautilus has moved on since is only tested.
+  So are which commands end it, and that the log is held until then.
+- **Time to act.** Time passes only with someone aboard, and in danger, only with someone who has
+  been aboard for 20 seconds. That's counted from their boarding, and not from the warning. Who's
+  aboard and for how long is taken from the saved game. That it matches who's connected, and that a
+  newcomer is greeted as their count starts, are only tested.
+- **Pumps.** At most six shares are in use, and a chamber is sealed full. Each second `pump` and
+  `flood` move a chamber toward its level by just what its shares can move, and the shares are freed
+  when it gets there. `balance` and `level` move no faster. So all the chambers together move at most
+  six shares' worth. Emptying is never faster deeper down, is half as fast at 600 m as at the
+  surface, and never stops. What one share moves at the surface is only tested.
+- **Balance and level.** When one of these orders has its turn, it allows for what `pump`, `flood`
+  and older chambers have moved in that second. It never takes the shell past its goal, or further
+  from it. It ends just when it's as near as it can get without going past, or can do no more. In
+  danger, `level` lets nothing in. An order that would move nothing is refused. That these orders get
+  their turn in every second of the game is only tested. So are the reasons for a refusal, and that
+  other orders are accepted.
+- **Trim.** An order that runs alone gets nearer at each turn to the stop that `trim` worked out, and
+  ends just there. That holds unless a chamber is sealed, the nautilus goes into or out of danger, or
+  the voyage ends first. The seconds that it takes are only tested.
+- **Builders.** A chamber is begun with no names. Each second of work adds just those aboard whose
+  job is to build, and sealing keeps the names.
+- **Feasts** appear within 150 m, and at least 10 m short of the limit. A weaker chamber that's sealed
+  afterwards can leave one past the limit.
+- **Winning.** A nautilus that hasn't imploded grows up in the first second that ends with it full
+  size and floating. What counts as full size is only tested.
 - **The crew** is at most eight, and no two aboard share a name.
 
-Some of these are proved of every change that the server can save, including any that's added later.
-Chambers and past shells are kept. A new voyage starts with no builders named, over 60 m above its
-limit. Within a voyage, a change moves and pumps for at most one second, does so only with a crew
-that's had time to act, and logs a warning that it makes due. The proofs take the store's word for
-how its tables behave. They don't rule out a panic, which saves nothing.
+All of these rules share two gaps, which are only tested:
+- **Your commands.** That each does what you asked and nothing else, such as setting the depth, the
+  shares or your job, and that only `scrap` gives up a chamber. It's proved that an order takes no
+  time: the nautilus and its liquid move only as seconds pass.
+- **Your screen.** That the log's entries, warnings included, reach you promptly, once and in order,
+  and that `trim`, the cutaway and the log's other lines are printed correctly. It's proved that each
+  batch of news for you has either every entry that you lack and the log still keeps, or the readings.
 
-The rest is only tested. That includes the commands, hunting, a hatchling's shape, players who act at
-the same time, that what's in the log survives a crash or a power failure, and that every plan can
-be won.
+Some rules are proved of every change that the server can save, including any that's added later.
+Chambers and past shells are kept. A new voyage starts out of danger, with no builders named. Within
+a voyage, a change moves and pumps for at most one second, does so only with a crew that's had time
+to act, and logs any warning that becomes due. The proofs assume that Stet's store works as it says.
+They don't rule out a panic, which saves nothing.
+
+The rest is only tested. That includes hunting, a hatchling's shape, how long a second takes, players
+who act at the same time, that what's in the log survives a crash or a power failure, and that every
+plan can be won.
