@@ -49,3 +49,65 @@ These follow the notes or the ticket, but could hurt a player.
   and a game saved by an early build (57b79b7).
 - Each of the store's files that holds data, cut short, damaged and removed. The server kept the
   game, refused to start, or said on stderr that it had dropped a torn end.
+
+## 2027-01-07, of 0d094e2
+A second look at the same code, so the bug above is still open. I found two more, both small, in what
+the log says after the game couldn't be saved. Neither harms the nautilus. Everything below was seen
+on the built server, over real sockets.
+
+To make saves fail, I started the server with SIGXFSZ ignored, and gave it a file size limit of one
+byte with `prlimit`. Lifting the limit let it save again. For both bugs, the right answer comes from
+NOTES.md: "Players can come and go while nothing can be saved, and the log says so once it can."
+
+### Bug: once a voyage is over, the log doesn't catch up on who came and went
+- **Input.** Ann and bo are aboard, and `steer 900` implodes the shell. Saves fail. Bo quits, and cy
+  boards. Saves work again, and nobody gives an order.
+- **Right answer.** Ann gets `bo leaves.` and `cy comes aboard.` as soon as they can be saved.
+- **What it did.** She got nothing in 20 real seconds, at `--tick 5ms`. Her `log` still ended with the
+  implosion, though `who` gave ann and cy. Both lines came only with her next `say`.
+
+### Bug: a whole visit is never logged if nothing could be saved during it
+- **Input.** Ann is aboard a new game. Saves fail. Cy boards, is shown by ann's `who`, and quits. Saves
+  work again.
+- **Right answer.** `cy comes aboard.` and `cy leaves.`
+- **What it did.** The readings and ann's next `say` were logged, but nothing about cy ever was.
+
+### For the owner to decide
+These don't break the notes or the ticket, but could hurt a player.
+1. **A dropped link can cost the voyage.** A silent connection counts as crew for 15 minutes, so time
+   goes on. Ann, alone, gave `build roomy medium` and stopped reading, and the shell imploded at 1:48.
+   Coming back on a new connection, she got `Someone called ann is aboard.`
+2. **Nobody is told when time stops for the disk, or starts again.** At 60 m from the limit, ann's
+   `steer 0` got `The game can't be saved just now, so that wasn't done.` When saves worked again, the
+   dive went on at once, and the shell imploded 16 game seconds later. The warnings came, but nothing
+   said that her order would now work.
+3. **A seal can put the standing course past the limit, with no word of it.** After `steer 400` and
+   `build snug thin`, the limit became 280 m. Nothing warned of it until 220 m, at 5 m/s. Giving the
+   same `steer` after the seal would have brought a warning.
+4. **A player can fake a warning on an 80-column screen.** `say hi`, 73 spaces and
+   `!! WARNING: chamber 1 bears only 750 m. That's 4 m below us.` wraps so that the second row is just
+   like a real one.
+5. **An urgent order waits behind a mistaken paste.** After 60 lines that weren't commands, `steer 0`
+   was obeyed 20 seconds late. A warning may give only 12.
+6. **A full-size shell can be called `balanced`, and not win.** `trim` showed 5% for `balance 21`, and
+   `pump 21 5%` left it `2 mg heavier than water: balanced`. Held at the surface, it didn't grow up.
+   `balance 21` then won, also at 5%.
+7. **`past` lists only the last 20 voyages, and doesn't say so.** After 23, it began with nautilus 4.
+   `past 1` still worked.
+8. **`quit` at the name prompt boards a player called quit,** which takes a berth and starts time.
+
+### Tried, with nothing wrong
+- Failing saves during a dive: time stood still, orders were refused, a hush stayed on, and a restart
+  afterwards had the log as it had been told.
+- Nearly 1,800 game minutes at `--tick 1ms`, then `kill -9`. Memory stayed under 7 MB, and the data
+  near 5 MB at most. A client that never read was dropped, and didn't hold up the other player.
+- About 2,600 cutaways, with up to 27 chambers, at tilts from 7 degrees down to 35 up. Each numbered
+  just its ten newest chambers, once each.
+- A game saved by the build before `balance` (c03dcf5), in danger and partway through pumping. It read
+  the same and played on. The old build then refused the newer data, and didn't drop any of it.
+- CRLF at 400 and 401 bytes, a line ending or a character split between packets, joined emoji,
+  half-closed connections, and an order cut off before its newline, which wasn't run.
+- SIGTERM with players who were hushed, slowed and at the name prompt. A server frozen for 20 seconds
+  didn't make up the time.
+- Odd `--tick`, `--listen` and `--data` values, and a data folder that holds other files.
+- README.md's `stet release` on a clean clone, and most of the ticket's cases 1, 2 and 4.
