@@ -1,7 +1,7 @@
 # Notes
 
 ## Open questions
-- **May a warning end a hush?** The ticket holds back every entry, but then a hushed player could pass the limit unwarned, against rule 3. As built, a warning that the limit is within 60 m ends the hush. Letting just the warning through would put it out of order, against rule 10.
+None.
 
 ## Rules that must always hold
 1. We rise, sink and tilt because of what each chamber and its contents weigh, and where they are. Only our jet moves us otherwise.
@@ -22,11 +22,11 @@
 - A full-size shell is weighed at the end of each second, so floating for part of one doesn't count.
 - A name is 2 to 12 letters, shown in lower case. A bad one closes the connection, but a mistyped command doesn't.
 - A player who sends nothing for 15 minutes gives up their berth. After a burst of 20 lines, a connection is slowed to two a second. That pace is for one connection, and starts afresh with the next. A line has at most 400 bytes, and no control characters. The log keeps coming while a player is partway through one.
-- Players can come and go while nothing can be saved, and the log says so once it can. Those who were aboard when the server stopped are logged as leaving when someone next boards.
+- Players can come and go while nothing can be saved, and the log says so once it can. A visit that both begins and ends in that time needn't be logged. Those who were aboard when the server stopped are logged as leaving when someone next boards.
 - The log shows the readings every 10 seconds, and the cutaway when a chamber is sealed or the nautilus grows up. It keeps 1,000 entries. A player who falls further behind is told so, and gets the readings.
 - `hush` holds the log back from one connection, even once the voyage is over, and nobody else is told. The player keeps their job and their berth, with the usual 15 minutes.
 - A hush ends with `hush off`, or with an order of the player's that's obeyed. They get `The log is back.` and then what was held. Questions, mistakes, and orders that are refused or can't be saved don't end it.
-- A warning that the limit is within 60 m ends a hush in the same way. So does its repeat with the readings, so a hush in danger lasts at most 10 of the game's seconds. The warning about steering past the limit is held like any other entry.
+- A warning that the limit is within 60 m ends a hush in the same way. So does its repeat with the readings, so a hush in danger lasts at most 10 of the game's seconds. The warning that comes with a `steer` order is held from a hushed crewmate, like any other entry.
 - The picture is a diagram: every shell has the same coil, and only the ten newest chambers are numbered. The table below it has them all.
 - Warnings begin 60 m above the limit. They're repeated for each 10 m nearer, with the readings, and to anyone who boards. Steering for a depth past the limit brings a warning too, but is obeyed.
 - No time passes while nobody is aboard. If a nautilus is in danger, time passes only while someone is aboard who has been there for 20 seconds, so a newcomer doesn't pause a crew that has had its time to act. Time also stands still while the game can't be saved. That isn't made up later, and doesn't count toward the 20 seconds.
