@@ -150,6 +150,38 @@ test "steering is warned of only if it's past the limit, and is obeyed either wa
   expect state.nautilus.course == :hold(751 * meter)
 }
 
+// The warnings of the second in which a chamber is sealed, if ann gives these orders first.
+fn warnings_at_seal(lines: [Str]) -> List<Text> {
+  var state = State(), news = List<Text>()
+  for line in lines { type_in(edit state, line) }
+  while state.nautilus.site is not none { news = news_of_second(edit state, state.crew.hands()) }
+
+  expect news[1].starts_with("Chamber 8 is sealed")
+  news.filter(entry => entry.contains("!!"))
+}
+
+test "a seal warns of a course past the new limit, even one that was past the old" {
+  target = each(281, 400, 900)
+  expect warnings_at_seal(["steer {target}", "build snug thin"])
+    == ["!! WARNING: we're steering for {target} m, past the 280 m that the shell can bear."]
+}
+
+test "a seal doesn't warn of a course at the limit, or with the jet off" {
+  expect warnings_at_seal(["build snug thin"]) == []
+  expect warnings_at_seal(["steer 400", each("steer 280", "steer off"), "build snug thin"]) == []
+}
+
+test "a seal that leaves the limit as it was doesn't warn of the course again" {
+  var state = balanced()
+  while state.nautilus.food < 400 { _ = news_of_second(edit state, state.crew.hands()) }
+  for line in ["steer 900", "build roomy {each("medium", "thick")}"] { type_in(edit state, line) }
+
+  first = state.log_end
+  expect next_chamber_news(edit state).starts_with("Chamber 9 is sealed")
+  expect state.nautilus.shell.limit() == 460 * meter
+  expect not state.log_from(first).any(entry => entry.contains("!!"))
+}
+
 test "once a voyage is over, only talking and hatching are left" {
   var state = play(state => type_in(edit state, "steer 900"))
   end = state.log_end

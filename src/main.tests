@@ -439,6 +439,28 @@ test "everyone is warned before the shell implodes, even someone who boards late
   })
 }
 
+test "a seal that puts the course past the limit brings a warning, which ends a hush" {
+  with_server(() => {
+    board_ann_and_bo()
+    for line in ["steer 400", "build snug thin"] { _ = send("ann", line) }
+    _ = receive("bo")
+    expect send("ann", "hush") == held
+    expect listen("ann", 13) == ""
+    wait(2s)
+
+    log = receive("bo")
+    expect log.contains("\nCutaway of nautilus 1, with 8 chambers")
+    expect log.contains(
+      "100%  ann\n"
+        + "Chamber 8 is sealed, full of liquid. Type balance 8, or trim to see the choices.\n"
+        + "!! WARNING: we're steering for 400 m, past the 280 m that the shell can bear.\n"
+        + "[0:15] depth 110 m of 280 m"
+    )
+    expect receive("ann") == back + log
+    expect send("ann", "look").contains("steering for 400 m")
+  })
+}
+
 test "players who all talk during a dive each get every warning, before the end" {
   with_server(() => {
     players = ["ann", "bo", "cy"]
