@@ -10,8 +10,8 @@ import ./refusal { Refusal }
 import ./report
 import ./shell { GoalOrder, PumpOrder }
 import ./state {
-  has_logged, is_at_most_a_second, is_attended, is_ready_for, logs_any_warning, State,
-  warning_is_logged,
+  has_logged, is_at_most_a_second, is_attended, is_ready_for, logs_any_course_warning,
+  logs_any_warning, State, warning_is_logged,
 }
 
 const seconds_between_readings = 10
@@ -40,6 +40,8 @@ pub fn obey(edit state: State, player: Name, order: Order) fails Refusal {
     state.nautilus.age == old state.nautilus.age
       and is_at_most_a_second(old state.nautilus, state.nautilus)
   }
+
+  claim logs_any_course_warning(old state, state)
 
   match order {
     :say(words) => state.write_log("<{player}> {words}")
@@ -113,7 +115,7 @@ fn describe_stopping(index: Size, player: Name) -> Text {
 // A second that's waited is saved like any other, so it counts only if an order could have been
 // too.
 pub fn pass_second(edit state: State, luck: Size) {
-  claim logs_any_warning(old state, state)
+  claim logs_any_warning(old state, state) and logs_any_course_warning(old state, state)
   claim is_at_most_a_second(old state.nautilus, state.nautilus)
   claim is_attended(old state.nautilus, state.nautilus, state.crew)
 
@@ -142,7 +144,7 @@ pub fn pass_second(edit state: State, luck: Size) {
 // Lets one second pass in the sea. `luck` is a random number.
 fn tick(edit state: State, hands: Hands, luck: Size) {
   // A warning that's due is written in the log, by the same change that makes it due.
-  claim logs_any_warning(old state, state)
+  claim logs_any_warning(old state, state) and logs_any_course_warning(old state, state)
   claim if nautilus.is_warning_due(old state.nautilus, state.nautilus) {
     has_logged(old state, state, report.warning(state.nautilus))
   }

@@ -63,11 +63,15 @@ pub fn hatch(generation: Int) -> Nautilus {
   Nautilus { generation, shell: shell.hatchling() }
 }
 
-// Nobody has worked on it yet, and it's far enough from its limit to get every warning.
+// Nobody has steered it or worked on it yet, and it's far enough from its limit to get every
+// warning.
 pub spec fn is_fresh(animal: Nautilus) -> Bool {
-  animal.fate is :alive and animal.site is none and every chamber in animal.shell.chambers {
-    chamber.builders.is_empty() and chamber.shape.bears() - animal.depth > 60 * meter
-  }
+  animal.fate is :alive
+    and animal.course is :drift
+    and animal.site is none
+    and every chamber in animal.shell.chambers {
+      chamber.builders.is_empty() and chamber.shape.bears() - animal.depth > 60 * meter
+    }
 }
 
 // ## Readings
@@ -204,6 +208,13 @@ pub spec fn names_workers(names: [Name], site: Site, builders: [Name]) -> Bool {
 pub spec fn is_warning_due(before: Nautilus, after: Nautilus) -> Bool {
   mark = after.headroom().ceil_div(10 * meter) * 10 * meter
   after.fate is not :crushed and mark <= 60 * meter and mark < before.headroom()
+}
+
+// The jet is steering past the limit, and either the course or the limit is new.
+pub spec fn is_course_warning_due(before: Nautilus, after: Nautilus) -> Bool {
+  after.course is :hold(target)
+    and target > after.shell.limit()
+    and (after.course != before.course or after.shell.limit() != before.shell.limit())
 }
 
 // Lets one second pass.

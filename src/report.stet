@@ -204,6 +204,14 @@ pub spec fn is_warning_of(text: Str, animal: Nautilus) -> Bool {
     and text.ends_with(" That's {animal.headroom() / 100} m below us.")
 }
 
+// This ends with a warning that the course is past the limit, and says what the limit is.
+pub spec fn is_course_warning_of(text: Str, animal: Nautilus) -> Bool {
+  :hold(target) = animal.course else return false
+  past = "past the {animal.shell.limit() / 100} m that the shell can bear."
+  text.ends_with("\n!! WARNING: that's {past}")
+    or text == "!! WARNING: we're steering for {target / 100} m, {past}"
+}
+
 // Only a warning begins with "!!".
 pub fn warning(animal: Nautilus) -> Text {
   claim is_warning_of(result, animal) and result.starts_with("!! WARNING: chamber ")

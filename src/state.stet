@@ -46,6 +46,7 @@ pub State is saved_state.Stored {
     if after.nautilus.generation == before.nautilus.generation {
       proved require is_at_most_a_second(before.nautilus, after.nautilus)
       proved require logs_any_warning(before, after)
+      proved require logs_any_course_warning(before, after)
       proved require is_attended(before.nautilus, after.nautilus, after.crew)
     } else {
       proved require after.past.row(before.nautilus.generation) == before.nautilus
@@ -106,6 +107,13 @@ pub proof fn warning_is_logged(before: State, after: State, number: Int) {
   claim logs_any_warning(before, after)
 }
 
+// Whatever has put the course past the limit, the log warns of it.
+pub spec fn logs_any_course_warning(before: State, after: State) -> Bool {
+  if nautilus.is_course_warning_due(before.nautilus, after.nautilus) {
+    any number in before.log_end..after.log_end { after.is_course_warning(number) }
+  }
+}
+
 pub fn State.new() -> State { State {} }
 
 pub fn State.hatch_next(edit self) fails Refusal {
@@ -122,6 +130,10 @@ pub spec fn State.entry(self, number: Int) -> Text? {
 
 pub spec fn State.is_warning(self, number: Int) -> Bool {
   @entry(number) is some(text) and report.is_warning_of(text, @nautilus)
+}
+
+pub spec fn State.is_course_warning(self, number: Int) -> Bool {
+  @entry(number) is some(text) and report.is_course_warning_of(text, @nautilus)
 }
 
 // This text is in one of the entries that were added, and is still there.
