@@ -15,6 +15,7 @@ None.
 9. `balance` and `level` get no more shares, and move liquid no faster, than `pump` and `flood`.
 10. Unless they've missed more than the log keeps, a player who catches up has had every entry from their hush, once and in order.
 11. One player's hush changes nothing in what the rest of the crew is sent.
+12. Whenever an order or a seal puts the course past the limit, the log warns of it.
 
 ## Other rules that a player would notice
 - Anyone aboard may give orders, and the latest order stands. There are no passwords, so anyone may take a name that isn't aboard.
@@ -26,9 +27,10 @@ None.
 - The log shows the readings every 10 seconds, and the cutaway when a chamber is sealed or the nautilus grows up. It keeps 1,000 entries. A player who falls further behind is told so, and gets the readings.
 - `hush` holds the log back from one connection, even once the voyage is over, and nobody else is told. The player keeps their job and their berth, with the usual 15 minutes.
 - A hush ends with `hush off`, or with an order of the player's that's obeyed. They get `The log is back.` and then what was held. Questions, mistakes, and orders that are refused or can't be saved don't end it.
-- A warning that the limit is within 60 m ends a hush in the same way. So does its repeat with the readings, so a hush in danger lasts at most 10 of the game's seconds. The warning that comes with a `steer` order is held from a hushed crewmate, like any other entry.
+- A warning that the limit is within 60 m ends a hush in the same way. So does its repeat with the readings, so a hush in danger lasts at most 10 of the game's seconds. A seal's warning about the course ends one too. The warning that comes with a `steer` order is held from a hushed crewmate, like any other entry.
 - The picture is a diagram: every shell has the same coil, and only the ten newest chambers are numbered. The table below it has them all.
 - Warnings begin 60 m above the limit. They're repeated for each 10 m nearer, with the readings, and to anyone who boards. Steering for a depth past the limit brings a warning too, but is obeyed.
+- When a seal lowers the limit, and the jet is steering for a depth past the new one, a warning comes straight after the `is sealed` line. The course stands. A course at exactly the limit isn't past it.
 - No time passes while nobody is aboard. If a nautilus is in danger, time passes only while someone is aboard who has been there for 20 seconds, so a newcomer doesn't pause a crew that has had its time to act. Time also stands still while the game can't be saved. That isn't made up later, and doesn't count toward the 20 seconds.
 - A chamber that's weaker than all the others isn't sealed until the nautilus is more than 60 m above what it bears. A crew may still doom itself with a chamber that's too heavy, whose pull `plans` shows beforehand.
 - One chamber is built at a time. Its food is paid when it's begun, and isn't returned if it's scrapped. It weighs nothing until it's sealed.

@@ -47,7 +47,8 @@ too, so look at `trim` first. A chamber at 6 or 12 o'clock can't level, and with
 If the log keeps pushing `plans` or `trim` off your screen, type `hush`. You keep your job, your
 questions are answered, and nobody else is told. `hush off`, or any order of yours that's obeyed,
 including `say`, brings what you missed, unless that's more than the 1,000 entries that the log keeps.
-A warning that the limit is within 60 m ends a hush too, so that you still have time to act.
+A warning that the limit is within 60 m ends a hush too, so that you still have time to act. So does
+a warning that a new chamber can't bear the depth that you're steering for.
 
                   .......
              .--''  \    ''--.
@@ -93,6 +94,9 @@ the nautilus is in danger within 60 m of it.
   second, even if a chamber is sealed. The shell implodes exactly when it passes the limit. The
   readings end with any warning that stands. A warning doesn't promise that the nautilus can still
   be saved.
+- **The course.** Whenever an order sets a new course past the limit, or a seal lowers the limit and
+  leaves the course past it, the log gets a warning that gives the limit. A seal never changes the
+  course. That a seal's warning comes straight after its news, and ends a hush, is only tested.
 - **Hush.** A hushed player keeps their place in the log, and catches up from there. Hushing saves
   nothing, so it can't change the log that the others follow. When the server checks the log, a new
   warning that still gives the right distance ends the hush. In danger, so does losing an entry

@@ -89,9 +89,8 @@ pub fn obey(edit state: State, player: Name, order: Order) fails Refusal {
 fn describe_course(animal: Nautilus, player: Name) -> Text {
   :hold(target) = animal.course else return "{player} stops the jet."
   news = "{player} steers for {report.meters(target)}."
-  limit = animal.shell.limit()
-  if target <= limit { return news }
-  "{news}\n!! WARNING: that's past the {report.meters(limit)} that the shell can bear."
+  if not animal.is_course_too_deep() { return news }
+  "{news}\n!! WARNING: that's {report.past_limit(animal)}."
 }
 
 fn describe_pumping(order: PumpOrder, shares: Shares, player: Name) -> Text {
@@ -192,7 +191,7 @@ fn tick(edit state: State, hands: Hands, luck: Size) {
 }
 
 fn log_events(edit state: State, events: [Event]) {
-  proved require events.size <= 10
+  proved require events.size <= 11
   claim identical(state.nautilus, old state.nautilus) and identical(state.past, old state.past)
   claim identical(state.crew, old state.crew)
   claim state.log_end == old state.log_end + events.size
@@ -201,10 +200,18 @@ fn log_events(edit state: State, events: [Event]) {
       and state.is_warning(old state.log_end + at)
   }
 
+  claim if events.find(:course_too_deep) is some(at) {
+    state.is_course_warning(old state.log_end + at)
+  }
+
   for done, event in events {
     invariant if events.find(:warning) is some(at) and at < done {
       state.entry(old state.log_end + at) == report.warning(state.nautilus)
         and state.is_warning(old state.log_end + at)
+    }
+
+    invariant if events.find(:course_too_deep) is some(at) and at < done {
+      state.is_course_warning(old state.log_end + at)
     }
 
     state.write_log(report.event(state.nautilus, event))

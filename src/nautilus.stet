@@ -23,6 +23,7 @@ pub type Event =
   | goal_finished(index: Int)
   | too_deep_to_seal(Shape)
   | sealed
+  | course_too_deep
   | feasted(Feast)
   | feast_lost
   | grew_up
@@ -85,6 +86,10 @@ pub fn Nautilus.headroom(self) -> Int {
 }
 
 pub fn Nautilus.is_in_danger(self) -> Bool { @fate is :alive and @headroom() <= danger_zone }
+
+pub fn Nautilus.is_course_too_deep(self) -> Bool {
+  @course is :hold(target) and target > @shell.limit()
+}
 
 // How fast it would sink without its jet.
 pub fn Nautilus.drift(self) -> Int { motion.drift(@shell.weight(), @shell.volume()) }
@@ -232,6 +237,10 @@ pub fn Nautilus.tick(edit self, hands: Hands) -> List<Event> {
   claim if @headroom() <= 60 * meter { @headroom() >= old @headroom() - 5 * meter }
   claim if was_alive { (@fate is :crushed) == (@headroom() < 0) }
 
+  // A seal that lowers the limit brings a warning if the course is past it. The course stands.
+  claim result.has(:course_too_deep) == is_course_warning_due(old self, self)
+  claim @course == old @course
+
   // **Winning.** It grows up as soon as it's full size and floats, and no sooner.
   claim if was_alive and @fate is not :crushed {
     (@fate is :grown_up) == (@is_full_size() and @shell.weight() <= 0)
@@ -280,7 +289,7 @@ pub fn Nautilus.tick(edit self, hands: Hands) -> List<Event> {
   }
 
   // There are too few events to push one another out of the log.
-  claim result.size <= 10
+  claim result.size <= 11
 
   if @fate is not :alive { return [] }
   headroom_before = @headroom()
@@ -303,7 +312,12 @@ pub fn Nautilus.tick(edit self, hands: Hands) -> List<Event> {
   hunters = if has_work { hands.hunters } else { hands.hunters + hands.builders.size }
   @eat(hunting.haul(@depth, hunters, @shell.tilt()))
   if @seek_feast(hunters) is some(event) { events.push(event) }
+  limit_before = @shell.limit()
+  prove limit_before == old @shell.limit()
   if @build(hands.builders) is some(event) { events.push(event) }
+  prove not events.has(:course_too_deep)
+  if @shell.limit() < limit_before and @is_course_too_deep() { events.push(:course_too_deep) }
+  prove events.has(:course_too_deep) == is_course_warning_due(old self, self)
   if @is_full_size() and @shell.weight() <= 0 {
     @fate = :grown_up
     events.push(:grew_up)
@@ -314,6 +328,7 @@ pub fn Nautilus.tick(edit self, hands: Hands) -> List<Event> {
 
 fn Nautilus.build(edit self, builders: [Name]) -> Event? {
   claim @depth == old @depth and @fate == old @fate
+  claim @shell.limit() <= old @shell.limit()
   claim @shell.limit() == old @shell.limit() or @headroom() > danger_zone
   claim (old @shell.chambers).is_prefix_of(@shell.chambers)
   claim has_built(old self, self, builders)

@@ -220,8 +220,17 @@ pub fn warning(animal: Nautilus) -> Text {
     + " That's {meters(animal.headroom())} below us."
 }
 
-// Whether this entry of the log warns that the limit is near, by itself or after the readings. The
-// warning about a course past the limit doesn't count, since that may still be far below.
+pub fn past_limit(animal: Nautilus) -> Text {
+  "past the {meters(animal.shell.limit())} that the shell can bear"
+}
+
+fn course_warning(animal: Nautilus) -> Text {
+  :hold(target) = animal.course else panic("a course that's too deep has a depth")
+  "!! WARNING: we're steering for {meters(target)}, {past_limit(animal)}."
+}
+
+// Whether this entry of the log is a warning, or repeats one after the readings. The warning that
+// comes with an order to steer doesn't count, since whoever gave that order has been told.
 pub fn has_warning(entry: Str) -> Bool {
   entry.starts_with("!! WARNING: ") or entry.contains("\n!! WARNING: chamber ")
 }
@@ -229,6 +238,7 @@ pub fn has_warning(entry: Str) -> Bool {
 // Describes an event of the second that has just passed.
 pub fn event(animal: Nautilus, event: Event) -> Text {
   claim if event is :warning { result == warning(animal) }
+  claim if event is :course_too_deep { is_course_warning_of(result, animal) }
 
   match event {
     :warning => warning(animal)
@@ -241,6 +251,7 @@ pub fn event(animal: Nautilus, event: Event) -> Text {
       + " It will be sealed once we're above {meters(nautilus.sealing_depth(shape))}."
     :sealed => "Chamber {animal.shell.chambers.size} is sealed, full of liquid."
       + " Type balance {animal.shell.chambers.size}, or trim to see the choices."
+    :course_too_deep => course_warning(animal)
     :grew_up => "Nautilus {animal.generation} floats at full size, after {clock(animal.age)}."
       + " It's grown up, and lays an egg. Well done! Type hatch to raise it."
     :feasted(feast) => "The hunters seize the feast, worth {feast.food()} food!"
