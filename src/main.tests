@@ -896,6 +896,49 @@ test "time stands still while it can't be saved" {
   })
 }
 
+const saved_again = "The game can be saved again, so orders work.\n"
+
+// Returns what arrives, up to a moment after this text has.
+fn listen_for(player: Str, text: Str) -> Text {
+  write_bytes_until(player, "", 3m, reply => reply.bytes().contains(text)).bytes().utf8_lossy()
+}
+
+test "a crew in danger is told when saves work again, and has time to turn back" {
+  with_server(() => {
+    _ = board("ann")
+    _ = send("ann", "steer 900")
+    _ = listen_for("ann", "That's 60 m below us.")
+    set_disk_fault(:full)
+    wait(5s)
+    expect send("ann", "steer 0") == "The game can't be saved just now, so that wasn't done.\n"
+
+    set_disk_fault(:ok)
+    news = listen_for("ann", "below us.")
+    expect news.starts_with("{saved_again}[2:40] depth 690 m") and news.lines().size == 3
+    expect news.ends_with("\n!! WARNING: chamber 1 bears only 750 m. That's 60 m below us.\n")
+    wait(18s)
+    expect send("ann", "steer 0") == "ann steers for 0 m.\n"
+    wait(1s)
+    expect send("ann", "look").starts_with("[2:40] depth 690 m")
+    expect listen_for("ann", "danger") == "The creaking stops. We're out of danger.\n"
+    expect send("ann", "look").starts_with("[2:41] depth 686 m")
+  })
+}
+
+test "a crew that's safe is told once when saves work again, and time goes on at once" {
+  with_server(() => {
+    _ = board("ann")
+    set_disk_fault(:full)
+    wait(5s)
+    set_disk_fault(:ok)
+    expect listen_for("ann", "depth")
+      == "{saved_again}[0:00] depth 50 m of 750 m, steady | tilt 1 deg nose up | food 200\n"
+    expect clock_seen_by("ann") == "0:01"
+    expect listen("ann", 5) == ""
+    expect clock_seen_by("ann") == "0:06"
+  })
+}
+
 test "what can't be saved isn't announced" {
   with_still_server(() => {
     _ = board("ann")
