@@ -939,6 +939,44 @@ test "a crew that's safe is told once when saves work again, and time goes on at
   })
 }
 
+// Saves fail for a while, and then work for a while.
+data Outage { fails_for: Pause, works_for: Pause, is_ann_hushed: Bool, does_bo_come_or_go: Bool }
+
+type Outages = List<Outage> where it.size <= 3
+
+test "after any outage, the crew is told once, and has 20 seconds to act just if it's in danger" (
+  outages: Outages,
+  is_in_danger: Bool,
+) {
+  set_time_limit(120s)
+  with_server(() => {
+    _ = board("ann")
+    _ = send("ann", if is_in_danger { "steer 690" } else { "steer 689" })
+    _ = listen("ann", 165)
+    var is_bo_aboard = false
+    for outage in outages {
+      set_disk_fault(:full)
+      stopped_at = clock_seen_by("ann")
+      if outage.is_ann_hushed { _ = send("ann", "hush") }
+      if outage.does_bo_come_or_go {
+        if is_bo_aboard { close("bo") } else { _ = board("bo") }
+        is_bo_aboard = not is_bo_aboard
+      }
+
+      _ = listen("ann", outage.fails_for)
+      set_disk_fault(:ok)
+      if not is_in_danger { _ = write_bytes("ann", "hush off\n", 10ms) }
+      news = listen_for("ann", "] depth")
+      expect news.contains("{saved_again}[{stopped_at}] depth")
+      expect news.contains("!! WARNING") == is_in_danger
+
+      later = listen("ann", outage.works_for - 1)
+      expect (news + later).count(saved_again) == 1
+      expect (clock_seen_by("ann") == stopped_at) == (is_in_danger and outage.works_for <= 20)
+    }
+  })
+}
+
 test "what can't be saved isn't announced" {
   with_still_server(() => {
     _ = board("ann")
