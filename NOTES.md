@@ -16,6 +16,7 @@ None.
 10. Unless they've missed more than the log keeps, a player who catches up has had every entry from their hush, once and in order.
 11. One player's hush changes nothing in what the rest of the crew is sent.
 12. Whenever an order or a seal puts the course past the limit, the log warns of it.
+13. When time has stopped because the game couldn't be saved, a crew in danger is told once it can be, and has 20 seconds to act.
 
 ## Other rules that a player would notice
 - Anyone aboard may give orders, and the latest order stands. There are no passwords, so anyone may take a name that isn't aboard.
@@ -31,7 +32,8 @@ None.
 - The picture is a diagram: every shell has the same coil, and only the ten newest chambers are numbered. The table below it has them all.
 - Warnings begin 60 m above the limit. They're repeated for each 10 m nearer, with the readings, and to anyone who boards. Steering for a depth past the limit brings a warning too, but is obeyed.
 - When a seal lowers the limit, and the jet is steering for a depth past the new one, a warning comes straight after the `is sealed` line. The course stands. A course at exactly the limit isn't past it.
-- No time passes while nobody is aboard. If a nautilus is in danger, time passes only while someone is aboard who has been there for 20 seconds, so a newcomer doesn't pause a crew that has had its time to act. Time also stands still while the game can't be saved. That isn't made up later, and doesn't count toward the 20 seconds.
+- No time passes while nobody is aboard. If a nautilus is in danger, time passes only while someone is aboard who has been there for 20 seconds, so a newcomer doesn't pause a crew that has had its time to act. Time also stands still while the game can't be saved. That isn't made up later.
+- After a second of a voyage couldn't be saved, the first that can logs `The game can be saved again, so orders work.` and the readings as time left them. In danger, everyone's 20 seconds then start again, and orders are obeyed meanwhile. Otherwise that second passes at once. A disk that's only slow brings neither, and nor does a restart, after which everyone boards afresh.
 - A chamber that's weaker than all the others isn't sealed until the nautilus is more than 60 m above what it bears. A crew may still doom itself with a chamber that's too heavy, whose pull `plans` shows beforehand.
 - One chamber is built at a time. Its food is paid when it's begun, and isn't returned if it's scrapped. It weighs nothing until it's sealed.
 - Players board as hunters. A job changes from the moment that the log says so. A builder stays one for later chambers, and hunts while there's nothing to build. Each hunter after the first adds half a catch.

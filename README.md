@@ -11,6 +11,8 @@ Then each player connects with any line-by-line client, and gives a name:
     nc 127.0.0.1 9000
 
 The game is saved in `data`, or in the folder that `--data` names. `--tick 500ms` doubles its speed.
+While the game can't be saved, time stands still and orders are refused. The log says when they work
+again, and a crew within 60 m of the limit then has 20 seconds to act.
 There are no passwords, so listen only where you trust whoever can connect.
 
 ## How to play
@@ -105,7 +107,9 @@ the nautilus is in danger within 60 m of it.
 - **Time to act.** Time passes only with someone aboard, and in danger, only with someone who has
   been aboard for 20 seconds. That's counted from their boarding, and not from the warning. Who's
   aboard and for how long is taken from the saved game. That it matches who's connected, and that a
-  newcomer is greeted as their count starts, are only tested.
+  newcomer is greeted as their count starts, are only tested. When time resumes after failed saves,
+  the log gets the news and the readings, and in danger everyone's count starts again. That the server
+  notices the failed saves, and resumes in that way just once, is only tested.
 - **Pumps.** At most six shares are in use, and a chamber is sealed full. Each second `pump` and
   `flood` move a chamber toward its level by just what its shares can move, and the shares are freed
   when it gets there. `balance` and `level` move no faster. So all the chambers together move at most

@@ -10,6 +10,8 @@ pub table Job | title: Str {
 // One stay aboard. The ticket is random, so whoever comes back under the same name starts afresh.
 pub data Boarding { name: Name, ticket: Int }
 
+// `seconds_aboard` is the time that they've had to act, so it starts again if that's taken from
+// them.
 pub data Member { boarding: Boarding, job: Job = :hunt, seconds_aboard: Int = 0 }
 
 // Who's at work in one second.
@@ -54,6 +56,14 @@ pub fn Crew.count_second(edit self) {
   claim has_counted_second(old self, self)
 
   for edit member in @members { member.seconds_aboard += 1 }
+}
+
+pub fn Crew.restart_counts(edit self) {
+  claim @members.size == old @members.size and every index, member in old @members {
+    @members[index] == Member { ..member, seconds_aboard: 0 }
+  }
+
+  for edit member in @members { member.seconds_aboard = 0 }
 }
 
 pub fn Crew.set_job(edit self, name: Name, job: Job) {

@@ -1,6 +1,6 @@
 // Applies the crew's orders and the passing of time to the saved game, and writes them in the log.
 // Each function edits a draft of the State, which is discarded if the order is refused.
-import ./chamber { Shares }
+import ./chamber { meter, Shares }
 import ./command { Order }
 import ./crew { Boarding, Hands }
 import ./cutaway
@@ -108,6 +108,24 @@ fn describe_seeking(order: GoalOrder, shares: Shares, player: Name) -> Text {
 
 fn describe_stopping(index: Size, player: Name) -> Text {
   "{player} stops the pump in chamber {index + 1}."
+}
+
+// Tells the crew that time is no longer stopped for the disk. They couldn't act while it was, so in
+// danger they all get a newcomer's time.
+pub fn resume(edit state: State) {
+  claim identical(state.nautilus, old state.nautilus) and identical(state.past, old state.past)
+  claim state.log_end == old state.log_end + 2
+  claim state.entry(old state.log_end) == "The game can be saved again, so orders work."
+  claim state.entry(old state.log_end + 1) == report.readings(state.nautilus)
+  claim if state.nautilus.fate is :alive and state.nautilus.headroom() <= 60 * meter {
+    every member in state.crew.members { member.seconds_aboard == 0 }
+  } else {
+    state.crew == old state.crew
+  }
+
+  state.write_log("The game can be saved again, so orders work.")
+  state.write_log(report.readings(state.nautilus))
+  if state.nautilus.is_in_danger() { state.crew.restart_counts() }
 }
 
 // Counts a second aboard for each of the crew, and lets it pass in the sea unless that has to wait.

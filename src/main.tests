@@ -555,6 +555,8 @@ test "a full disk doesn't use up a newcomer's time while their orders are refuse
     expect send("bo", "steer 600").starts_with("The game can't be saved just now")
     wait(30s)
     set_disk_fault(:ok)
+    news = listen_for("bo", "That's 4 m below us.")
+    expect news.starts_with("bo comes aboard.\n{saved_again}[2:54]") and news.count("!!") == 1
     expect_time_to_save_it("bo")
   })
 }
@@ -908,7 +910,7 @@ test "a crew in danger is told when saves work again, and has time to turn back"
     _ = board("ann")
     _ = send("ann", "steer 900")
     _ = listen_for("ann", "That's 60 m below us.")
-    set_disk_fault(:full)
+    set_disk_fault(each(:full, :error))
     wait(5s)
     expect send("ann", "steer 0") == "The game can't be saved just now, so that wasn't done.\n"
 

@@ -13,7 +13,7 @@ pub shared port Turns = semaphore.Semaphore
 
 pub fn new() -> semaphore.Semaphore { semaphore.Semaphore.new(1) }
 
-pub type Change = crew_only | order(Name, Order) | second(luck: Size)
+pub type Change = crew_only | order(Name, Order) | second(luck: Size, was_stopped: Bool)
 
 pub fn save(change: Change) {
   semaphore.with_permit(Turns, () => {
@@ -23,7 +23,10 @@ pub fn save(change: Change) {
       match change {
         :crew_only => {}
         :order(player, order) => game.obey(edit state, player, order)
-        :second(luck) => game.pass_second(edit state, luck)
+        :second(luck, was_stopped) => {
+          if was_stopped { game.resume(edit state) }
+          game.pass_second(edit state, luck)
+        }
       }
     })
   })
