@@ -277,23 +277,33 @@ test "a hush lasts only for its connection" {
   })
 }
 
+// Adds this many entries to the log, and returns what ann should get when she catches up on them.
+fn let_bo_talk(count: Size) -> Text {
+  numbers = List.filled_by(count, number => number)
+  _ = write_bytes("bo", numbers.map(number => "say {number}\n").join(""), 200ms)
+  wait(10m)
+  if count <= 1_000 { return numbers.map(number => "<bo> {number}\n").join("") }
+  "You fell behind, and missed some of the log.\n{send("ann", "look").cut('\n').0}\n"
+}
+
 test "a hushed player who has missed more than the log keeps is told so" {
   set_time_limit(120s)
   with_still_server(() => {
     board_both_and_hush_ann()
-    count = each(1_000, 1_001)
-    numbers = List.filled_by(count, number => number)
-    _ = write_bytes("bo", numbers.map(number => "say {number}\n").join(""), 200ms)
-    wait(10m)
+    missed = let_bo_talk(each(1_000, 1_001))
+    expect send("ann", "hush off") == back + missed
+    expect send("ann", "say hi") == "<ann> hi\n"
+  })
+}
 
-    reply = send("ann", "hush off")
-    if count == 1_000 {
-      expect reply == back + numbers.map(number => "<bo> {number}\n").join("")
-    } else {
-      readings = send("ann", "look").cut('\n').0
-      expect reply == "{back}You fell behind, and missed some of the log.\n{readings}\n"
-    }
-
+test "an order that ends a long hush brings what hush off would have, and then its own line" {
+  set_time_limit(120s)
+  with_still_server(() => {
+    board_both_and_hush_ann()
+    missed = let_bo_talk(each(1_000, 1_001, 1_100))
+    expect send("ann", "steer 900")
+      == "{back}{missed}ann steers for 900 m.\n"
+        + "!! WARNING: that's past the 750 m that the shell can bear.\n"
     expect send("ann", "say hi") == "<ann> hi\n"
   })
 }
