@@ -65,6 +65,20 @@ pub fn Feed.take_news(edit self, state: State) -> List<Text> {
   news
 }
 
+// What to send a player whose order has changed the game from `before` to `after`.
+pub fn Feed.take_news_of_order(edit self, before: State, after: State) -> List<Text> {
+  // They get what they'd have got without the order, and then what it logged, however far behind
+  // they were. They get none of it again.
+  spec missed = questions.news(before, old @next_entry)
+  spec logged = questions.news(after, before.log_end)
+  claim result[if old @is_hushed { 1 } else { 0 }..] == missed + logged
+  claim not @is_hushed and @next_entry == after.log_end
+
+  var news = List<Text>()
+  if @end_hush() is some(notice) { news.push(notice) }
+  news + @take_news(after)
+}
+
 fn has_warned_since(state: State, first: Int) -> Bool {
   may_have_lost_one = first < state.log_start() and state.nautilus.is_in_danger()
   may_have_lost_one or state.log_from(first).any(entry => report.has_warning(entry))

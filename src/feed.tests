@@ -2,11 +2,18 @@ import ./chamber { meter }
 import ./crew { Hands }
 
 type Burst = Int where 1 <= it <= 600
-type Step = talk(Burst) | warn | hush | catch_up | send
+type Step = talk(Burst) | warn | hush | catch_up | order | send
 type Steps = List<Step> where it.size <= 12
 
+// Empties the model's queue, and returns what the player gets for it.
+fn pay(edit owed: List<Text>, state: State) -> List<Text> {
+  entries = replace(edit owed, [])
+  if entries.size <= 1_000 { return entries }
+  ["You fell behind, and missed some of the log.", report.readings(state.nautilus)]
+}
+
 // The model keeps a queue of all that the player is owed, and never looks at the log.
-test "a feed agrees with a plain queue" (steps: Steps) {
+fn expect_as_plain_queue(steps: List<Step>) {
   var state = State(), owed = List<Text>(), is_hushed = false
   var log = Feed(state)
   for index, step in steps + [Step.catch_up, :send] {
@@ -24,23 +31,36 @@ test "a feed agrees with a plain queue" (steps: Steps) {
         is_hushed = true
       }
       :catch_up => expect (log.end_hush() is not none) == replace(edit is_hushed, false)
+      :order => {
+        before = copy state
+        state.write_log("<ann> {index}")
+        notice: List<Text> = if replace(edit is_hushed, false) { ["The log is back."] } else { [] }
+        expect log.take_news_of_order(before, state)
+          == notice + pay(edit owed, before) + ["<ann> {index}"]
+      }
       :send => {}
     }
 
-    // Talk may pile up before it's sent. The next test has a warning that's buried in it.
+    // Talk may pile up before it's sent. A test below has a warning that's buried in it.
     if step is not (:send | :warn) { continue }
     var expected = List<Text>()
     if step is :warn and replace(edit is_hushed, false) { expected.push("The log is back.") }
-    if not is_hushed {
-      if owed.size > 1_000 {
-        owed = ["You fell behind, and missed some of the log.", report.readings(state.nautilus)]
-      }
-
-      expected.append(replace(edit owed, []))
-    }
-
+    if not is_hushed { expected.append(pay(edit owed, state)) }
     expect log.take_news(state) == expected
   }
+}
+
+test "a feed agrees with a plain queue" (steps: Steps) { expect_as_plain_queue(steps) }
+
+type Excess = Int where -5 <= it <= 5
+
+test "a feed that's owed about as much as the log keeps agrees with a plain queue" (
+  excess: Excess,
+  is_hushed: Bool,
+  steps: Steps,
+) {
+  start: List<Step> = [if is_hushed { :hush } else { :send }, :talk(500), :talk(500 + excess)]
+  expect_as_plain_queue(start + steps)
 }
 
 test "a hushed player who is too far behind for a warning's entry gets it with the readings" {

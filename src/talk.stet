@@ -135,13 +135,13 @@ fn read_input_or_news(edit connection: listener.Connection, next_unchecked: Int)
   :line(try line)
 }
 
-// Returns what only this player is told. What the whole crew should know goes in the log.
+// Returns this player's reply. What the whole crew should know goes in the log.
 fn run(player: Name, request: Command, edit log: Feed) -> Text? {
   // Only an order is saved, so a hush leaves no trace in the log that the others follow.
   claim if request is not :order(_) { turns.save never called }
 
   match request {
-    :order(order) => give_order(player, order) else log.end_hush()
+    :order(order) => give_order(player, order, edit log)
     :ask(question) => {
       state = database.state()
       questions.answer(state, state.crew.mustered(berths.held()).members, question)
@@ -152,9 +152,9 @@ fn run(player: Name, request: Command, edit log: Feed) -> Text? {
   }
 }
 
-// Returns the reason if the order wasn't carried out.
-fn give_order(player: Name, order: Order) -> Text? {
-  turns.save(:order(player, order)) catch e {
+// Returns the log up to the order's own line, or else the reason that it wasn't carried out.
+fn give_order(player: Name, order: Order, edit log: Feed) -> Text {
+  saved = turns.save(:order(player, order)) catch e {
     return match e {
       Refusal(reason) => reason.advice
       error.Error(failure) => explain_unsaved(failure)
@@ -162,13 +162,13 @@ fn give_order(player: Name, order: Order) -> Text? {
     }
   }
 
-  none
+  log.take_news_of_order(saved.before, saved.after).join("\n")
 }
 
 // Logs who has come or gone. If that can't be saved now, the next change that's saved does it.
 fn announce_crew() {
   if listener.is_stopping() { return }
-  turns.save(:crew_only) catch failure { Log.line("can't save a notice: {failure}") }
+  _ = turns.save(:crew_only) catch failure { Log.line("can't save a notice: {failure}") }
 }
 
 fn explain_unsaved(failure: error.Error) -> Text {

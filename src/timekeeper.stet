@@ -11,7 +11,9 @@ pub fn run(tick: Duration) {
   var was_failing = false
   while tasks.sleep(tick) is :woke and not listener.is_stopping() {
     if berths.held().is_empty() or database.state().nautilus.fate is not :alive { continue }
-    tasks.isolated(() => turns.save(:second(Random.below(1 << 30), was_failing))) catch failure {
+    tasks.isolated(() => {
+      _ = turns.save(:second(Random.below(1 << 30), was_failing))
+    }) catch failure {
       if not was_failing { Log.line("time has stopped: {failure}") }
       was_failing = true
       continue

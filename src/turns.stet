@@ -5,7 +5,7 @@ import ./berths
 import ./game
 import ./name { Name }
 import ./command { Order }
-import ./state { database }
+import ./state { database, State }
 
 // The store may save overlapping changes in either order, and then an older list of who's connected
 // would replace a newer one. So they take turns.
@@ -15,9 +15,13 @@ pub fn new() -> semaphore.Semaphore { semaphore.Semaphore.new(1) }
 
 pub type Change = crew_only | order(Name, Order) | second(luck: Size, was_stopped: Bool)
 
-pub fn save(change: Change) {
+// The game just before and just after one change.
+pub data Saved { before: Frozen<State>, after: Frozen<State> }
+
+pub fn save(change: Change) -> Saved {
   semaphore.with_permit(Turns, () => {
     aboard = berths.held()
+    before = database.state()
     database.change(rules.no_caller(), (state, _) => {
       game.muster(edit state, aboard)
       match change {
@@ -29,5 +33,7 @@ pub fn save(change: Change) {
         }
       }
     })
+
+    Saved { before, after: database.state() }
   })
 }
