@@ -17,6 +17,7 @@ None.
 11. One player's hush changes nothing in what the rest of the crew is sent.
 12. Whenever an order or a seal puts the course past the limit, the log warns of it.
 13. When time has stopped because the game couldn't be saved, a crew in danger is told once it can be, and has 20 seconds to act.
+14. A player whose order is obeyed is sent its line, once, however much they've missed.
 
 ## Other rules that a player would notice
 - Anyone aboard may give orders, and the latest order stands. There are no passwords, so anyone may take a name that isn't aboard.
@@ -27,7 +28,7 @@ None.
 - Players can come and go while nothing can be saved, and the log says so once it can. A visit that both begins and ends in that time needn't be logged. Those who were aboard when the server stopped are logged as leaving when someone next boards.
 - The log shows the readings every 10 seconds, and the cutaway when a chamber is sealed or the nautilus grows up. It keeps 1,000 entries. A player who falls further behind is told so, and gets the readings.
 - `hush` holds the log back from one connection, even once the voyage is over, and nobody else is told. The player keeps their job and their berth, with the usual 15 minutes.
-- A hush ends with `hush off`, or with an order of the player's that's obeyed. They get `The log is back.` and then what was held. Questions, mistakes, and orders that are refused or can't be saved don't end it.
+- A hush ends with `hush off`, or with an order of the player's that's obeyed. They get `The log is back.` and then what was held. An order brings what `hush off` would have, and then its own line, with any warning. Questions, mistakes, and orders that are refused or can't be saved don't end it.
 - A warning that the limit is within 60 m ends a hush in the same way. So does its repeat with the readings, so a hush in danger lasts at most 10 of the game's seconds. A seal's warning about the course ends one too. The warning that comes with a `steer` order is held from a hushed crewmate, like any other entry.
 - The picture is a diagram: every shell has the same coil, and only the ten newest chambers are numbered. The table below it has them all.
 - Warnings begin 60 m above the limit. They're repeated for each 10 m nearer, with the readings, and to anyone who boards. Steering for a depth past the limit brings a warning too, but is obeyed.

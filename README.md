@@ -49,8 +49,9 @@ too, so look at `trim` first. A chamber at 6 or 12 o'clock can't level, and with
 If the log keeps pushing `plans` or `trim` off your screen, type `hush`. You keep your job, your
 questions are answered, and nobody else is told. `hush off`, or any order of yours that's obeyed,
 including `say`, brings what you missed, unless that's more than the 1,000 entries that the log keeps.
-A warning that the limit is within 60 m ends a hush too, so that you still have time to act. So does
-a warning that a new chamber can't bear the depth that you're steering for.
+Either way, your order's own line comes next. A warning that the limit is within 60 m ends a hush
+too, so that you still have time to act. So does a warning that a new chamber can't bear the depth
+that you're steering for.
 
                   .......
              .--''  \    ''--.
@@ -104,6 +105,10 @@ the nautilus is in danger within 60 m of it.
   warning that still gives the right distance ends the hush. In danger, so does losing an entry
   before it's checked. That a warning also ends it if the nautilus has moved on since is only tested.
   So are which commands end it, and that the log is held until then.
+- **Your order's line.** Hushed or not, the answer to an order that's obeyed is the news that you
+  lacked just before it, and then the news of that change, and your place in the log moves past both.
+  That the server takes the game from just before and just after your order, and that the log always
+  has room for one change's entries, are only tested.
 - **Time to act.** Time passes only with someone aboard, and in danger, only with someone who has
   been aboard for 20 seconds. That's counted from their boarding, and not from the warning. Who's
   aboard and for how long is taken from the saved game. That it matches who's connected, and that a

@@ -76,6 +76,9 @@ pub fn Feed.take_news_of_order(edit self, before: State, after: State) -> List<T
 
   var news = List<Text>()
   if @end_hush() is some(notice) { news.push(notice) }
+
+  // The order's entries may have pushed some that the player is owed out of `after`.
+  news.append(@take_news(before))
   news + @take_news(after)
 }
 

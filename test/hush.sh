@@ -1,5 +1,5 @@
 #!/bin/bash
-# Seven hushed players catch up at once on a whole log of the longest lines, from the built server.
+# Seven hushed players catch up on a whole log of the longest lines, from the built server.
 # The test runner sets PROGRAM and PORT.
 set -e
 trap 'kill "$pid" 2> /dev/null || true' EXIT
@@ -38,5 +38,11 @@ for visit in $(seq 10 59); do
   printf 'hal comes aboard.\n%s\nhal leaves.\n' "$(sed 's/^/<hal> /' <<< "$lines")" >> expected
 done
 
-for player in "${hushed[@]}"; do echo 'hush off' >&"$player"; done
-for player in "${hushed[@]}"; do timeout 30 head -n 1001 <&"$player" | cmp - expected; done
+for player in "${hushed[@]:1}"; do echo 'hush off' >&"$player"; done
+for player in "${hushed[@]:1}"; do timeout 30 head -n 1001 <&"$player" | cmp - expected; done
+
+# Ann catches up by an order, whose own entry is one more than the log has room for.
+echo 'steer 900' >&"${hushed[0]}"
+echo 'ann steers for 900 m.' >> expected
+echo "!! WARNING: that's past the 750 m that the shell can bear." >> expected
+timeout 30 head -n 1003 <&"${hushed[0]}" | cmp - expected
