@@ -82,13 +82,14 @@ test "stronger walls pay for themselves in deeper food" {
   expect deep.age < shallow.age
 }
 
-test "a lone player who follows the advice to balance each new chamber raises an adult" {
-  state = play(state => {
-    type_in(edit state, "steer 200")
-    type_in(edit state, "balance {state.nautilus.shell.chambers.size}")
-    if state.nautilus.shell.shares_in_use() == 0 { type_in(edit state, "build roomy medium") }
-  })
+fn advised_turn(edit state: State) {
+  type_in(edit state, "steer 200")
+  type_in(edit state, "balance {state.nautilus.shell.chambers.size}")
+  if state.nautilus.shell.shares_in_use() == 0 { type_in(edit state, "build roomy medium") }
+}
 
+test "a lone player who follows the advice to balance each new chamber raises an adult" {
+  state = play(state => advised_turn(edit state))
   expect state.nautilus.fate is :grown_up and state.nautilus.age < 3_600
 }
 
@@ -437,6 +438,49 @@ test "all through a voyage, trim shows the ten newest chambers within 80 columns
   })
 
   expect questions.answer(state, [], :trim) == questions.answer(state, [], :plans)
+}
+
+// The shell is full size, and its last chamber has been pumped to the 15% that trim showed.
+fn nearly_grown() -> State {
+  var state = State()
+  while not state.nautilus.is_full_size() {
+    advised_turn(edit state)
+    _ = news_of_second(edit state, state.crew.hands())
+  }
+
+  expect trim_row(state, 21).starts_with("21 8 15% ")
+  for line in ["pump 21 15%", "steer 0"] { type_in(edit state, line) }
+  expect next_chamber_news(edit state) == "Chamber 21 is now 15% full, and its shares are free."
+  state
+}
+
+test "a full-size shell that's a little heavier than water is too heavy, until balance wins" {
+  var state = nearly_grown()
+  for _ in 0..200 { _ = news_of_second(edit state) }
+
+  expect state.nautilus.fate is :alive and state.nautilus.depth == 0
+  expect report.status(state.nautilus).contains("30 mg heavier than water: too heavy\n")
+  expect trim_row(state, 21).starts_with("21 8 15% 1 s balanced ")
+  type_in(edit state, "balance 21")
+  expect next_chamber_news(edit state).starts_with("Chamber 21 stops at 15% full: balanced")
+  expect state.nautilus.fate is :grown_up
+}
+
+test "trim and the log say too heavy if a balance leaves a full-size shell just short" {
+  var state = nearly_grown()
+  for line in ["flood 21 17%", "pump 12 1%"] {
+    type_in(edit state, line)
+    while state.nautilus.shell.shares_in_use() > 0 { _ = news_of_second(edit state) }
+  }
+
+  expect trim_row(state, 12).starts_with("12 5 0% 1 s too heavy ")
+  expect questions.answer(state, [], :trim).lines().all(line => line.size <= 80)
+  type_in(edit state, "balance 12")
+  expect next_chamber_news(edit state).starts_with("Chamber 12 stops at 0% full: too heavy, tilt")
+}
+
+test "a smaller shell that's a little heavier than water is balanced" {
+  expect report.status(State().nautilus).contains("  0 mg heavier than water: balanced\n")
 }
 
 // ## The crew
