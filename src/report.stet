@@ -35,6 +35,9 @@ pub data Pull { direction: Text, meters_a_second: Text }
 
 // Returns none if the shell is balanced.
 pub fn pull_of(shell: Shell) -> Pull? {
+  // A full-size shell that's called balanced is light enough to win.
+  claim if result is none and shell.newest().radius >= building.adult_radius { shell.weight() <= 0 }
+
   drift = motion.drift(shell.weight(), shell.volume())
   if drift.abs() <= slowest_shown { return none }
   Pull { direction: if drift > 0 { "down" } else { "up" }, meters_a_second: meters_a_second(drift) }
