@@ -23,6 +23,7 @@ None.
 - Anyone aboard may give orders, and the latest order stands. There are no passwords, so anyone may take a name that isn't aboard.
 - Past the depth that its weakest chamber can bear, the shell implodes at once. A nautilus wins by growing to adult size. Either way, the crew can hatch the next.
 - A full-size shell is weighed at the end of each second, so floating for part of one doesn't count.
+- A shell with a pull of at most 5 cm/s is called `balanced`. But a full-size one that's any heavier than water is `too heavy`, since it won't win. That goes for `look`, `trim`, `plans` and the log.
 - A name is 2 to 12 letters, shown in lower case. A bad one closes the connection, but a mistyped command doesn't.
 - A player who sends nothing for 15 minutes gives up their berth. After a burst of 20 lines, a connection is slowed to two a second. That pace is for one connection, and starts afresh with the next. A line has at most 400 bytes, and no control characters. The log keeps coming while a player is partway through one.
 - Players can come and go while nothing can be saved, and the log says so once it can. A visit that both begins and ends in that time needn't be logged. Those who were aboard when the server stopped are logged as leaving when someone next boards.

@@ -19,7 +19,8 @@ There are no passwords, so listen only where you trust whoever can connect.
 Each chamber costs food, and is sealed full of liquid. It drags the shell down and tips it back
 until it's pumped out, and the nautilus has only six shares of pumping effort. Food is richer deeper
 down, but pumping is slower there, and the weakest wall decides for good how deep you can go. Past
-that depth the shell implodes. You win when the shell is full size and floats.
+that depth the shell implodes. You win when the shell is full size and floats. If it's called
+`too heavy`, it's nearly there, and `balance` can finish the job.
 
 | Type | To |
 |-|-|
@@ -134,7 +135,8 @@ the nautilus is in danger within 60 m of it.
 - **Feasts** appear within 150 m, and at least 10 m short of the limit. A weaker chamber that's sealed
   afterwards can leave one past the limit.
 - **Winning.** A nautilus that hasn't imploded grows up in the first second that ends with it full
-  size and floating. What counts as full size is only tested.
+  size and floating. A full-size shell that's judged balanced is light enough for that, and only a
+  full-size one that isn't is judged too heavy. What counts as full size is only tested.
 - **The crew** is at most eight, and no two aboard share a name.
 
 All of these rules share two gaps, which are only tested:

@@ -41,7 +41,7 @@ fn tend_pumps(edit state: State) {
 fn careful_turn(edit state: State, plan: Plan) {
   tend_pumps(edit state)
   animal = state.nautilus
-  if animal.drift() > meter or animal.site is not none or animal.is_full_size() {
+  if animal.drift() > meter or animal.site is not none or animal.shell.is_full_size() {
     return type_in(edit state, "steer 0")
   }
 
@@ -443,7 +443,7 @@ test "all through a voyage, trim shows the ten newest chambers within 80 columns
 // The shell is full size, and its last chamber has been pumped to the 15% that trim showed.
 fn nearly_grown() -> State {
   var state = State()
-  while not state.nautilus.is_full_size() {
+  while not state.nautilus.shell.is_full_size() {
     advised_turn(edit state)
     _ = news_of_second(edit state, state.crew.hands())
   }

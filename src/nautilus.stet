@@ -1,6 +1,6 @@
 // One animal's life: the orders that its crew can give, and what happens in each second.
 import server/store
-import ./building { adult_radius, Plan, Site }
+import ./building { Plan, Site }
 import ./chamber { meter, Shape, Shares }
 import ./crew { Hands }
 import ./hunting { Feast, Food, max_food }
@@ -120,8 +120,6 @@ pub fn Nautilus.thrust(self) -> Int {
 // The depth that it will be at in a second.
 pub fn Nautilus.next_depth(self) -> Depth { motion.moved(@depth, @drift(), @thrust()) }
 
-pub fn Nautilus.is_full_size(self) -> Bool { @shell.newest().radius >= adult_radius }
-
 // Sealing a chamber that's weaker than the rest lifts the limit. That has to wait until the new
 // limit is far enough below for the crew to get its warnings.
 fn Nautilus.can_seal(self, shape: Shape) -> Bool {
@@ -155,7 +153,7 @@ pub fn Nautilus.assign_goal(edit self, order: GoalOrder) -> Shares {
 pub fn Nautilus.begin_chamber(edit self, plan: Plan) -> Shape {
   @check_alive()
   if @site is not none { fail Refusal.site_taken }
-  if @is_full_size() { fail Refusal.full_size }
+  if @shell.is_full_size() { fail Refusal.full_size }
   shape = plan.shape_after(@shell.newest().radius)
   @food = Food.of(@food - building.cost(shape)) else fail Refusal.too_hungry
   @site = Site { shape, work_left: plan.labor() }
@@ -243,7 +241,7 @@ pub fn Nautilus.tick(edit self, hands: Hands) -> List<Event> {
 
   // **Winning.** It grows up as soon as it's full size and floats, and no sooner.
   claim if was_alive and @fate is not :crushed {
-    (@fate is :grown_up) == (@is_full_size() and @shell.weight() <= 0)
+    (@fate is :grown_up) == (@shell.is_full_size() and @shell.weight() <= 0)
   }
 
   // **Floating.** Only its weight and its jet move it, and the jet has no more power than its tilt
@@ -318,7 +316,7 @@ pub fn Nautilus.tick(edit self, hands: Hands) -> List<Event> {
   prove not events.has(:course_too_deep)
   if @shell.limit() < limit_before and @is_course_too_deep() { events.push(:course_too_deep) }
   prove events.has(:course_too_deep) == is_course_warning_due(old self, self)
-  if @is_full_size() and @shell.weight() <= 0 {
+  if @shell.is_full_size() and @shell.weight() <= 0 {
     @fate = :grown_up
     events.push(:grew_up)
   }

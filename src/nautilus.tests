@@ -247,9 +247,7 @@ test "a weak chamber isn't sealed until the nautilus is well above what it bears
 // A nautilus whose chambers all follow this plan, and are all still full.
 fn full_size(plan: Plan) -> Nautilus {
   var grown = shell.hatchling()
-  while grown.newest().radius < adult_radius {
-    grown.seal(plan.shape_after(grown.newest().radius), [])
-  }
+  while not grown.is_full_size() { grown.seal(plan.shape_after(grown.newest().radius), []) }
 
   Nautilus { ..hatch(1), shell: grown }
 }

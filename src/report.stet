@@ -31,21 +31,28 @@ fn movement(rate: Int) -> Text {
 }
 
 // What the jet would have to make up for. This can be more than the speed that drag allows.
-pub data Pull { direction: Text, meters_a_second: Text }
+pub type Pull = balanced | too_heavy | moves(direction: Text, meters_a_second: Text)
 
-// Returns none if the shell is balanced.
-pub fn pull_of(shell: Shell) -> Pull? {
-  // A full-size shell that's called balanced is light enough to win.
-  claim if result is none and shell.newest().radius >= building.adult_radius { shell.weight() <= 0 }
+pub fn pull_of(shell: Shell) -> Pull {
+  // A full-size shell that's called balanced is light enough to win, and only one that isn't is
+  // called too heavy.
+  claim if result is :balanced and shell.is_full_size() { shell.weight() <= 0 }
+  claim if result is :too_heavy { shell.is_full_size() and shell.weight() > 0 }
 
   drift = motion.drift(shell.weight(), shell.volume())
-  if drift.abs() <= slowest_shown { return none }
-  Pull { direction: if drift > 0 { "down" } else { "up" }, meters_a_second: meters_a_second(drift) }
+  if drift.abs() > slowest_shown {
+    return :moves(if drift > 0 { "down" } else { "up" }, meters_a_second(drift))
+  }
+
+  if shell.is_full_size() and shell.weight() > 0 { :too_heavy } else { :balanced }
 }
 
 fn pull(shell: Shell) -> Text {
-  found = pull_of(shell) else return "balanced"
-  "pulls {found.direction} at {found.meters_a_second} m/s"
+  match pull_of(shell) {
+    :balanced => "balanced"
+    :too_heavy => "too heavy"
+    :moves(direction, rate) => "pulls {direction} at {rate} m/s"
+  }
 }
 
 fn tilt(degrees: Int) -> Text {
@@ -145,7 +152,7 @@ fn pump_work(chamber: Chamber) -> Text {
 }
 
 fn growth(animal: Nautilus) -> Text {
-  if animal.is_full_size() { return "full size, and grown up as soon as it floats" }
+  if animal.shell.is_full_size() { return "full size, and grown up as soon as it floats" }
   size = "{100 * animal.shell.newest().radius / building.adult_radius}% of full size"
   site = animal.site else return "{size}, and nothing is being built"
   next = "chamber {animal.shell.chambers.size + 1}"
@@ -171,7 +178,7 @@ pub fn epitaph(animal: Nautilus) -> Text {
 
 pub fn plans(animal: Nautilus) -> Text {
   if animal.fate is not :alive { return Refusal.life_is_over.advice }
-  if animal.is_full_size() { return Refusal.full_size.advice }
+  if animal.shell.is_full_size() { return Refusal.full_size.advice }
   var rows: List<List<Text>> = [
     ["  build", "holds", "wall", "bears", "food", "work", "once sealed"],
   ]

@@ -5,6 +5,7 @@
 part goal_proofs
 
 import server/store
+import ./building { adult_radius }
 import ./chamber { Chamber, Goal, Liquid, meter, Pump, Radius, Shape, Shares, total_shares }
 import ./motion { Depth }
 import ./name { Name }
@@ -57,6 +58,8 @@ pub fn hatchling() -> Shell {
 }
 
 pub fn Shell.newest(self) -> Shape { @chambers[@chambers.size - 1].shape }
+
+pub fn Shell.is_full_size(self) -> Bool { @newest().radius >= adult_radius }
 
 pub fn Shell.volume(self) -> Int { @chambers.sum(chamber => chamber.shape.volume()) }
 

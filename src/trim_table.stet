@@ -41,8 +41,11 @@ fn outcome(animal: Nautilus, index: Int, goal: Goal) -> List<Text> {
 }
 
 fn pull(shell: Shell) -> Text {
-  found = report.pull_of(shell) else return "balanced"
-  "{found.direction} {found.meters_a_second}"
+  match report.pull_of(shell) {
+    :balanced => "balanced"
+    :too_heavy => "too heavy"
+    :moves(direction, rate) => "{direction} {rate}"
+  }
 }
 
 fn tilt(degrees: Int) -> Text {
