@@ -1012,6 +1012,26 @@ test "those who came and went while nothing could be saved are logged once it ca
   })
 }
 
+test "once a voyage is over, the log still catches up on who came and went" {
+  with_server(() => {
+    board_ann_and_bo()
+    _ = send("bo", "steer 900")
+    expect listen("ann", 180).contains("implodes")
+    set_disk_fault(:full)
+    _ = send("bo", "quit")
+    _ = board("cy")
+    expect listen("ann", 5) == ""
+
+    set_disk_fault(:ok)
+    expect listen("ann", 2) == "bo leaves.\ncy comes aboard.\n"
+    expect listen("ann", 30) == ""
+
+    // No second of a voyage was lost, so the next one has nothing to announce.
+    expect send("ann", "hatch").starts_with("ann hatches nautilus 2.\n")
+    expect listen("ann", 5) == ""
+  })
+}
+
 test "a builder who was aboard at a crash does no more work" {
   with_server(() => {
     _ = board("ann")
