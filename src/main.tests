@@ -1032,6 +1032,47 @@ test "once a voyage is over, the log still catches up on who came and went" {
   })
 }
 
+type Stage = safe | in_danger | imploded | hatched_again
+type Visits = List<Regular> where it.size <= 5
+
+// Each visit is a regular's coming or going. Cy only watches, and works out who's aboard from the
+// log.
+test "at any stage of a voyage, the log has the crew right within two seconds of an outage" (
+  visits_before: Visits,
+  visits_during: Visits,
+  pause: Pause,
+) {
+  set_time_limit(120s)
+  stage = each(Stage.all)
+  with_server(() => {
+    _ = board("cy")
+    if stage is not :safe {
+      _ = send("cy", if stage is :in_danger { "steer 700" } else { "steer 900" })
+      wait(180s)
+    }
+
+    if stage is :hatched_again { _ = send("cy", "hatch") }
+    var aboard = Set<Regular>()
+    for player in visits_before { come_or_go(edit aboard, player) }
+    set_disk_fault(:full, optional: true)
+    for player in visits_during { come_or_go(edit aboard, player) }
+    wait(1s * pause)
+    set_disk_fault(:ok)
+
+    log = listen("cy", 2)
+    for player in Regular.all {
+      stays = log.count("{player.name} comes aboard.") - log.count("{player.name} leaves.")
+      expect stays == if aboard.has(player) { 1 } else { 0 }
+    }
+  })
+}
+
+fn come_or_go(edit aboard: Set<Regular>, player: Regular) {
+  if aboard.swap_remove(player) { return close(player.name) }
+  aboard.add(player)
+  _ = board(player.name)
+}
+
 test "a builder who was aboard at a crash does no more work" {
   with_server(() => {
     _ = board("ann")
