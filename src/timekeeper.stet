@@ -1,4 +1,4 @@
-// Keeps the game's time running while someone is aboard.
+// Keeps the game's time running, and the log's crew up to date, while someone is aboard.
 import tasks
 import server/listener
 import ./berths
@@ -10,7 +10,13 @@ import ./turns
 pub fn run(tick: Duration) {
   var was_failing = false
   while tasks.sleep(tick) is :woke and not listener.is_stopping() {
-    if berths.held().is_empty() or database.state().nautilus.fate is not :alive { continue }
+    if berths.held().is_empty() { continue }
+    if database.state().nautilus.fate is not :alive {
+      was_failing = false
+      catch_up_on_crew()
+      continue
+    }
+
     tasks.isolated(() => {
       _ = turns.save(:second(Random.below(1 << 30), was_failing))
     }) catch failure {
@@ -21,4 +27,13 @@ pub fn run(tick: Duration) {
 
     was_failing = false
   }
+}
+
+// Once a voyage is over, there's no second to log those whose coming or going couldn't be saved.
+fn catch_up_on_crew() {
+  saved = database.state().crew
+  if saved.mustered(berths.held()) == saved { return }
+
+  // Their connections have reported the failure, and this is tried again at the next tick.
+  tasks.isolated(() => { _ = turns.save(:crew_only) }) catch _ {}
 }
