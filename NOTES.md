@@ -26,7 +26,7 @@ None.
 - A shell with a pull of at most 5 cm/s is called `balanced`. But a full-size one that's any heavier than water is `too heavy`, since it won't win. That goes for `look`, `trim`, `plans` and the log.
 - A name is 2 to 12 letters, shown in lower case. A bad one closes the connection, but a mistyped command doesn't.
 - A player who sends nothing for 15 minutes gives up their berth. After a burst of 20 lines, a connection is slowed to two a second. That pace is for one connection, and starts afresh with the next. A line has at most 400 bytes, and no control characters. The log keeps coming while a player is partway through one.
-- Players can come and go while nothing can be saved, and the log says so within two of the game's seconds once it can, even if the voyage is over. A visit that both begins and ends in that time needn't be logged. Those who were aboard when the server stopped are logged as leaving when someone next boards.
+- Players can come and go while nothing can be saved, and the log tells those aboard within two of the game's seconds once it can, even if the voyage is over. A visit that both begins and ends while nothing can be saved needn't be logged. Those who were aboard when the server stopped are logged as leaving when someone next boards.
 - The log shows the readings every 10 seconds, and the cutaway when a chamber is sealed or the nautilus grows up. It keeps 1,000 entries. A player who falls further behind is told so, and gets the readings.
 - `hush` holds the log back from one connection, even once the voyage is over, and nobody else is told. The player keeps their job and their berth, with the usual 15 minutes.
 - A hush ends with `hush off`, or with an order of the player's that's obeyed. They get `The log is back.` and then what was held. An order brings what `hush off` would have, and then its own line, with any warning. Questions, mistakes, and orders that are refused or can't be saved don't end it.

@@ -148,11 +148,11 @@ All of these rules share two gaps, which are only tested:
   batch of news for you has either every entry that you lack and the log still keeps, or the readings.
 
 Some rules are proved of every change that the server can save, including any that's added later.
-Chambers and past shells are kept. A new voyage starts out of danger, with no builders named. Within
-a voyage, a change moves and pumps for at most one second, does so only with a crew that's had time
-to act, and logs any warning that becomes due. The proofs assume that Stet's store works as it says.
-They don't rule out a panic, which saves nothing.
+Chambers and past shells are kept. A new voyage starts out of danger, with the jet off and no builders
+named. Within a voyage, a change moves and pumps for at most one second, does so only with a crew
+that's had time to act, and logs any warning that becomes due, of the limit or of the course. The
+proofs assume that Stet's store works as it says. They don't rule out a panic, which saves nothing.
 
 The rest is only tested. That includes hunting, a hatchling's shape, how long a second takes, players
-who act at the same time, that what's in the log survives a crash or a power failure, and that every
-plan can be won.
+who act at the same time, that what's in the log survives a crash or a power failure, that the log
+catches up on the crew after failed saves, and that every plan can be won.

@@ -1,4 +1,7 @@
 # Reviews
+Since these reviews, the bugs in `hush` and in the crew's log after a voyage have been fixed, and so
+have the second review's cases 2, 3 and 6. The owner has settled that a visit made wholly while
+nothing can be saved needn't be logged, and that the other cases stay as they are.
 
 ## 2027-01-07, of be9fc5d
 One small bug, in `hush`. Everything below was seen on the built server, over real sockets.

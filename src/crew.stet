@@ -10,8 +10,7 @@ pub table Job | title: Str {
 // One stay aboard. The ticket is random, so whoever comes back under the same name starts afresh.
 pub data Boarding { name: Name, ticket: Int }
 
-// `seconds_aboard` is the time that they've had to act, so it starts again if that's taken from
-// them.
+// `seconds_aboard` is the time that they've had to act. In danger, failed saves start it again.
 pub data Member { boarding: Boarding, job: Job = :hunt, seconds_aboard: Int = 0 }
 
 // Who's at work in one second.

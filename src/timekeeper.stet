@@ -12,7 +12,7 @@ pub fn run(tick: Duration) {
   while tasks.sleep(tick) is :woke and not listener.is_stopping() {
     if berths.held().is_empty() { continue }
     if database.state().nautilus.fate is not :alive {
-      was_failing = false
+      was_failing = false  // A failed save may yet have ended the voyage. The next starts afresh.
       catch_up_on_crew()
       continue
     }

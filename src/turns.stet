@@ -13,9 +13,10 @@ pub shared port Turns = semaphore.Semaphore
 
 pub fn new() -> semaphore.Semaphore { semaphore.Semaphore.new(1) }
 
+// `was_stopped` says that the last second couldn't be saved.
 pub type Change = crew_only | order(Name, Order) | second(luck: Size, was_stopped: Bool)
 
-// The game just before and just after one change.
+// The game just before and just after one change. Taking turns keeps any other from between them.
 pub data Saved { before: Frozen<State>, after: Frozen<State> }
 
 pub fn save(change: Change) -> Saved {
