@@ -32,8 +32,10 @@ fn listen(player: Str, seconds: Int) -> Text {
 // Connects as this player, and returns the greeting, which waits for any save that's under way.
 fn board(player: Str) -> Text { send_until_greeted(player, "{player}\n") }
 
-fn send_until_greeted(player: Str, bytes: Str) -> Text {
-  reply = write_bytes_until(player, bytes, 5m, reply => reply.bytes().contains("Welcome"))
+fn send_until_greeted(player: Str, bytes: Str) -> Text { send_until(player, bytes, "Welcome") }
+
+fn send_until(player: Str, bytes: Str, text: Str) -> Text {
+  reply = write_bytes_until(player, bytes, 5m, reply => reply.bytes().contains(text))
   reply.bytes().utf8_lossy()
 }
 
@@ -911,9 +913,7 @@ test "time stands still while it can't be saved" {
 const saved_again = "The game can be saved again, so orders work.\n"
 
 // Returns what arrives, up to a moment after this text has.
-fn listen_for(player: Str, text: Str) -> Text {
-  write_bytes_until(player, "", 3m, reply => reply.bytes().contains(text)).bytes().utf8_lossy()
-}
+fn listen_for(player: Str, text: Str) -> Text { send_until(player, "", text) }
 
 test "a crew in danger is told when saves work again, and has time to turn back" {
   with_server(() => {
@@ -977,8 +977,7 @@ test "after any outage, the crew is told once, and has 20 seconds to act just if
 
       _ = listen("ann", outage.fails_for)
       set_disk_fault(:ok)
-      if not is_in_danger { _ = write_bytes("ann", "hush off\n", 10ms) }
-      news = listen_for("ann", "] depth")
+      news = send_until("ann", if is_in_danger { "" } else { "hush off\n" }, "] depth")
       expect news.contains("{saved_again}[{stopped_at}] depth")
       expect news.contains("!! WARNING") == is_in_danger
 
