@@ -127,6 +127,18 @@ test "the readings come every 10 seconds, and a feast every 90" {
   expect feasts == [30, 120, 210]
 }
 
+test "look shows a feast's scent, and the log says when it fades" {
+  var state = State()
+  for _ in 0..30 { _ = news_of_second(edit state, luck: 13) }
+  expect questions.answer(state, [], :look)
+    .ends_with("\n  Scent   a feast at 130 m, worth 240 food, for 60 s more")
+
+  for _ in 30..89 { _ = news_of_second(edit state) }
+  news = news_of_second(edit state)
+  expect news.size == 2 and news[0] == "The scent fades. Someone else got the feast."
+  expect news[1].starts_with("[1:30] depth 50 m")
+}
+
 test "a sealed chamber brings the cutaway, the news and the readings, in that order" {
   var state = State(), news = List<Text>()
   type_in(edit state, "build snug thin")
@@ -197,6 +209,20 @@ test "once a voyage is over, only talking and hatching are left" {
   expect news_of_second(edit state) == [] and state.log_end == end
   type_in(edit state, "say oops")
   expect state.log_from(end) == ["<ann> oops"]
+}
+
+test "past lists the last 20 voyages, and still shows the cutaway of an earlier one" {
+  var state = State()
+  expect questions.answer(state, [], :past) == "This is the first voyage."
+  for _ in 0..21 {
+    type_in(edit state, "steer 900")
+    while state.nautilus.fate is :alive { _ = news_of_second(edit state, state.crew.hands()) }
+    type_in(edit state, "hatch")
+  }
+
+  expect questions.answer(state, [], :past).lines().map(line => "{line.cut_text(" at ").0}")
+    == List.filled_by(20, row => "Nautilus {row + 2} imploded")
+  expect questions.answer(state, [], :past_shell(1)).starts_with("Cutaway of nautilus 1, with 7")
 }
 
 test "each warning is in the log by the end of its own second" {

@@ -135,6 +135,29 @@ test "a bad name closes the connection, and the lines after it aren't run" {
   })
 }
 
+test "a name that's too long closes the connection, and the crew isn't told" {
+  with_still_server(() => {
+    _ = board("ann")
+    reply = write_bytes("stranger", "{"x".repeat(401)}\n", 1s)
+    expect reply.bytes().ends_with("What's your name?\nThat line is too long.\n")
+    expect reply.is_closed()
+    expect receive("ann") == ""
+  })
+}
+
+test "a blank line gets no answer, and a command that's incomplete or wrong gets advice" {
+  with_still_server(() => {
+    _ = board("ann")
+    expect send("ann", "") == "" and send("ann", "   ") == ""
+    expect send("ann", "say") == "Say what?\n"
+    expect send("ann", "steer 901")
+      == "Steer for a depth from 0 to 900, as in steer 120, or steer off.\n"
+    expect send("ann", "flood 7 12%")
+      == "That chamber is already that full. To take liquid out, use pump.\n"
+    expect send("ann", "pump 3 0") == "ann stops the pump in chamber 3.\n"
+  })
+}
+
 test "a mistake doesn't end a player's game, but quit does" {
   with_still_server(() => {
     _ = board("ann")
@@ -429,6 +452,16 @@ test "the log shows depth and tilt as the nautilus dives" {
     expect board("ann").contains("[0:00] depth 50 m of 750 m, steady | tilt 1 deg nose up")
     expect send("ann", "steer 300") == "ann steers for 300 m.\n"
     expect listen("ann", 10).contains("[0:10] depth 90 m of 750 m, sinking 4.0 m/s | tilt 1 deg")
+  })
+}
+
+test "the answer to log leaves out the warning that came with an order to steer" {
+  with_still_server(() => {
+    _ = board("ann")
+    _ = send("ann", "steer 900")
+    log = send("ann", "log")
+    expect log.starts_with("Lately:\n  ann comes aboard.\n  ann steers for 900 m.\nCutaway of ")
+    expect not log.contains("!!")
   })
 }
 
@@ -752,6 +785,26 @@ test "the crew can follow a scent to its feast" {
 }
 
 // ## Building
+
+test "look shows a chamber that's begun, and its food is lost if it's scrapped" {
+  with_still_server(() => {
+    _ = board("ann")
+    _ = send("ann", "build vast thick")
+    expect send("ann", "look").lines() == [
+      "[0:00] depth 50 m of 750 m, steady | tilt 1 deg nose up | food 90",
+      "  Weight  0 mg heavier than water: balanced",
+      "  Trim    level enough",
+      "  Jet     off",
+      "  Prey    krill, worth 1 food a second (shrimp from 100 m down, worth 3)",
+      "  Pumps   6 of 6 shares free",
+      "  Shell   40% of full size, and chamber 8 needs 35 s more work",
+    ]
+
+    _ = send("ann", "scrap")
+    expect send("ann", "build vast thick")
+      == "There isn't enough food for that. Type plans to see what it costs.\n"
+  })
+}
 
 test "two builders finish a chamber in half the time" {
   with_server(() => {

@@ -28,6 +28,13 @@ await() {
   exit 1
 }
 
+# Runs another server with the options after $1, and fails unless it exits with the code $1.
+expect_exit() {
+  local code=0
+  timeout 30 "$PROGRAM" --listen "127.0.0.1:$((PORT + 1))" "${@:2}" 2> complaint || code=$?
+  ((code == $1)) || { echo "exited with $code, not $1"; exit 1; }
+}
+
 start_server
 send 'build roomy thick'
 await 'Chamber 8 is sealed'
@@ -37,6 +44,13 @@ send 'balance 8'
 await 'Chamber 8 stops at 5% full: balanced'
 send 'pump 8'
 await 'Chamber 8 is now 0% full'
+
+# A second server refuses the same data, and a tick that's too short. Ann plays on.
+expect_exit 3 --data data
+expect_exit 2 --data other --tick 0ms
+grep -qF -- '--tick has to be at least 1ms' complaint
+send 'say still here'
+await '<ann> still here'
 
 # Seven more fill the crew. Each sends its longest lines, and none of them reads.
 longest=$(printf 'x%.0s' $(seq 396))
