@@ -3,8 +3,8 @@ import unicode
 import ./chamber { Chamber }
 import ./drawing
 import ./nautilus { Nautilus }
-import ./report
 import ./shell { Shell }
+import ./units
 
 pub fn of(animal: Nautilus) -> Text {
   "Cutaway of nautilus {animal.generation}, with {animal.shell.chambers.size} chambers (~ is liquid).\n"
@@ -19,9 +19,9 @@ fn chamber_table(shell: Shell) -> Text {
     rows.push([
       "{index + 1}",
       "{shell.hour_of(index)}",
-      report.milliliters(chamber.shape.volume()),
-      report.millimeters(chamber.shape.wall),
-      report.meters(chamber.shape.bears()),
+      units.milliliters(chamber.shape.volume()),
+      units.millimeters(chamber.shape.wall),
+      units.meters(chamber.shape.bears()),
       "{chamber.percent_full()}%",
       builders(chamber),
     ])

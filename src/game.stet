@@ -13,6 +13,7 @@ import ./state {
   has_logged, is_at_most_a_second, is_attended, is_ready_for, logs_any_course_warning,
   logs_any_warning, State, warning_is_logged,
 }
+import ./units
 
 const seconds_between_readings = 10
 const seconds_between_feasts = 90
@@ -65,7 +66,7 @@ pub fn obey(edit state: State, player: Name, order: Order) fails Refusal {
       shape = state.nautilus.begin_chamber(plan)
       state.write_log(
         "{player} begins chamber {state.nautilus.shell.chambers.size + 1}: {plan.room.name},"
-          + " with a {plan.thickness.name} wall that bears {report.meters(shape.bears())}."
+          + " with a {plan.thickness.name} wall that bears {units.meters(shape.bears())}."
       )
     }
     :help_build => {
@@ -88,7 +89,7 @@ pub fn obey(edit state: State, player: Name, order: Order) fails Refusal {
 
 fn describe_course(animal: Nautilus, player: Name) -> Text {
   :hold(target) = animal.course else return "{player} stops the jet."
-  news = "{player} steers for {report.meters(target)}."
+  news = "{player} steers for {units.meters(target)}."
   if not animal.is_course_too_deep() { return news }
   "{news}\n!! WARNING: that's {report.past_limit(animal)}."
 }

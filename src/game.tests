@@ -2,6 +2,7 @@
 import ./building { Plan, Room, Thickness }
 import ./chamber { Goal, meter }
 import ./command { Question }
+import ./look
 import ./motion { Course }
 import ./questions
 import ./shell { Flow, Percent }
@@ -64,7 +65,7 @@ test "a careful player can raise an adult on any plan" {
   expect state.nautilus.fate is :grown_up
   expect state.nautilus.shell.chambers[7..].all(chamber => chamber.builders == ["ann"])
   expect state.log_from(0).last() is some(news) and news.contains("It's grown up")
-  expect report.status(state.nautilus).starts_with("Nautilus 1 grew up")
+  expect look.of(state.nautilus).starts_with("Nautilus 1 grew up")
   expect state.log_from(state.log_end - 3).any(entry => entry.starts_with("Cutaway"))
 }
 
@@ -288,7 +289,7 @@ fn too_light() -> State {
 test "balance empties a new chamber until the nautilus weighs just what water does" {
   var state = sealed()
   expect reply_to(edit state, "balance 8") == "ann sets 6 shares to balancing with chamber 8."
-  expect report.status(state.nautilus)
+  expect look.of(state.nautilus)
     .contains("0 of 6 shares free, 6 balancing with chamber 8 (100% full)")
   expect next_chamber_news(edit state)
     == "Chamber 8 stops at 15% full: balanced, tilt 5 deg nose up."
@@ -358,7 +359,7 @@ test "an order that ends as a chamber is sealed gives the pull and tilt after th
 test "level floods a chamber in front until it's full, if the nose is still up" {
   var state = balanced()
   expect reply_to(edit state, "level 1") == "ann sets 6 shares to leveling with chamber 1."
-  expect report.status(state.nautilus).contains("6 leveling with chamber 1 (0% full)")
+  expect look.of(state.nautilus).contains("6 leveling with chamber 1 (0% full)")
   expect next_chamber_news(edit state)
     == "Chamber 1 stops at 100% full: pulls down at 1.6 m/s, tilt 1 deg nose up."
   expect reply_to(edit state, "level 1") == Refusal.no_room_left.advice
@@ -485,7 +486,7 @@ test "a full-size shell that's a little heavier than water is too heavy, until b
   for _ in 0..200 { _ = news_of_second(edit state) }
 
   expect state.nautilus.fate is :alive and state.nautilus.depth == 0
-  expect report.status(state.nautilus).contains("30 mg heavier than water: too heavy\n")
+  expect look.of(state.nautilus).contains("30 mg heavier than water: too heavy\n")
   expect trim_row(state, 21).starts_with("21 8 15% 1 s balanced ")
   type_in(edit state, "balance 21")
   expect next_chamber_news(edit state).starts_with("Chamber 21 stops at 15% full: balanced")
@@ -506,7 +507,7 @@ test "trim and the log say too heavy if a balance leaves a full-size shell just 
 }
 
 test "a smaller shell that's a little heavier than water is balanced" {
-  expect report.status(State().nautilus).contains("  0 mg heavier than water: balanced\n")
+  expect look.of(State().nautilus).contains("  0 mg heavier than water: balanced\n")
 }
 
 // ## The crew

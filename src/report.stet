@@ -1,29 +1,12 @@
 // Puts the nautilus's condition, and what happens to it, into words.
-import unicode
-import ./building { Plan, Room, Thickness }
-import ./chamber { Chamber, meter, total_shares, Wall }
-import ./crew { Member }
-import ./hunting { Feast, Prey }
+import ./chamber { meter }
+import ./hunting { Feast }
 import ./motion
 import ./nautilus { Event, Nautilus }
-import ./refusal { Refusal }
 import ./shell { Shell }
+import ./units { clock, meters, meters_a_second, speed }
 
 const slowest_shown = 5  // In centimeters a second.
-
-pub fn meters(depth: Int) -> Text { "{depth / meter} m" }
-
-pub fn milligrams(weight: Int) -> Text { "{(weight + 500) / 1_000} mg" }
-
-pub fn millimeters(wall: Wall) -> Text { "{(F64(wall) / 1_000.0).to_fixed(2)} mm" }
-
-pub fn milliliters(volume: Int) -> Text { "{(F64(volume) / 1_000_000.0).to_fixed(2)} ml" }
-
-pub fn clock(seconds: Int) -> Text { "{seconds / 60}:{(seconds % 60).zero_pad(2)}" }
-
-fn meters_a_second(rate: Int) -> Text { (F64(rate.abs()) / F64(meter)).to_fixed(1) }
-
-fn speed(rate: Int) -> Text { "{meters_a_second(rate)} m/s" }
 
 fn movement(rate: Int) -> Text {
   if rate.abs() <= slowest_shown { return "steady" }
@@ -47,7 +30,7 @@ pub fn pull_of(shell: Shell) -> Pull {
   if shell.is_full_size() and shell.weight() > 0 { :too_heavy } else { :balanced }
 }
 
-fn pull(shell: Shell) -> Text {
+pub fn pull(shell: Shell) -> Text {
   match pull_of(shell) {
     :balanced => "balanced"
     :too_heavy => "too heavy"
@@ -89,82 +72,8 @@ proof fn contains_at(text: Str, part: Str, at: Size) {
   claim text.contains(part)
 }
 
-// The readings, and all that explains them.
-pub fn status(animal: Nautilus) -> Text {
-  if animal.fate is not :alive { return "{epitaph(animal)}\n{Refusal.life_is_over.advice}" }
-  var rows: List<List<Text>> = [
-    ["  Weight", weight(animal.shell)],
-    ["  Trim", trim(animal.shell.tilt())],
-    ["  Jet", jet(animal)],
-    ["  Prey", prey(animal)],
-    ["  Pumps", pumps(animal.shell)],
-    ["  Shell", growth(animal)],
-  ]
-  if animal.feast is some(feast) { rows.push(["  Scent", scent(feast, animal.age)]) }
-  "{readings(animal)}\n{unicode.format_table(rows, []).trim_end()}"
-}
-
-fn weight(shell: Shell) -> Text {
-  excess = shell.weight()
-  "{milligrams(excess.abs())} {if excess > 0 { "heavier" } else { "lighter" }} than water: {pull(shell)}"
-}
-
-fn jet(animal: Nautilus) -> Text {
-  match animal.course {
-    :drift => "off"
-    :hold(target) =>
-      "steering for {meters(target)}, on {motion.fuel_for(animal.thrust())} food a second"
-  }
-}
-
-fn trim(degrees: Int) -> Text {
-  efficiency = motion.efficiency(degrees)
-  if efficiency == 100 { return "level enough" }
-  (behind, ahead) = if degrees > 0 { ("less", "more") } else { ("more", "less") }
-  "jet and hunt at {efficiency}%: wants {behind} liquid at 7-11 o'clock, or {ahead} at 1-5"
-}
-
-fn prey(animal: Nautilus) -> Text {
-  here = hunting.prey_at(animal.depth)
-  text = "{here.title}, worth {here.food} food a second"
-  next = Prey.all.get(Int(here) + 1) else return text
-  "{text} ({next.title} from {meters(next.depth)} down, worth {next.food})"
-}
-
 pub fn scent(feast: Feast, age: Int) -> Text {
   "a feast at {meters(feast.depth)}, worth {feast.food()} food, for {feast.until_age - age} s more"
-}
-
-fn pumps(shell: Shell) -> Text {
-  var parts: List<Text> = ["{total_shares - shell.shares_in_use()} of {total_shares} shares free"]
-  for index, chamber in shell.chambers {
-    if chamber.pump.shares == 0 { continue }
-    work = "{chamber.pump.shares} {pump_work(chamber)}"
-    parts.push("{work} chamber {index + 1} ({chamber.percent_full()}% full)")
-  }
-
-  parts.join(", ")
-}
-
-fn pump_work(chamber: Chamber) -> Text {
-  if chamber.pump.goal is some(goal) { return "{goal.work} with" }
-  if chamber.pump.target < chamber.liquid { "emptying" } else { "flooding" }
-}
-
-fn growth(animal: Nautilus) -> Text {
-  if animal.shell.is_full_size() { return "full size, and grown up as soon as it floats" }
-  size = "{100 * animal.shell.newest().radius / building.adult_radius}% of full size"
-  site = animal.site else return "{size}, and nothing is being built"
-  next = "chamber {animal.shell.chambers.size + 1}"
-  if site.work_left > 0 {
-    "{size}, and {next} needs {site.work_left} s more work"
-  } else {
-    "{size}, and {next} can be sealed above {meters(nautilus.sealing_depth(site.shape))}"
-  }
-}
-
-pub fn roll_call(members: [Member]) -> Text {
-  "Aboard: {members.map(member => "{member.boarding.name} ({member.job.title})").join(", ")}."
 }
 
 // One line about a voyage that's over.
@@ -172,38 +81,6 @@ pub fn epitaph(animal: Nautilus) -> Text {
   ending = if animal.fate is :grown_up { "grew up" } else { "imploded" }
   "Nautilus {animal.generation} {ending} at {clock(animal.age)},"
     + " with {animal.shell.chambers.size} chambers."
-}
-
-// ## Plans
-
-pub fn plans(animal: Nautilus) -> Text {
-  if animal.fate is not :alive { return Refusal.life_is_over.advice }
-  if animal.shell.is_full_size() { return Refusal.full_size.advice }
-  var rows: List<List<Text>> = [
-    ["  build", "holds", "wall", "bears", "food", "work", "once sealed"],
-  ]
-  for thickness in Thickness.all {
-    for room in Room.all { rows.push(plan_row(animal.shell, Plan { room, thickness })) }
-  }
-
-  "Plans for chamber {animal.shell.chambers.size + 1}. We have {animal.food} food.\n"
-    + unicode.format_table(rows, [:left, :right, :right, :right, :right, :right])
-    + "A level jet can make up for {speed(motion.max_thrust)}. A larger room grows the shell faster."
-}
-
-fn plan_row(shell: Shell, plan: Plan) -> List<Text> {
-  shape = plan.shape_after(shell.newest().radius)
-  var grown = shell
-  grown.seal(shape, [])
-  [
-    "  {plan.room.name} {plan.thickness.name}",
-    milliliters(shape.volume()),
-    millimeters(shape.wall),
-    meters(shape.bears()),
-    "{building.cost(shape)}",
-    "{plan.labor()} s",
-    pull(grown),
-  ]
 }
 
 // ## News

@@ -7,10 +7,10 @@ import server/listener
 import ./berths { Berth }
 import ./command { Command, Order }
 import ./feed { Feed }
+import ./look
 import ./name { Name }
 import ./questions
 import ./refusal { Refusal }
-import ./report
 import ./state { database }
 import ./turns
 
@@ -79,7 +79,7 @@ fn play(edit connection: listener.Connection, take berth: Berth) {
   var log = Feed(state), allowance = rate_limit.Bucket.full(pace, Clock.monotonic())
   var is_in_long_line = false
   connection.send("Welcome aboard, {player}.\n{briefing}\n")
-  connection.send("{report.status(state.nautilus)}\n")
+  connection.send("{look.of(state.nautilus)}\n")
   loop {
     send_news(edit connection, edit log)
     input = read_input_or_news(edit connection, log.next_unchecked) else continue
