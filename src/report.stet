@@ -14,9 +14,9 @@ fn movement(rate: Int) -> Text {
 }
 
 // What the jet would have to make up for. This can be more than the speed that drag allows.
-pub type Pull = balanced | too_heavy | moves(direction: Text, meters_a_second: Text)
+type Pull = balanced | too_heavy | moves(direction: Text, meters_a_second: Text)
 
-pub fn pull_of(shell: Shell) -> Pull {
+fn pull_of(shell: Shell) -> Pull {
   // A full-size shell that's called balanced is light enough to win, and only one that isn't is
   // called too heavy.
   claim if result is :balanced and shell.is_full_size() { shell.weight() <= 0 }
@@ -30,20 +30,25 @@ pub fn pull_of(shell: Shell) -> Pull {
   if shell.is_full_size() and shell.weight() > 0 { :too_heavy } else { :balanced }
 }
 
-pub fn pull(shell: Shell) -> Text {
+// The brief form is for a table whose heading gives the units.
+pub type Form = full | brief
+
+pub fn pull(shell: Shell, form: Form = :full) -> Text {
   match pull_of(shell) {
     :balanced => "balanced"
     :too_heavy => "too heavy"
+    :moves(direction, rate) if form is :brief => "{direction} {rate}"
     :moves(direction, rate) => "pulls {direction} at {rate} m/s"
   }
 }
 
-fn tilt(degrees: Int) -> Text {
-  match degrees.sign() {
-    0 => "tilt 0 deg"
-    1 => "tilt {degrees} deg nose up"
-    else => "tilt {-degrees} deg nose down"
+pub fn tilt(degrees: Int, form: Form = :full) -> Text {
+  if degrees == 0 {
+    return if form is :brief { "0" } else { "tilt 0 deg" }
   }
+
+  (amount, direction) = (degrees.abs(), if degrees > 0 { "up" } else { "down" })
+  if form is :brief { "{amount} {direction}" } else { "tilt {amount} deg nose {direction}" }
 }
 
 // ## Readings

@@ -5,7 +5,6 @@ import ./chamber { Goal }
 import ./nautilus { Nautilus }
 import ./refusal { Refusal }
 import ./report
-import ./shell { Shell }
 
 const chambers_shown = 10
 
@@ -35,23 +34,7 @@ fn outcome(animal: Nautilus, index: Int, goal: Goal) -> List<Text> {
   [
     "{forecast.shell.chambers[index].percent_full()}%",
     "{forecast.seconds} s",
-    pull(forecast.shell),
-    tilt(forecast.shell.tilt()),
+    report.pull(forecast.shell, :brief),
+    report.tilt(forecast.shell.tilt(), :brief),
   ]
-}
-
-fn pull(shell: Shell) -> Text {
-  match report.pull_of(shell) {
-    :balanced => "balanced"
-    :too_heavy => "too heavy"
-    :moves(direction, rate) => "{direction} {rate}"
-  }
-}
-
-fn tilt(degrees: Int) -> Text {
-  match degrees.sign() {
-    0 => "0"
-    1 => "{degrees} up"
-    else => "{-degrees} down"
-  }
 }

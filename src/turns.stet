@@ -2,9 +2,9 @@
 import semaphore
 import server/rules
 import ./berths
+import ./command { Order }
 import ./game
 import ./name { Name }
-import ./command { Order }
 import ./state { database, State }
 
 // The store may save overlapping changes in either order, and then an older list of who's connected
