@@ -1,6 +1,5 @@
 // One connection's place in the log, and whether its player has hushed it. This isn't saved or
 // shared, so a hush ends with its connection, and nobody else can tell.
-import ./questions
 import ./report
 import ./state { State }
 
@@ -39,7 +38,7 @@ pub fn Feed.take_news(edit self, state: State) -> List<Text> {
   claim if @is_hushed {
     old @is_hushed and result.is_empty() and @next_entry == old @next_entry
   } else {
-    spec missed = questions.news(state, old @next_entry)
+    spec missed = news_from(state, old @next_entry)
     @next_entry == state.log_end and result[if old @is_hushed { 1 } else { 0 }..] == missed
   }
 
@@ -59,7 +58,7 @@ pub fn Feed.take_news(edit self, state: State) -> List<Text> {
 
   unchecked = replace(edit @next_unchecked, state.log_end)
   if @is_hushed and not has_warned_since(state, unchecked) { return [] }
-  var news = questions.news(state, @next_entry)
+  var news = news_from(state, @next_entry)
   @next_entry = state.log_end
   if @end_hush() is some(notice) { news.insert(0, notice) }
   news
@@ -69,8 +68,8 @@ pub fn Feed.take_news(edit self, state: State) -> List<Text> {
 pub fn Feed.take_news_of_order(edit self, before: State, after: State) -> List<Text> {
   // They get what they'd have got without the order, and then what it logged, however far behind
   // they were. They get none of it again.
-  spec missed = questions.news(before, old @next_entry)
-  spec logged = questions.news(after, before.log_end)
+  spec missed = news_from(before, old @next_entry)
+  spec logged = news_from(after, before.log_end)
   claim result[if old @is_hushed { 1 } else { 0 }..] == missed + logged
   claim not @is_hushed and @next_entry == after.log_end
 
@@ -80,6 +79,23 @@ pub fn Feed.take_news_of_order(edit self, before: State, after: State) -> List<T
   // The order's entries may have pushed some that the player is owed out of `after`.
   news.append(@take_news(before))
   news + @take_news(after)
+}
+
+// What a player has yet to be sent, if they've had the log up to this entry.
+fn news_from(state: State, next_entry: Int) -> List<Text> {
+  // They get every entry that they haven't had, or else the readings, which end with any warning.
+  claim if next_entry >= state.log_start() {
+    every number in next_entry..state.log_end {
+      if state.entry(number) is some(text) { result.has(text) }
+    }
+  } else {
+    result.has(report.readings(state.nautilus))
+  }
+
+  if next_entry >= state.log_start() { return state.log_from(next_entry) }
+
+  // What was missed may have held a warning, and the readings repeat any that still stands.
+  ["You fell behind, and missed some of the log.", report.readings(state.nautilus)]
 }
 
 fn has_warned_since(state: State, first: Int) -> Bool {

@@ -15,7 +15,7 @@ fn pay(edit owed: List<Text>, state: State) -> List<Text> {
 // The model keeps a queue of all that the player is owed, and never looks at the log.
 fn expect_as_plain_queue(steps: List<Step>) {
   var state = State(), owed = List<Text>(), is_hushed = false
-  var log = Feed(state)
+  var feed = Feed(state)
   for index, step in steps + [Step.catch_up, :send] {
     match step {
       :talk(count) => for number in 0..count {
@@ -27,15 +27,15 @@ fn expect_as_plain_queue(steps: List<Step>) {
         owed.push("!! WARNING: {index}")
       }
       :hush => {
-        _ = log.hush()
+        _ = feed.hush()
         is_hushed = true
       }
-      :catch_up => expect (log.end_hush() is not none) == replace(edit is_hushed, false)
+      :catch_up => expect (feed.end_hush() is not none) == replace(edit is_hushed, false)
       :order => {
         before = copy state
         state.write_log("<ann> {index}")
         notice: List<Text> = if replace(edit is_hushed, false) { ["The log is back."] } else { [] }
-        expect log.take_news_of_order(before, state)
+        expect feed.take_news_of_order(before, state)
           == notice + pay(edit owed, before) + ["<ann> {index}"]
       }
       :send => {}
@@ -46,7 +46,7 @@ fn expect_as_plain_queue(steps: List<Step>) {
     var expected = List<Text>()
     if step is :warn and replace(edit is_hushed, false) { expected.push("The log is back.") }
     if not is_hushed { expected.append(pay(edit owed, state)) }
-    expect log.take_news(state) == expected
+    expect feed.take_news(state) == expected
   }
 }
 
@@ -63,25 +63,35 @@ test "a feed that's owed about as much as the log keeps agrees with a plain queu
   expect_as_plain_queue(start + steps)
 }
 
+test "a player who missed part of the log is still warned" {
+  var state = State()
+  state.nautilus.steer(:hold(700 * meter))
+  for _ in 0..300 { _ = state.nautilus.tick(Hands { hunters: 1 }) }
+  for _ in 0..1_001 { state.write_log("chatter") }
+
+  expect news_from(state, 1).size == 1_000
+  expect news_from(state, 0).join("\n").contains("!! WARNING: chamber 1 bears only 750 m.")
+}
+
 test "a hushed player who is too far behind for a warning's entry gets it with the readings" {
   var state = State()
-  var log = Feed(state)
-  _ = log.hush()
+  var feed = Feed(state)
+  _ = feed.hush()
   state.nautilus.steer(:hold(700 * meter))
   for _ in 0..300 { _ = state.nautilus.tick(Hands { hunters: 1 }) }
   state.write_log(report.warning(state.nautilus))
   for _ in 0..1_000 { state.write_log("chatter") }
 
-  news = log.take_news(state)
+  news = feed.take_news(state)
   expect news[..2] == ["The log is back.", "You fell behind, and missed some of the log."]
   expect news[2].ends_with("!! WARNING: chamber 1 bears only 750 m. That's 50 m below us.")
 }
 
 test "a warning that's still kept ends a hush, however many entries came with it" {
   var state = State()
-  var log = Feed(state)
-  _ = log.hush()
+  var feed = Feed(state)
+  _ = feed.hush()
   for _ in 0..1_000 { state.write_log("chatter") }
   state.write_log(report.warning(state.nautilus))
-  expect log.take_news(state).first() == "The log is back."
+  expect feed.take_news(state).first() == "The log is back."
 }

@@ -32,23 +32,6 @@ pub fn answer(state: State, members: [Member], question: Question) -> Text {
   }
 }
 
-// What a player has yet to be sent, if they've had the log up to this entry.
-pub fn news(state: State, next_entry: Int) -> List<Text> {
-  // They get every entry that they haven't had, or else the readings, which end with any warning.
-  claim if next_entry >= state.log_start() {
-    every number in next_entry..state.log_end {
-      if state.entry(number) is some(text) { result.has(text) }
-    }
-  } else {
-    result.has(report.readings(state.nautilus))
-  }
-
-  if next_entry >= state.log_start() { return state.log_from(next_entry) }
-
-  // What was missed may have held a warning, and the readings repeat any that still stands.
-  ["You fell behind, and missed some of the log.", report.readings(state.nautilus)]
-}
-
 // The first line of each of the latest entries. They're indented, so that an old warning doesn't
 // pass for a new one.
 fn recent_news(state: State) -> Text {

@@ -76,13 +76,13 @@ fn ask_to_board(edit connection: listener.Connection) -> Berth? {
 fn play(edit connection: listener.Connection, take berth: Berth) {
   player = berth.name
   state = database.state()
-  var log = Feed(state), allowance = rate_limit.Bucket.full(pace, Clock.monotonic())
+  var feed = Feed(state), allowance = rate_limit.Bucket.full(pace, Clock.monotonic())
   var is_in_long_line = false
   connection.send("Welcome aboard, {player}.\n{briefing}\n")
   connection.send("{look.of(state.nautilus)}\n")
   loop {
-    send_news(edit connection, edit log)
-    input = read_input_or_news(edit connection, log.next_unchecked) else continue
+    send_news(edit connection, edit feed)
+    input = read_input_or_news(edit connection, feed.next_unchecked) else continue
     while allowance.try_take(pace, Clock.monotonic()) is :wait(time) {
       connection.flush()
       if tasks.sleep(time) is not :woke { return }
@@ -105,14 +105,14 @@ fn play(edit connection: listener.Connection, take berth: Berth) {
       continue
     }
 
-    if run(player, request, edit log) is some(text) { connection.send("{text}\n") }
+    if run(player, request, edit feed) is some(text) { connection.send("{text}\n") }
     if request is :quit { return }
   }
 }
 
 // Sends the entries of the log that the player hasn't had yet, unless they're held back.
-fn send_news(edit connection: listener.Connection, edit log: Feed) {
-  news = log.take_news(database.state())
+fn send_news(edit connection: listener.Connection, edit feed: Feed) {
+  news = feed.take_news(database.state())
   connection.send(news.map(entry => "{entry}\n").join(""))
 }
 
@@ -136,24 +136,24 @@ fn read_input_or_news(edit connection: listener.Connection, next_unchecked: Int)
 }
 
 // Returns this player's reply. What the whole crew should know goes in the log.
-fn run(player: Name, request: Command, edit log: Feed) -> Text? {
+fn run(player: Name, request: Command, edit feed: Feed) -> Text? {
   // Only an order is saved, so a hush leaves no trace in the log that the others follow.
   claim if request is not :order(_) { turns.save never called }
 
   match request {
-    :order(order) => give_order(player, order, edit log)
+    :order(order) => give_order(player, order, edit feed)
     :ask(question) => {
       state = database.state()
       questions.answer(state, state.crew.mustered(berths.held()).members, question)
     }
-    :hush => log.hush()
-    :hush_off => log.end_hush() else "The log isn't held."
+    :hush => feed.hush()
+    :hush_off => feed.end_hush() else "The log isn't held."
     :quit => "Goodbye."
   }
 }
 
 // Returns the log up to the order's own line, or else the reason that it wasn't carried out.
-fn give_order(player: Name, order: Order, edit log: Feed) -> Text {
+fn give_order(player: Name, order: Order, edit feed: Feed) -> Text {
   saved = turns.save(:order(player, order)) catch e {
     return match e {
       Refusal(reason) => reason.advice
@@ -162,7 +162,7 @@ fn give_order(player: Name, order: Order, edit log: Feed) -> Text {
     }
   }
 
-  log.take_news_of_order(saved.before, saved.after).join("\n")
+  feed.take_news_of_order(saved.before, saved.after).join("\n")
 }
 
 // Logs who has come or gone. If that can't be saved now, the next change that's saved does it.
