@@ -1,19 +1,19 @@
 // Applies the crew's orders and the passing of time to the saved game, and writes them in the log.
 // Each function edits a draft of the State, which is discarded if the order is refused.
-import ./chamber { meter, Shares }
+import ./chamber { meter }
 import ./command { Order }
 import ./crew { Boarding, Hands }
 import ./cutaway
+import ./entries
 import ./name { Name }
-import ./nautilus { Event, Nautilus }
+import ./nautilus { Event }
 import ./refusal { Refusal }
 import ./report
-import ./shell { GoalOrder, PumpOrder }
+import ./shell
 import ./state {
   has_logged, is_at_most_a_second, is_attended, is_ready_for, logs_any_course_warning,
   logs_any_warning, State, warning_is_logged,
 }
-import ./units
 
 const seconds_between_readings = 10
 const seconds_between_feasts = 90
@@ -30,8 +30,8 @@ pub fn muster(edit state: State, aboard: [Boarding]) {
 
   gone = state.crew.members.filter(member => not aboard.has(member.boarding))
   come = aboard.filter(boarding => state.crew.member(boarding) is none)
-  for member in gone { state.write_log("{member.boarding.name} leaves.") }
-  for boarding in come { state.write_log("{boarding.name} comes aboard.") }
+  for member in gone { state.write_log(entries.left(member.boarding.name)) }
+  for boarding in come { state.write_log(entries.boarded(boarding.name)) }
   state.crew = state.crew.mustered(aboard)
 }
 
@@ -45,70 +45,43 @@ pub fn obey(edit state: State, player: Name, order: Order) fails Refusal {
   claim logs_any_course_warning(old state, state)
 
   match order {
-    :say(words) => state.write_log("<{player}> {words}")
+    :say(words) => state.write_log(entries.said(player, words))
     :steer(course) => {
       state.nautilus.steer(course)
-      state.write_log(describe_course(state.nautilus, player))
+      state.write_log(entries.steered(player, state.nautilus))
     }
     :pump(pumping) => {
       shares = state.nautilus.assign_pump(pumping)
-      state.write_log(describe_pumping(pumping, shares, player))
+      state.write_log(entries.set_pump(player, pumping, shares))
     }
     :seek(seeking) => {
       shares = state.nautilus.assign_goal(seeking)
-      state.write_log(describe_seeking(seeking, shares, player))
+      state.write_log(entries.set_goal(player, seeking, shares))
     }
     :hunt => {
       state.nautilus.check_alive()
-      state.write_log("{player} goes hunting.")
+      state.write_log(entries.went_hunting(player))
     }
     :begin_chamber(plan) => {
       shape = state.nautilus.begin_chamber(plan)
-      state.write_log(
-        "{player} begins chamber {state.nautilus.shell.chambers.size + 1}: {plan.room.name},"
-          + " with a {plan.thickness.name} wall that bears {units.meters(shape.bears())}."
-      )
+      state.write_log(entries.began_chamber(player, state.nautilus, plan, shape))
     }
     :help_build => {
       state.nautilus.check_site()
-      state.write_log("{player} joins the builders.")
+      state.write_log(entries.joined_builders(player))
     }
     :scrap => {
       state.nautilus.scrap()
-      state.write_log("{player} scraps the unsealed chamber.")
+      state.write_log(entries.scrapped(player))
     }
     :hatch => {
       state.hatch_next()
-      state.write_log("{player} hatches nautilus {state.nautilus.generation}.")
+      state.write_log(entries.hatched(player, state.nautilus))
       state.write_log(report.readings(state.nautilus))
     }
   }
 
   if order.job() is some(job) { state.crew.set_job(player, job) }
-}
-
-fn describe_course(animal: Nautilus, player: Name) -> Text {
-  :hold(target) = animal.course else return "{player} stops the jet."
-  news = "{player} steers for {units.meters(target)}."
-  if not animal.is_course_too_deep() { return news }
-  "{news}\n!! WARNING: that's {report.past_limit(animal)}."
-}
-
-fn describe_pumping(order: PumpOrder, shares: Shares, player: Name) -> Text {
-  if shares == 0 { return describe_stopping(order.index, player) }
-  work = if order.flow is :outward { "emptying" } else { "flooding" }
-  "{player} sets {shares.with_noun("share", "shares")} to {work} chamber {order.index + 1},"
-    + " until it's {order.level}% full."
-}
-
-fn describe_seeking(order: GoalOrder, shares: Shares, player: Name) -> Text {
-  if shares == 0 { return describe_stopping(order.index, player) }
-  "{player} sets {shares.with_noun("share", "shares")} to {order.goal.work}"
-    + " with chamber {order.index + 1}."
-}
-
-fn describe_stopping(index: Size, player: Name) -> Text {
-  "{player} stops the pump in chamber {index + 1}."
 }
 
 // Tells the crew that time is no longer stopped for the disk. They couldn't act while it was, so in
@@ -124,7 +97,7 @@ pub fn resume(edit state: State) {
     state.crew == old state.crew
   }
 
-  state.write_log("The game can be saved again, so orders work.")
+  state.write_log(entries.resumed())
   state.write_log(report.readings(state.nautilus))
   if state.nautilus.is_in_danger() { state.crew.restart_counts() }
 }
@@ -194,7 +167,7 @@ fn tick(edit state: State, hands: Hands, luck: Size) {
   if animal.fate is not :alive { return }
   if animal.age % seconds_between_feasts == first_feast_age {
     feast = state.nautilus.smell_feast(luck)
-    state.write_log("We smell {report.scent(feast, animal.age)}.")
+    state.write_log(entries.smelled(feast, animal.age))
   }
 
   if has_sealed or animal.age % seconds_between_readings == 0 {
@@ -233,6 +206,6 @@ fn log_events(edit state: State, events: [Event]) {
       state.is_course_warning(old state.log_end + at)
     }
 
-    state.write_log(report.event(state.nautilus, event))
+    state.write_log(entries.event(state.nautilus, event))
   }
 }

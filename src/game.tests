@@ -1,11 +1,11 @@
 // Whole voyages, played by typing commands as a crew would.
 import ./building { Plan, Room, Thickness }
-import ./chamber { Goal, meter }
+import ./chamber { Goal, meter, Shares }
 import ./command { Question }
 import ./look
 import ./motion { Course }
 import ./questions
-import ./shell { Flow, Percent }
+import ./shell { Flow, GoalOrder, Percent, PumpOrder }
 
 const ann = Boarding { name: "ann", ticket: 1 }
 

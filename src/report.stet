@@ -1,8 +1,8 @@
-// Puts the nautilus's condition, and what happens to it, into words.
+// The words for the nautilus's condition, which the log and the answers to questions share.
 import ./chamber { meter }
 import ./hunting { Feast }
 import ./motion
-import ./nautilus { Event, Nautilus }
+import ./nautilus { Nautilus }
 import ./shell { Shell }
 import ./units { clock, meters, meters_a_second, speed }
 
@@ -88,7 +88,7 @@ pub fn epitaph(animal: Nautilus) -> Text {
     + " with {animal.shell.chambers.size} chambers."
 }
 
-// ## News
+// ## Warnings
 
 // This is a warning, and it says how far below the limit is, without overstating it.
 pub spec fn is_warning_of(text: Str, animal: Nautilus) -> Bool {
@@ -116,7 +116,7 @@ pub fn past_limit(animal: Nautilus) -> Text {
   "past the {meters(animal.shell.limit())} that the shell can bear"
 }
 
-fn course_warning(animal: Nautilus) -> Text {
+pub fn course_warning(animal: Nautilus) -> Text {
   :hold(target) = animal.course else panic("a course that's too deep has a depth")
   "!! WARNING: we're steering for {meters(target)}, {past_limit(animal)}."
 }
@@ -125,31 +125,4 @@ fn course_warning(animal: Nautilus) -> Text {
 // comes with an order to steer doesn't count, since whoever gave that order has been told.
 pub fn has_warning(entry: Str) -> Bool {
   entry.starts_with("!! WARNING: ") or entry.contains("\n!! WARNING: chamber ")
-}
-
-// Describes an event of the second that has just passed.
-pub fn event(animal: Nautilus, event: Event) -> Text {
-  claim if event is :warning { result == warning(animal) }
-  claim if event is :course_too_deep { is_course_warning_of(result, animal) }
-
-  match event {
-    :warning => warning(animal)
-    :pump_finished(index) => "Chamber {index + 1} is now"
-      + " {animal.shell.chambers[index].percent_full()}% full, and its shares are free."
-    :goal_finished(index) => "Chamber {index + 1} stops at"
-      + " {animal.shell.chambers[index].percent_full()}% full:"
-      + " {pull(animal.shell)}, {tilt(animal.shell.tilt())}."
-    :too_deep_to_seal(shape) => "The new chamber is built, but bears only {meters(shape.bears())}."
-      + " It will be sealed once we're above {meters(nautilus.sealing_depth(shape))}."
-    :sealed => "Chamber {animal.shell.chambers.size} is sealed, full of liquid."
-      + " Type balance {animal.shell.chambers.size}, or trim to see the choices."
-    :course_too_deep => course_warning(animal)
-    :grew_up => "Nautilus {animal.generation} floats at full size, after {clock(animal.age)}."
-      + " It's grown up, and lays an egg. Well done! Type hatch to raise it."
-    :feasted(feast) => "The hunters seize the feast, worth {feast.food()} food!"
-    :feast_lost => "The scent fades. Someone else got the feast."
-    :out_of_danger => "The creaking stops. We're out of danger."
-    :imploded => "Chamber {animal.shell.weakest() + 1} gives way below"
-      + " {meters(animal.shell.limit())}, and the shell implodes. Type hatch to begin again."
-  }
 }
