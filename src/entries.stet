@@ -66,11 +66,11 @@ pub fn smelled(feast: Feast, age: Int) -> Text { "We smell {report.scent(feast, 
 
 // Describes an event of the second that has just passed.
 pub fn event(animal: Nautilus, event: Event) -> Text {
-  claim if event is :warning { result == report.warning(animal) }
-  claim if event is :course_too_deep { report.is_course_warning_of(result, animal) }
+  claim if event is :danger_warning { result == report.danger_warning(animal) }
+  claim if event is :course_warning { report.is_course_warning_of(result, animal) }
 
   match event {
-    :warning => report.warning(animal)
+    :danger_warning => report.danger_warning(animal)
     :pump_finished(index) => "Chamber {index + 1} is now"
       + " {animal.shell.chambers[index].percent_full()}% full, and its shares are free."
     :goal_finished(index) => "Chamber {index + 1} stops at"
@@ -80,7 +80,7 @@ pub fn event(animal: Nautilus, event: Event) -> Text {
       + " It will be sealed once we're above {meters(nautilus.sealing_depth(shape))}."
     :sealed => "Chamber {animal.shell.chambers.size} is sealed, full of liquid."
       + " Type balance {animal.shell.chambers.size}, or trim to see the choices."
-    :course_too_deep => report.course_warning(animal)
+    :course_warning => report.course_warning(animal)
     :grew_up => "Nautilus {animal.generation} floats at full size, after {clock(animal.age)}."
       + " It's grown up, and lays an egg. Well done! Type hatch to raise it."
     :feasted(feast) => "The hunters seize the feast, worth {feast.food()} food!"

@@ -45,7 +45,7 @@ pub fn Feed.take_news(edit self, state: State) -> List<Text> {
   // Every new entry is checked, and a warning is never held.
   claim @next_unchecked == state.log_end
   claim every number in old @next_unchecked..state.log_end {
-    if state.is_warning(number) { not @is_hushed }
+    if state.is_danger_warning(number) { not @is_hushed }
   }
 
   // Nor, in danger, is one that the log may have dropped, or a repeat with the readings.

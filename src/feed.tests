@@ -79,7 +79,7 @@ test "a hushed player who is too far behind for a warning's entry gets it with t
   _ = feed.hush()
   state.nautilus.steer(:hold(700 * meter))
   for _ in 0..300 { _ = state.nautilus.tick(Hands { hunters: 1 }) }
-  state.write_log(report.warning(state.nautilus))
+  state.write_log(report.danger_warning(state.nautilus))
   for _ in 0..1_000 { state.write_log("chatter") }
 
   news = feed.take_news(state)
@@ -92,6 +92,6 @@ test "a warning that's still kept ends a hush, however many entries came with it
   var feed = Feed(state)
   _ = feed.hush()
   for _ in 0..1_000 { state.write_log("chatter") }
-  state.write_log(report.warning(state.nautilus))
+  state.write_log(report.danger_warning(state.nautilus))
   expect feed.take_news(state).first() == "The log is back."
 }

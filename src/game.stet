@@ -12,7 +12,7 @@ import ./report
 import ./shell
 import ./state {
   has_logged, is_at_most_a_second, is_attended, is_ready_for, logs_any_course_warning,
-  logs_any_warning, State, warning_is_logged,
+  logs_any_danger_warning, State, warning_is_logged,
 }
 
 const seconds_between_readings = 10
@@ -106,7 +106,7 @@ pub fn resume(edit state: State) {
 // A second that's waited is saved like any other, so it counts only if an order could have been
 // too.
 pub fn pass_second(edit state: State, luck: Size) {
-  claim logs_any_warning(old state, state) and logs_any_course_warning(old state, state)
+  claim logs_any_danger_warning(old state, state) and logs_any_course_warning(old state, state)
   claim is_at_most_a_second(old state.nautilus, state.nautilus)
   claim is_attended(old state.nautilus, state.nautilus, state.crew)
 
@@ -135,9 +135,9 @@ pub fn pass_second(edit state: State, luck: Size) {
 // Lets one second pass in the sea. `luck` is a random number.
 fn tick(edit state: State, hands: Hands, luck: Size) {
   // A warning that's due is written in the log, by the same change that makes it due.
-  claim logs_any_warning(old state, state) and logs_any_course_warning(old state, state)
-  claim if nautilus.is_warning_due(old state.nautilus, state.nautilus) {
-    has_logged(old state, state, report.warning(state.nautilus))
+  claim logs_any_danger_warning(old state, state) and logs_any_course_warning(old state, state)
+  claim if nautilus.is_danger_warning_due(old state.nautilus, state.nautilus) {
+    has_logged(old state, state, report.danger_warning(state.nautilus))
   }
 
   // If the nautilus is alive, it lives through just one second.
@@ -159,10 +159,12 @@ fn tick(edit state: State, hands: Hands, luck: Size) {
   // The cutaway comes first, so that it can't push a warning off a player's screen.
   has_sealed = events.has(:sealed)
   if has_sealed or events.has(:grew_up) { state.write_log(cutaway.of(animal)) }
-  spec at = events.find(:warning) else 0
+  spec at = events.find(:danger_warning) else 0
   spec warning_entry = state.log_end + at
   log_events(edit state, events)
-  prove if events.has(:warning) { state.entry(warning_entry) == report.warning(animal) }
+  prove if events.has(:danger_warning) {
+    state.entry(warning_entry) == report.danger_warning(animal)
+  }
 
   if animal.fate is not :alive { return }
   if animal.age % seconds_between_feasts == first_feast_age {
@@ -174,11 +176,13 @@ fn tick(edit state: State, hands: Hands, luck: Size) {
     state.write_log(report.readings(animal))
   }
 
-  prove if events.has(:warning) { state.entry(warning_entry) == report.warning(animal) }
+  prove if events.has(:danger_warning) {
+    state.entry(warning_entry) == report.danger_warning(animal)
+  }
 
-  // That entry is the one that `logs_any_warning` asks for.
-  prove logs_any_warning(old state, state) by {
-    if events.has(:warning) { warning_is_logged(old state, state, warning_entry) }
+  // That entry is the one that `logs_any_danger_warning` asks for.
+  prove logs_any_danger_warning(old state, state) by {
+    if events.has(:danger_warning) { warning_is_logged(old state, state, warning_entry) }
   }
 }
 
@@ -187,22 +191,22 @@ fn log_events(edit state: State, events: [Event]) {
   claim identical(state.nautilus, old state.nautilus) and identical(state.past, old state.past)
   claim identical(state.crew, old state.crew)
   claim state.log_end == old state.log_end + events.size
-  claim if events.find(:warning) is some(at) {
-    state.entry(old state.log_end + at) == report.warning(state.nautilus)
-      and state.is_warning(old state.log_end + at)
+  claim if events.find(:danger_warning) is some(at) {
+    state.entry(old state.log_end + at) == report.danger_warning(state.nautilus)
+      and state.is_danger_warning(old state.log_end + at)
   }
 
-  claim if events.find(:course_too_deep) is some(at) {
+  claim if events.find(:course_warning) is some(at) {
     state.is_course_warning(old state.log_end + at)
   }
 
   for done, event in events {
-    invariant if events.find(:warning) is some(at) and at < done {
-      state.entry(old state.log_end + at) == report.warning(state.nautilus)
-        and state.is_warning(old state.log_end + at)
+    invariant if events.find(:danger_warning) is some(at) and at < done {
+      state.entry(old state.log_end + at) == report.danger_warning(state.nautilus)
+        and state.is_danger_warning(old state.log_end + at)
     }
 
-    invariant if events.find(:course_too_deep) is some(at) and at < done {
+    invariant if events.find(:course_warning) is some(at) and at < done {
       state.is_course_warning(old state.log_end + at)
     }
 

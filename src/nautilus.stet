@@ -16,14 +16,14 @@ pub type Fate = alive | crushed | grown_up
 
 // What a second may bring that the crew has to be told.
 pub type Event =
-  | warning
+  | danger_warning
   | out_of_danger
   | imploded
   | pump_finished(index: Int)
   | goal_finished(index: Int)
   | too_deep_to_seal(Shape)
   | sealed
-  | course_too_deep
+  | course_warning
   | feasted(Feast)
   | feast_lost
   | grew_up
@@ -208,7 +208,7 @@ pub spec fn names_workers(names: [Name], site: Site, builders: [Name]) -> Bool {
 }
 
 // The nautilus has survived coming to one of the marks at 60 m, 50 m and so on above its limit.
-pub spec fn is_warning_due(before: Nautilus, after: Nautilus) -> Bool {
+pub spec fn is_danger_warning_due(before: Nautilus, after: Nautilus) -> Bool {
   mark = after.headroom().ceil_div(10 * meter) * 10 * meter
   after.fate is not :crushed and mark <= 60 * meter and mark < before.headroom()
 }
@@ -227,16 +227,16 @@ pub fn Nautilus.tick(edit self, hands: Hands) -> List<Event> {
   // **Warnings.** Coming within 60 m of the limit always brings a warning. From then on the limit
   // comes at most 5 m nearer in a second, even if a chamber is sealed, so there are 12 to act in.
   claim if was_alive and old @headroom() > 60 * meter and @headroom() <= 60 * meter {
-    result.has(:warning)
+    result.has(:danger_warning)
   }
 
   // It's repeated for each 10 m nearer, and there are no others.
-  claim result.has(:warning) == is_warning_due(old self, self)
+  claim result.has(:danger_warning) == is_danger_warning_due(old self, self)
   claim if @headroom() <= 60 * meter { @headroom() >= old @headroom() - 5 * meter }
   claim if was_alive { (@fate is :crushed) == (@headroom() < 0) }
 
   // A seal that lowers the limit brings a warning if the course is past it. The course stands.
-  claim result.has(:course_too_deep) == is_course_warning_due(old self, self)
+  claim result.has(:course_warning) == is_course_warning_due(old self, self)
   claim @course == old @course
 
   // **Winning.** It grows up as soon as it's full size and floats, and no sooner.
@@ -301,9 +301,9 @@ pub fn Nautilus.tick(edit self, hands: Hands) -> List<Event> {
   }
 
   var events = @shell.run_pumps(@depth).map(order => pump_news(order))
-  prove not events.has(:warning)
+  prove not events.has(:danger_warning)
   if danger_news(headroom_before, @headroom()) is some(event) { events.push(event) }
-  prove events.has(:warning) == is_warning_due(old self, self)
+  prove events.has(:danger_warning) == is_danger_warning_due(old self, self)
 
   // Builders hunt while they have nothing to build.
   has_work = @site is some(site) and site.work_left > 0
@@ -313,9 +313,9 @@ pub fn Nautilus.tick(edit self, hands: Hands) -> List<Event> {
   limit_before = @shell.limit()
   prove limit_before == old @shell.limit()
   if @build(hands.builders) is some(event) { events.push(event) }
-  prove not events.has(:course_too_deep)
-  if @shell.limit() < limit_before and @is_course_too_deep() { events.push(:course_too_deep) }
-  prove events.has(:course_too_deep) == is_course_warning_due(old self, self)
+  prove not events.has(:course_warning)
+  if @shell.limit() < limit_before and @is_course_too_deep() { events.push(:course_warning) }
+  prove events.has(:course_warning) == is_course_warning_due(old self, self)
   if @shell.is_full_size() and @shell.weight() <= 0 {
     @fate = :grown_up
     events.push(:grew_up)
@@ -384,7 +384,7 @@ fn danger_news(headroom_before: Int, headroom: Int) -> Event? {
   if headroom > danger_zone {
     if headroom_before <= danger_zone { :out_of_danger } else { none }
   } else if headroom.ceil_div(warning_step) < headroom_before.ceil_div(warning_step) {
-    :warning
+    :danger_warning
   } else {
     none
   }

@@ -27,11 +27,12 @@ test "a dive past the limit brings a warning every ten meters, and then the end"
   var animal = hatch(1)
   animal.steer(:hold(motion.sea_floor))
   expect animal.run(159) == []
-  expect animal.run(1) == [:warning] and animal.headroom() == 60 * meter
-  expect animal.run(14) == [:warning, :warning, :warning, :warning, :warning]
+  expect animal.run(1) == [:danger_warning] and animal.headroom() == 60 * meter
+  expect animal.run(14)
+    == [:danger_warning, :danger_warning, :danger_warning, :danger_warning, :danger_warning]
 
   // The limit itself can be borne.
-  expect animal.run(1) == [:warning] and animal.headroom() == 0
+  expect animal.run(1) == [:danger_warning] and animal.headroom() == 0
   expect animal.run(1) == [:imploded] and animal.fate is :crushed
   expect animal.run(10) == []
   expect animal.steer(:drift) fails :life_is_over
@@ -40,11 +41,11 @@ test "a dive past the limit brings a warning every ten meters, and then the end"
 test "a crew that turns back is told when it's safe, and is warned again next time" {
   var animal = hatch(1)
   animal.steer(:hold(690 * meter))
-  expect animal.run(200) == [:warning]
+  expect animal.run(200) == [:danger_warning]
   animal.steer(:hold(600 * meter))
   expect animal.run(50) == [:out_of_danger]
   animal.steer(:hold(690 * meter))
-  expect animal.run(50) == [:warning]
+  expect animal.run(50) == [:danger_warning]
 }
 
 // A hatchling with a full eighth chamber, which lifts its nose by 21 degrees.

@@ -56,7 +56,7 @@ pub fn tilt(degrees: Int, form: Form = :full) -> Text {
 // The line that the log shows at regular times, followed by the warning if one stands.
 pub fn readings(animal: Nautilus) -> Text {
   claim if animal.fate is :alive and animal.headroom() <= 60 * meter {
-    result.ends_with(warning(animal)) and has_warning(result)
+    result.ends_with(danger_warning(animal)) and has_warning(result)
   }
 
   rate = if animal.fate is :alive { animal.next_depth() - animal.depth } else { 0 }
@@ -67,7 +67,7 @@ pub fn readings(animal: Nautilus) -> Text {
   ]
   line = "[{clock(animal.age)}] {parts.join(" | ")}"
   if not animal.is_in_danger() { return line }
-  text = "{line}\n{warning(animal)}"
+  text = "{line}\n{danger_warning(animal)}"
   prove has_warning(text) by { contains_at(text, "\n!! WARNING: chamber ", line.size) }
   text
 }
@@ -91,7 +91,7 @@ pub fn epitaph(animal: Nautilus) -> Text {
 // ## Warnings
 
 // This is a warning, and it says how far below the limit is, without overstating it.
-pub spec fn is_warning_of(text: Str, animal: Nautilus) -> Bool {
+pub spec fn is_danger_warning_of(text: Str, animal: Nautilus) -> Bool {
   text.starts_with("!! WARNING: ")
     and text.ends_with(" That's {animal.headroom() / 100} m below us.")
 }
@@ -105,8 +105,8 @@ pub spec fn is_course_warning_of(text: Str, animal: Nautilus) -> Bool {
 }
 
 // Only a warning begins with "!!".
-pub fn warning(animal: Nautilus) -> Text {
-  claim is_warning_of(result, animal) and result.starts_with("!! WARNING: chamber ")
+pub fn danger_warning(animal: Nautilus) -> Text {
+  claim is_danger_warning_of(result, animal) and result.starts_with("!! WARNING: chamber ")
 
   "!! WARNING: chamber {animal.shell.weakest() + 1} bears only {meters(animal.shell.limit())}."
     + " That's {meters(animal.headroom())} below us."

@@ -45,7 +45,7 @@ pub State is saved_state.Stored {
     if tx.skips_proof { return }
     if after.nautilus.generation == before.nautilus.generation {
       proved require is_at_most_a_second(before.nautilus, after.nautilus)
-      proved require logs_any_warning(before, after)
+      proved require logs_any_danger_warning(before, after)
       proved require logs_any_course_warning(before, after)
       proved require is_attended(before.nautilus, after.nautilus, after.crew)
     } else {
@@ -96,15 +96,15 @@ pub spec fn is_attended(before: Nautilus, after: Nautilus, aboard: Crew) -> Bool
 }
 
 // A warning that has become due is in the log.
-pub spec fn logs_any_warning(before: State, after: State) -> Bool {
-  if nautilus.is_warning_due(before.nautilus, after.nautilus) {
-    any number in before.log_end..after.log_end { after.is_warning(number) }
+pub spec fn logs_any_danger_warning(before: State, after: State) -> Bool {
+  if nautilus.is_danger_warning_due(before.nautilus, after.nautilus) {
+    any number in before.log_end..after.log_end { after.is_danger_warning(number) }
   }
 }
 
 pub proof fn warning_is_logged(before: State, after: State, number: Int) {
-  require before.log_end <= number < after.log_end and after.is_warning(number)
-  claim logs_any_warning(before, after)
+  require before.log_end <= number < after.log_end and after.is_danger_warning(number)
+  claim logs_any_danger_warning(before, after)
 }
 
 // Whatever has put the course past the limit, the log warns of it.
@@ -128,8 +128,8 @@ pub spec fn State.entry(self, number: Int) -> Text? {
   if @log.row(number) is some(entry) { entry.text } else { none }
 }
 
-pub spec fn State.is_warning(self, number: Int) -> Bool {
-  @entry(number) is some(text) and report.is_warning_of(text, @nautilus)
+pub spec fn State.is_danger_warning(self, number: Int) -> Bool {
+  @entry(number) is some(text) and report.is_danger_warning_of(text, @nautilus)
 }
 
 pub spec fn State.is_course_warning(self, number: Int) -> Bool {
