@@ -31,8 +31,8 @@ pub fn Feed.end_hush(edit self) -> Text? {
   "The log is back."
 }
 
-// What to send the player now. A warning ends a hush, or they could pass the limit unwarned. It
-// can't just be let through, since it would then be out of order.
+// What to send the player now. Some kinds of warning end a hush, or they could pass the limit
+// unwarned. Such a warning can't just be let through, since it would then be out of order.
 pub fn Feed.take_news(edit self, state: State) -> List<Text> {
   // A hush loses nothing: the player keeps their place in the log, and later gets the news from it.
   claim if @is_hushed {
@@ -42,22 +42,19 @@ pub fn Feed.take_news(edit self, state: State) -> List<Text> {
     @next_entry == state.log_end and result[if old @is_hushed { 1 } else { 0 }..] == missed
   }
 
-  // Every new entry is checked, and a warning is never held.
+  // Every new entry is checked. A warning of danger is never held, and nor is a seal's.
   claim @next_unchecked == state.log_end
   claim every number in old @next_unchecked..state.log_end {
-    if state.is_danger_warning(number) { not @is_hushed }
-  }
-
-  // Nor, in danger, is one that the log may have dropped, or a repeat with the readings.
-  claim if state.nautilus.is_in_danger() and @is_hushed { old @next_unchecked >= state.log_start() }
-  claim every number in old @next_unchecked..state.log_end {
-    if report.readings(state.nautilus) returns readings {
-      if state.nautilus.is_in_danger() and state.entry(number) == readings { not @is_hushed }
+    if state.entry(number) is some(entry) and entry.warning is some(:danger | :course_by_seal) {
+      not @is_hushed
     }
   }
 
+  // Nor, in danger, is one that the log may have dropped.
+  claim if state.nautilus.is_in_danger() and @is_hushed { old @next_unchecked >= state.log_start() }
+
   unchecked = replace(edit @next_unchecked, state.log_end)
-  if @is_hushed and not has_warned_since(state, unchecked) { return [] }
+  if @is_hushed and not must_end_hush(state, unchecked) { return [] }
   var news = news_from(state, @next_entry)
   @next_entry = state.log_end
   if @end_hush() is some(notice) { news.insert(0, notice) }
@@ -86,7 +83,7 @@ fn news_from(state: State, next_entry: Int) -> List<Text> {
   // They get every entry that they haven't had, or else the readings, which end with any warning.
   claim if next_entry >= state.log_start() {
     every number in next_entry..state.log_end {
-      if state.entry(number) is some(text) { result.has(text) }
+      if state.entry(number) is some(entry) { result.has(entry.text) }
     }
   } else {
     result.has(report.readings(state.nautilus))
@@ -98,7 +95,7 @@ fn news_from(state: State, next_entry: Int) -> List<Text> {
   ["You fell behind, and missed some of the log.", report.readings(state.nautilus)]
 }
 
-fn has_warned_since(state: State, first: Int) -> Bool {
-  may_have_lost_one = first < state.log_start() and state.nautilus.is_in_danger()
-  may_have_lost_one or state.log_from(first).any(entry => report.has_warning(entry))
+fn must_end_hush(state: State, first_unchecked: Int) -> Bool {
+  may_have_lost_warning = first_unchecked < state.log_start() and state.nautilus.is_in_danger()
+  may_have_lost_warning or state.warnings_from(first_unchecked).any(kind => kind.ends_hush)
 }

@@ -1,5 +1,6 @@
 import ./chamber { meter }
 import ./crew { Hands }
+import ./entries { Entry }
 
 type Burst = Int where 1 <= it <= 600
 type Step = talk(Burst) | warn | hush | catch_up | order | send
@@ -19,11 +20,11 @@ fn expect_as_plain_queue(steps: List<Step>) {
   for index, step in steps + [Step.catch_up, :send] {
     match step {
       :talk(count) => for number in 0..count {
-        state.write_log("<bo> {index} {number}")
+        state.write_log(Entry { text: "<bo> {index} {number}" })
         owed.push("<bo> {index} {number}")
       }
       :warn => {
-        state.write_log("!! WARNING: {index}")
+        state.write_log(Entry { text: "!! WARNING: {index}", warning: :danger })
         owed.push("!! WARNING: {index}")
       }
       :hush => {
@@ -33,7 +34,7 @@ fn expect_as_plain_queue(steps: List<Step>) {
       :catch_up => expect (feed.end_hush() is not none) == replace(edit is_hushed, false)
       :order => {
         before = copy state
-        state.write_log("<ann> {index}")
+        state.write_log(Entry { text: "<ann> {index}" })
         notice: List<Text> = if replace(edit is_hushed, false) { ["The log is back."] } else { [] }
         expect feed.take_news_of_order(before, state)
           == notice + pay(edit owed, before) + ["<ann> {index}"]
@@ -67,7 +68,7 @@ test "a player who missed part of the log is still warned" {
   var state = State()
   state.nautilus.steer(:hold(700 * meter))
   for _ in 0..300 { _ = state.nautilus.tick(Hands { hunters: 1 }) }
-  for _ in 0..1_001 { state.write_log("chatter") }
+  for _ in 0..1_001 { state.write_log(Entry { text: "chatter" }) }
 
   expect news_from(state, 1).size == 1_000
   expect news_from(state, 0).join("\n").contains("!! WARNING: chamber 1 bears only 750 m.")
@@ -79,8 +80,8 @@ test "a hushed player who is too far behind for a warning's entry gets it with t
   _ = feed.hush()
   state.nautilus.steer(:hold(700 * meter))
   for _ in 0..300 { _ = state.nautilus.tick(Hands { hunters: 1 }) }
-  state.write_log(report.danger_warning(state.nautilus))
-  for _ in 0..1_000 { state.write_log("chatter") }
+  state.write_log(entries.warning_of(:danger, state.nautilus))
+  for _ in 0..1_000 { state.write_log(Entry { text: "chatter" }) }
 
   news = feed.take_news(state)
   expect news[..2] == ["The log is back.", "You fell behind, and missed some of the log."]
@@ -91,7 +92,7 @@ test "a warning that's still kept ends a hush, however many entries came with it
   var state = State()
   var feed = Feed(state)
   _ = feed.hush()
-  for _ in 0..1_000 { state.write_log("chatter") }
-  state.write_log(report.danger_warning(state.nautilus))
+  for _ in 0..1_000 { state.write_log(Entry { text: "chatter" }) }
+  state.write_log(entries.warning_of(:danger, state.nautilus))
   expect feed.take_news(state).first() == "The log is back."
 }

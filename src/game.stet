@@ -3,12 +3,10 @@
 import ./chamber { meter }
 import ./command { Order }
 import ./crew { Boarding, Hands }
-import ./cutaway
 import ./entries
 import ./name { Name }
 import ./nautilus { Event }
 import ./refusal { Refusal }
-import ./report
 import ./shell
 import ./state {
   has_logged, is_at_most_a_second, is_attended, is_ready_for, logs_any_course_warning,
@@ -77,7 +75,7 @@ pub fn obey(edit state: State, player: Name, order: Order) fails Refusal {
     :hatch => {
       state.hatch_next()
       state.write_log(entries.hatched(player, state.nautilus))
-      state.write_log(report.readings(state.nautilus))
+      state.write_log(entries.readings(state.nautilus))
     }
   }
 
@@ -89,8 +87,8 @@ pub fn obey(edit state: State, player: Name, order: Order) fails Refusal {
 pub fn resume(edit state: State) {
   claim identical(state.nautilus, old state.nautilus) and identical(state.past, old state.past)
   claim state.log_end == old state.log_end + 2
-  claim state.entry(old state.log_end) == "The game can be saved again, so orders work."
-  claim state.entry(old state.log_end + 1) == report.readings(state.nautilus)
+  claim state.entry(old state.log_end)?.text == "The game can be saved again, so orders work."
+  claim state.entry(old state.log_end + 1) == entries.readings(state.nautilus)
   claim if state.nautilus.fate is :alive and state.nautilus.headroom() <= 60 * meter {
     every member in state.crew.members { member.seconds_aboard == 0 }
   } else {
@@ -98,7 +96,7 @@ pub fn resume(edit state: State) {
   }
 
   state.write_log(entries.resumed())
-  state.write_log(report.readings(state.nautilus))
+  state.write_log(entries.readings(state.nautilus))
   if state.nautilus.is_in_danger() { state.crew.restart_counts() }
 }
 
@@ -137,7 +135,7 @@ fn tick(edit state: State, hands: Hands, luck: Size) {
   // A warning that's due is written in the log, by the same change that makes it due.
   claim logs_any_danger_warning(old state, state) and logs_any_course_warning(old state, state)
   claim if nautilus.is_danger_warning_due(old state.nautilus, state.nautilus) {
-    has_logged(old state, state, report.danger_warning(state.nautilus))
+    has_logged(old state, state, entries.warning_of(:danger, state.nautilus))
   }
 
   // If the nautilus is alive, it lives through just one second.
@@ -158,12 +156,12 @@ fn tick(edit state: State, hands: Hands, luck: Size) {
 
   // The cutaway comes first, so that it can't push a warning off a player's screen.
   has_sealed = events.has(:sealed)
-  if has_sealed or events.has(:grew_up) { state.write_log(cutaway.of(animal)) }
+  if has_sealed or events.has(:grew_up) { state.write_log(entries.cutaway_of(animal)) }
   spec at = events.find(:danger_warning) else 0
   spec warning_entry = state.log_end + at
   log_events(edit state, events)
   prove if events.has(:danger_warning) {
-    state.entry(warning_entry) == report.danger_warning(animal)
+    state.entry(warning_entry) == entries.warning_of(:danger, animal)
   }
 
   if animal.fate is not :alive { return }
@@ -173,11 +171,11 @@ fn tick(edit state: State, hands: Hands, luck: Size) {
   }
 
   if has_sealed or animal.age % seconds_between_readings == 0 {
-    state.write_log(report.readings(animal))
+    state.write_log(entries.readings(animal))
   }
 
   prove if events.has(:danger_warning) {
-    state.entry(warning_entry) == report.danger_warning(animal)
+    state.entry(warning_entry) == entries.warning_of(:danger, animal)
   }
 
   // That entry is the one that `logs_any_danger_warning` asks for.
@@ -192,7 +190,7 @@ fn log_events(edit state: State, events: [Event]) {
   claim identical(state.crew, old state.crew)
   claim state.log_end == old state.log_end + events.size
   claim if events.find(:danger_warning) is some(at) {
-    state.entry(old state.log_end + at) == report.danger_warning(state.nautilus)
+    state.entry(old state.log_end + at) == entries.warning_of(:danger, state.nautilus)
       and state.is_danger_warning(old state.log_end + at)
   }
 
@@ -202,7 +200,7 @@ fn log_events(edit state: State, events: [Event]) {
 
   for done, event in events {
     invariant if events.find(:danger_warning) is some(at) and at < done {
-      state.entry(old state.log_end + at) == report.danger_warning(state.nautilus)
+      state.entry(old state.log_end + at) == entries.warning_of(:danger, state.nautilus)
         and state.is_danger_warning(old state.log_end + at)
     }
 

@@ -42,7 +42,7 @@ test "the crew is told the depth at which a weak chamber can be sealed" {
   shape = animal.begin_chamber(Plan { room: :snug, thickness: :thin })
   for _ in 0..15 { _ = animal.tick(Hands { hunters: 0, builders: ["ann"] }) }
 
-  expect entries.event(animal, :too_deep_to_seal(shape))
+  expect entries.event(animal, :too_deep_to_seal(shape)).text
     == "The new chamber is built, but bears only 280 m. It will be sealed once we're above 220 m."
   expect of(animal).contains("chamber 8 can be sealed above 220 m")
 }

@@ -5,6 +5,7 @@ import ./motion
 import ./nautilus { Nautilus }
 import ./shell { Shell }
 import ./units { clock, meters, meters_a_second, speed }
+import ./warning { Warning }
 
 const slowest_shown = 5  // In centimeters a second.
 
@@ -51,12 +52,10 @@ pub fn tilt(degrees: Int, form: Form = :full) -> Text {
   if form is :brief { "{amount} {direction}" } else { "tilt {amount} deg nose {direction}" }
 }
 
-// ## Readings
-
-// The line that the log shows at regular times, followed by the warning if one stands.
+// The line that the log shows at regular times, followed in danger by its warning.
 pub fn readings(animal: Nautilus) -> Text {
   claim if animal.fate is :alive and animal.headroom() <= 60 * meter {
-    result.ends_with(danger_warning(animal)) and has_warning(result)
+    result.ends_with(Warning.danger.words(animal))
   }
 
   rate = if animal.fate is :alive { animal.next_depth() - animal.depth } else { 0 }
@@ -66,15 +65,7 @@ pub fn readings(animal: Nautilus) -> Text {
     "food {animal.food}",
   ]
   line = "[{clock(animal.age)}] {parts.join(" | ")}"
-  if not animal.is_in_danger() { return line }
-  text = "{line}\n{danger_warning(animal)}"
-  prove has_warning(text) by { contains_at(text, "\n!! WARNING: chamber ", line.size) }
-  text
-}
-
-proof fn contains_at(text: Str, part: Str, at: Size) {
-  require at <= text.size and text.bytes[at..].starts_with(part)
-  claim text.contains(part)
+  if animal.is_in_danger() { "{line}\n{Warning.danger.words(animal)}" } else { line }
 }
 
 pub fn scent(feast: Feast, age: Int) -> Text {
@@ -86,43 +77,4 @@ pub fn epitaph(animal: Nautilus) -> Text {
   ending = if animal.fate is :grown_up { "grew up" } else { "imploded" }
   "Nautilus {animal.generation} {ending} at {clock(animal.age)},"
     + " with {animal.shell.chambers.size} chambers."
-}
-
-// ## Warnings
-
-// This is a warning, and it says how far below the limit is, without overstating it.
-pub spec fn is_danger_warning_of(text: Str, animal: Nautilus) -> Bool {
-  text.starts_with("!! WARNING: ")
-    and text.ends_with(" That's {animal.headroom() / 100} m below us.")
-}
-
-// This ends with a warning that the course is past the limit, and says what the limit is.
-pub spec fn is_course_warning_of(text: Str, animal: Nautilus) -> Bool {
-  :hold(target) = animal.course else return false
-  past = "past the {animal.shell.limit() / 100} m that the shell can bear."
-  text.ends_with("\n!! WARNING: that's {past}")
-    or text == "!! WARNING: we're steering for {target / 100} m, {past}"
-}
-
-// Only a warning begins with "!!".
-pub fn danger_warning(animal: Nautilus) -> Text {
-  claim is_danger_warning_of(result, animal) and result.starts_with("!! WARNING: chamber ")
-
-  "!! WARNING: chamber {animal.shell.weakest() + 1} bears only {meters(animal.shell.limit())}."
-    + " That's {meters(animal.headroom())} below us."
-}
-
-pub fn past_limit(animal: Nautilus) -> Text {
-  "past the {meters(animal.shell.limit())} that the shell can bear"
-}
-
-pub fn course_warning(animal: Nautilus) -> Text {
-  :hold(target) = animal.course else panic("a course that's too deep has a depth")
-  "!! WARNING: we're steering for {meters(target)}, {past_limit(animal)}."
-}
-
-// Whether this entry of the log is a warning, or repeats one after the readings. The warning that
-// comes with an order to steer doesn't count, since whoever gave that order has been told.
-pub fn has_warning(entry: Str) -> Bool {
-  entry.starts_with("!! WARNING: ") or entry.contains("\n!! WARNING: chamber ")
 }

@@ -3,15 +3,13 @@ import server/saved_state
 import server/store
 import ./chamber { meter }
 import ./crew { Crew }
+import ./entries { Entry }
 import ./nautilus { Nautilus }
 import ./refusal { Refusal }
-import ./report
 import ./shell
+import ./warning { Warning }
 
 const max_log_size = 1_000
-
-// One item of the log, which may have several lines.
-data Entry { text: Text }
 
 pub type State {
   pub nautilus: Nautilus = nautilus.hatch(1),
@@ -124,30 +122,28 @@ pub fn State.hatch_next(edit self) fails Refusal {
 
 // ## The log
 
-pub spec fn State.entry(self, number: Int) -> Text? {
-  if @log.row(number) is some(entry) { entry.text } else { none }
-}
+pub spec fn State.entry(self, number: Int) -> Entry? { @log.row(number) }
 
 pub spec fn State.is_danger_warning(self, number: Int) -> Bool {
-  @entry(number) is some(text) and report.is_danger_warning_of(text, @nautilus)
+  @entry(number) is some(entry) and entry.warns_of_danger(@nautilus)
 }
 
 pub spec fn State.is_course_warning(self, number: Int) -> Bool {
-  @entry(number) is some(text) and report.is_course_warning_of(text, @nautilus)
+  @entry(number) is some(entry) and entry.warns_of_course(@nautilus)
 }
 
-// This text is in one of the entries that were added, and is still there.
-pub spec fn has_logged(before: State, after: State, text: Str) -> Bool {
-  any number in before.log_end..after.log_end { after.entry(number) == text }
+// This is one of the entries that were added, and is still there.
+pub spec fn has_logged(before: State, after: State, entry: Entry) -> Bool {
+  any number in before.log_end..after.log_end { after.entry(number) == entry }
 }
 
-pub fn State.write_log(edit self, text: Str) {
-  claim @log_end == old @log_end + 1 and @entry(old @log_end) == text
+pub fn State.write_log(edit self, take entry: Entry) {
+  claim @log_end == old @log_end + 1 and @entry(old @log_end) == old entry
   claim every number in @log_end - 1_000..old @log_end { @entry(number) == old @entry(number) }
   claim identical(@nautilus, old @nautilus) and identical(@past, old @past)
   claim identical(@crew, old @crew)
 
-  @log.insert(@log_end, Entry { text })
+  @log.insert(@log_end, entry)
   @log.remove(@log_end - max_log_size)
   @log_end += 1
 }
@@ -157,8 +153,16 @@ pub fn State.log_start(self) -> Int { @log_end - @log.size() }
 
 pub fn State.log_from(self, first: Int) -> List<Text> {
   claim every number in first..@log_end {
-    if @entry(number) is some(text) { result.has(text) }
+    if @entry(number) is some(entry) { result.has(entry.text) }
   }
 
   @log.all().from(first).values().map(entry => entry.text)
+}
+
+pub fn State.warnings_from(self, first: Int) -> List<Warning> {
+  claim every number in first..@log_end {
+    if @entry(number) is some(entry) and entry.warning is some(kind) { result.has(kind) }
+  }
+
+  @log.all().from(first).values().filter_map(entry => entry.warning)
 }
