@@ -9,8 +9,8 @@ import ./nautilus { Event }
 import ./refusal { Refusal }
 import ./shell
 import ./state {
-  has_logged, is_at_most_a_second, is_attended, is_ready_for, logs_any_course_warning,
-  logs_any_danger_warning, State, warning_is_logged,
+  is_at_most_a_second, is_attended, is_ready_for, logs_any_course_warning, logs_any_danger_warning,
+  State,
 }
 
 const seconds_between_readings = 10
@@ -134,9 +134,6 @@ pub fn pass_second(edit state: State, luck: Size) {
 fn tick(edit state: State, hands: Hands, luck: Size) {
   // A warning that's due is written in the log, by the same change that makes it due.
   claim logs_any_danger_warning(old state, state) and logs_any_course_warning(old state, state)
-  claim if nautilus.is_danger_warning_due(old state.nautilus, state.nautilus) {
-    has_logged(old state, state, entries.warning_of(:danger, state.nautilus))
-  }
 
   // If the nautilus is alive, it lives through just one second.
   claim is_at_most_a_second(old state.nautilus, state.nautilus)
@@ -157,13 +154,7 @@ fn tick(edit state: State, hands: Hands, luck: Size) {
   // The cutaway comes first, so that it can't push a warning off a player's screen.
   has_sealed = events.has(:sealed)
   if has_sealed or events.has(:grew_up) { state.write_log(entries.cutaway_of(animal)) }
-  spec at = events.find(:danger_warning) else 0
-  spec warning_entry = state.log_end + at
   log_events(edit state, events)
-  prove if events.has(:danger_warning) {
-    state.entry(warning_entry) == entries.warning_of(:danger, animal)
-  }
-
   if animal.fate is not :alive { return }
   if animal.age % seconds_between_feasts == first_feast_age {
     feast = state.nautilus.smell_feast(luck)
@@ -173,15 +164,6 @@ fn tick(edit state: State, hands: Hands, luck: Size) {
   if has_sealed or animal.age % seconds_between_readings == 0 {
     state.write_log(entries.readings(animal))
   }
-
-  prove if events.has(:danger_warning) {
-    state.entry(warning_entry) == entries.warning_of(:danger, animal)
-  }
-
-  // That entry is the one that `logs_any_danger_warning` asks for.
-  prove logs_any_danger_warning(old state, state) by {
-    if events.has(:danger_warning) { warning_is_logged(old state, state, warning_entry) }
-  }
 }
 
 fn log_events(edit state: State, events: [Event]) {
@@ -189,25 +171,19 @@ fn log_events(edit state: State, events: [Event]) {
   claim identical(state.nautilus, old state.nautilus) and identical(state.past, old state.past)
   claim identical(state.crew, old state.crew)
   claim state.log_end == old state.log_end + events.size
-  claim if events.find(:danger_warning) is some(at) {
-    state.entry(old state.log_end + at) == entries.warning_of(:danger, state.nautilus)
-      and state.is_danger_warning(old state.log_end + at)
-  }
-
-  claim if events.find(:course_warning) is some(at) {
-    state.is_course_warning(old state.log_end + at)
-  }
+  claim has_logged_warnings(state, old state.log_end, events, events.size)
 
   for done, event in events {
-    invariant if events.find(:danger_warning) is some(at) and at < done {
-      state.entry(old state.log_end + at) == entries.warning_of(:danger, state.nautilus)
-        and state.is_danger_warning(old state.log_end + at)
-    }
-
-    invariant if events.find(:course_warning) is some(at) and at < done {
-      state.is_course_warning(old state.log_end + at)
-    }
+    invariant has_logged_warnings(state, old state.log_end, events, done)
 
     state.write_log(entries.event(state.nautilus, event))
   }
+}
+
+// The events are logged from entry `first` on. Any warning among the first `count` is in its place.
+spec fn has_logged_warnings(state: State, first: Int, events: [Event], count: Int) -> Bool {
+  danger = events.find(:danger_warning) else count
+  course = events.find(:course_warning) else count
+  (danger >= count or state.is_danger_warning(first + danger))
+    and (course >= count or state.is_course_warning(first + course))
 }

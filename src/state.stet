@@ -100,11 +100,6 @@ pub spec fn logs_any_danger_warning(before: State, after: State) -> Bool {
   }
 }
 
-pub proof fn warning_is_logged(before: State, after: State, number: Int) {
-  require before.log_end <= number < after.log_end and after.is_danger_warning(number)
-  claim logs_any_danger_warning(before, after)
-}
-
 // Whatever has put the course past the limit, the log warns of it.
 pub spec fn logs_any_course_warning(before: State, after: State) -> Bool {
   if nautilus.is_course_warning_due(before.nautilus, after.nautilus) {
@@ -130,11 +125,6 @@ pub spec fn State.is_danger_warning(self, number: Int) -> Bool {
 
 pub spec fn State.is_course_warning(self, number: Int) -> Bool {
   @entry(number) is some(entry) and entry.warns_of_course(@nautilus)
-}
-
-// This is one of the entries that were added, and is still there.
-pub spec fn has_logged(before: State, after: State, entry: Entry) -> Bool {
-  any number in before.log_end..after.log_end { after.entry(number) == entry }
 }
 
 pub fn State.write_log(edit self, take entry: Entry) {

@@ -28,10 +28,12 @@ pub fn Warning.words(self, animal: Nautilus) -> Text {
   }
 }
 
-// This is a warning, and it says how far below the limit is, without overstating it.
+// This is a warning that names the weakest chamber and the limit, and says how far below that is,
+// without overstating it.
 pub spec fn tells_of_danger(text: Str, animal: Nautilus) -> Bool {
-  text.starts_with("!! WARNING: chamber ")
-    and text.ends_with(" That's {animal.headroom() / 100} m below us.")
+  text
+    == "!! WARNING: chamber {animal.shell.weakest() + 1} bears only {animal.shell.limit() / 100} m."
+      + " That's {animal.headroom() / 100} m below us."
 }
 
 // This ends with a warning that the course is past the limit, and says what the limit is.
