@@ -167,7 +167,7 @@ fn tick(edit state: State, hands: Hands, luck: Size) {
 }
 
 fn log_events(edit state: State, events: [Event]) {
-  proved require events.size <= 11
+  proved require events.size <= nautilus.max_events
   claim identical(state.nautilus, old state.nautilus) and identical(state.past, old state.past)
   claim identical(state.crew, old state.crew)
   claim state.log_end == old state.log_end + events.size

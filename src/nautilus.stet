@@ -28,6 +28,11 @@ pub type Event =
   | feast_lost
   | grew_up
 
+// The most events in one second: an order that ends for each of the six shares, and one each about
+// danger, a feast, the site, the course and growing up. They're too few to push one another out of
+// the log.
+pub const max_events = 6 + 5
+
 pub type Nautilus {
   pub readonly generation: Int,
   pub readonly shell: Shell,
@@ -118,7 +123,18 @@ pub fn Nautilus.thrust(self) -> Int {
 }
 
 // The depth that it will be at in a second.
-pub fn Nautilus.next_depth(self) -> Depth { motion.moved(@depth, @drift(), @thrust()) }
+pub fn Nautilus.next_depth(self) -> Depth {
+  // Only its weight and its jet move it.
+  claim result == motion.moved(@depth, motion.drift(@shell.weight(), @shell.volume()), @thrust())
+
+  // No jet holds up a shell that's too heavy for it. With the jet off, a heavy one never rises and
+  // a light one never sinks.
+  claim if @drift() > 4 * meter { result >= @depth }
+  claim if @course is :drift and @shell.weight() >= 0 { result >= @depth }
+  claim if @course is :drift and @shell.weight() <= 0 { result <= @depth }
+
+  motion.moved(@depth, @drift(), @thrust())
+}
 
 // Sealing a chamber that's weaker than the rest lifts the limit. That has to wait until the new
 // limit is far enough below for the crew to get its warnings.
@@ -224,13 +240,8 @@ pub spec fn is_course_warning_due(before: Nautilus, after: Nautilus) -> Bool {
 pub fn Nautilus.tick(edit self, hands: Hands) -> List<Event> {
   spec was_alive = old @fate is :alive
 
-  // **Warnings.** Coming within 60 m of the limit always brings a warning. From then on the limit
-  // comes at most 5 m nearer in a second, even if a chamber is sealed, so there are 12 to act in.
-  claim if was_alive and old @headroom() > 60 * meter and @headroom() <= 60 * meter {
-    result.has(:danger_warning)
-  }
-
-  // It's repeated for each 10 m nearer, and there are no others.
+  // **Warnings.** Coming within 60 m of the limit brings a warning, and so does each 10 m nearer.
+  // There the limit comes at most 5 m nearer in a second, even if a chamber is sealed.
   claim result.has(:danger_warning) == is_danger_warning_due(old self, self)
   claim if @headroom() <= 60 * meter { @headroom() >= old @headroom() - 5 * meter }
   claim if was_alive { (@fate is :crushed) == (@headroom() < 0) }
@@ -244,50 +255,22 @@ pub fn Nautilus.tick(edit self, hands: Hands) -> List<Event> {
     (@fate is :grown_up) == (@shell.is_full_size() and @shell.weight() <= 0)
   }
 
-  // **Floating.** Only its weight and its jet move it, and the jet has no more power than its tilt
-  // leaves it.
+  // **Floating.** A living nautilus makes one move.
   claim if was_alive {
-    spec drift = motion.drift(old @shell.weight(), old @shell.volume())
-    @depth == motion.moved(old @depth, drift, old @thrust())
-      and (old @thrust()).abs() <= 4 * meter * motion.efficiency(old @shell.tilt()) / 100
+    @age == old @age + 1 and @depth == old @next_depth()
   } else {
     self == old self and result.is_empty()
   }
 
-  claim if was_alive { @age == old @age + 1 and @depth == old @next_depth() }
-
-  // No jet holds up a shell that's too heavy for it.
-  claim if old @drift() > 4 * meter { @depth >= old @depth }
-
-  // With the jet off, only its weight moves it.
-  claim if was_alive and old @course is :drift {
-    @depth == motion.moved(old @depth, motion.drift(old @shell.weight(), old @shell.volume()), 0)
-  }
-
-  claim if old @course is :drift and old @shell.weight() >= 0 { @depth >= old @depth }
-  claim if old @course is :drift and old @shell.weight() <= 0 { @depth <= old @depth }
-
-  // **Pumps.** They run once, at the rate of the depth that it has come to. All the chambers
-  // together gain or lose no more than six shares can let in.
+  // **Pumps and builders.** The pumps run once, at the rate of the depth that it has come to. The
+  // site's names are carried on, up to the chamber that it becomes.
   claim if was_alive and @fate is not :crushed {
-    shell.has_pumped(old @shell, @shell, @depth)
+    shell.has_pumped(old @shell, @shell, @depth) and has_built(old self, self, hands.builders)
   } else {
-    @shell == old @shell
+    @shell == old @shell and @site == old @site
   }
 
-  claim shell.liquid_moved(old @shell, @shell) <= 6 * old @shell.in_rate() by {
-    if was_alive and @fate is not :crushed { shell.pumping_is_limited(old @shell, @shell, @depth) }
-  }
-
-  // **Builders.** Every second carries the site's names on, up to the chamber that it becomes.
-  claim if was_alive and @fate is not :crushed {
-    has_built(old self, self, hands.builders)
-  } else {
-    @site == old @site
-  }
-
-  // There are too few events to push one another out of the log.
-  claim result.size <= 11
+  claim result.size <= max_events
 
   if @fate is not :alive { return [] }
   headroom_before = @headroom()

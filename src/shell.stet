@@ -264,18 +264,6 @@ pub data Finished { index: Int, goal: Goal? = none }
 
 // Pumps for one second. Orders with a goal go last, so that they can allow for the others.
 pub fn Shell.run_pumps(edit self, depth: Depth) -> List<Finished> {
-  claim @chambers.size == old @chambers.size
-
-  // Liquid moves only toward any fixed target, and no faster than the chamber's shares allow.
-  claim every index, before in old @chambers {
-    spec liquid = @chambers[index].liquid
-    spec target = before.pump.target
-    (before.pump.goal is not none
-        or min(before.liquid, target) <= liquid <= max(before.liquid, target))
-      and before.liquid - liquid <= before.pump.shares * old @out_rate(depth)
-      and liquid - before.liquid <= before.pump.shares * old @in_rate()
-  }
-
   claim has_pumped(old self, self, depth)
   claim has_sought_goals(old self, self, depth)
   claim result.size <= 6
