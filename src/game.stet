@@ -171,19 +171,13 @@ fn log_events(edit state: State, events: [Event]) {
   claim identical(state.nautilus, old state.nautilus) and identical(state.past, old state.past)
   claim identical(state.crew, old state.crew)
   claim state.log_end == old state.log_end + events.size
-  claim has_logged_warnings(state, old state.log_end, events, events.size)
-
-  for done, event in events {
-    invariant has_logged_warnings(state, old state.log_end, events, done)
-
-    state.write_log(entries.event(state.nautilus, event))
+  claim if events.find(:danger_warning) is some(at) {
+    state.is_danger_warning(old state.log_end + at)
   }
-}
 
-// The events are logged from entry `first` on. Any warning among the first `count` is in its place.
-spec fn has_logged_warnings(state: State, first: Int, events: [Event], count: Int) -> Bool {
-  danger = events.find(:danger_warning) else count
-  course = events.find(:course_warning) else count
-  (danger >= count or state.is_danger_warning(first + danger))
-    and (course >= count or state.is_course_warning(first + course))
+  claim if events.find(:course_warning) is some(at) {
+    state.is_course_warning(old state.log_end + at)
+  }
+
+  for event in events { state.write_log(entries.event(state.nautilus, event)) }
 }

@@ -283,28 +283,27 @@ pub fn Nautilus.tick(edit self, hands: Hands) -> List<Event> {
     return [:imploded]
   }
 
-  var events = @shell.run_pumps(@depth).map(order => pump_news(order))
-  prove not events.has(:danger_warning)
+  var events = pump_news(@shell.run_pumps(@depth))
   if danger_news(headroom_before, @headroom()) is some(event) { events.push(event) }
-  prove events.has(:danger_warning) == is_danger_warning_due(old self, self)
-
-  // Builders hunt while they have nothing to build.
-  has_work = @site is some(site) and site.work_left > 0
-  hunters = if has_work { hands.hunters } else { hands.hunters + hands.builders.size }
-  @eat(hunting.haul(@depth, hunters, @shell.tilt()))
-  if @seek_feast(hunters) is some(event) { events.push(event) }
+  if @hunt(hands) is some(event) { events.push(event) }
   limit_before = @shell.limit()
-  prove limit_before == old @shell.limit()
   if @build(hands.builders) is some(event) { events.push(event) }
-  prove not events.has(:course_warning)
   if @shell.limit() < limit_before and @is_course_too_deep() { events.push(:course_warning) }
-  prove events.has(:course_warning) == is_course_warning_due(old self, self)
   if @shell.is_full_size() and @shell.weight() <= 0 {
     @fate = :grown_up
     events.push(:grew_up)
   }
 
   events
+}
+
+// Returns any news of a feast.
+fn Nautilus.hunt(edit self, hands: Hands) -> Event? {
+  // Builders hunt while they have nothing to build.
+  has_work = @site is some(site) and site.work_left > 0
+  hunters = if has_work { hands.hunters } else { hands.hunters + hands.builders.size }
+  @eat(hunting.haul(@depth, hunters, @shell.tilt()))
+  @try_for_feast(hunters)
 }
 
 fn Nautilus.build(edit self, builders: [Name]) -> Event? {
@@ -343,7 +342,7 @@ pub fn Nautilus.smell_feast(edit self, luck: Size) -> Feast {
   feast
 }
 
-fn Nautilus.seek_feast(edit self, hunters: Int) -> Event? {
+fn Nautilus.try_for_feast(edit self, hunters: Int) -> Event? {
   feast = try @feast
   if hunters > 0 and (@depth - feast.depth).abs() <= hunting.feast_reach {
     @eat(feast.food())
@@ -359,8 +358,14 @@ fn Nautilus.seek_feast(edit self, hunters: Int) -> Event? {
 // What doesn't fit in the stomach is lost.
 fn Nautilus.eat(edit self, food: Size) { @food = min(@food + food, max_food) }
 
-fn pump_news(order: Finished) -> Event {
-  if order.goal is none { :pump_finished(order.index) } else { :goal_finished(order.index) }
+fn pump_news(finished: [Finished]) -> List<Event> {
+  claim not result.has(:danger_warning) and not result.has(:course_warning)
+
+  finished.map(order => if order.goal is none {
+    :pump_finished(order.index)
+  } else {
+    :goal_finished(order.index)
+  })
 }
 
 fn danger_news(headroom_before: Int, headroom: Int) -> Event? {
