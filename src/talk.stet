@@ -165,7 +165,8 @@ fn give_order(player: Name, order: Order, edit feed: Feed) -> Text {
   feed.take_news_of_order(saved.before, saved.after).join("\n")
 }
 
-// Logs who has come or gone. If that can't be saved now, the next change that's saved does it.
+// Logs who has come or gone. If that can't be saved now, the next change that's saved does it, and
+// the timekeeper tries one at every tick.
 fn announce_crew() {
   if listener.is_stopping() { return }
   _ = turns.save(:crew_only) catch failure { Log.line("can't save a notice: {failure}") }

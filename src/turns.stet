@@ -13,8 +13,10 @@ pub shared port Turns = semaphore.Semaphore
 
 pub fn new() -> semaphore.Semaphore { semaphore.Semaphore.new(1) }
 
-// `was_stopped` says that the last second couldn't be saved.
-pub type Change = crew_only | order(Name, Order) | second(luck: Size, was_stopped: Bool)
+// Time is stopped from when a second can't be saved until one can.
+pub type Time = running | stopped
+
+pub type Change = crew_only | order(Name, Order) | second(luck: Size, time: Time)
 
 // The game just before and just after one change. Taking turns keeps any other from between them.
 pub data Saved { before: Frozen<State>, after: Frozen<State> }
@@ -28,8 +30,8 @@ pub fn save(change: Change) -> Saved {
       match change {
         :crew_only => {}
         :order(player, order) => game.obey(edit state, player, order)
-        :second(luck, was_stopped) => {
-          if was_stopped { game.resume(edit state) }
+        :second(luck, time) => {
+          if time is :stopped { game.resume(edit state) }
           game.pass_second(edit state, luck)
         }
       }
