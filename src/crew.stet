@@ -10,8 +10,9 @@ pub table Job | title: Str {
 // One stay aboard. The ticket is random, so whoever comes back under the same name starts afresh.
 pub data Boarding { name: Name, ticket: Int }
 
-// `seconds_aboard` is the time that they've had to act. In danger, failed saves start it again.
-pub data Member { boarding: Boarding, job: Job = :hunt, seconds_aboard: Int = 0 }
+// Their seconds are counted from when they boarded, or from when saves last resumed in danger.
+pub data Member { boarding: Boarding, job: Job = :hunt, seconds_able_to_act: Int = 0 }
+pub Member is store.Row { seconds_able_to_act as "seconds_aboard" }
 
 // Who's at work in one second.
 pub data Hands { hunters: Size, builders: List<Name> = [] }
@@ -34,35 +35,35 @@ pub fn Crew.mustered(self, aboard: [Boarding]) -> Crew {
       and if @members.any(other => other.boarding == boarding) {
         @members.has(member)
       } else {
-        member.job is :hunt and member.seconds_aboard == 0
+        member.job is :hunt and member.seconds_able_to_act == 0
       }
   }
 
   Crew { members: aboard.map(boarding => @member(boarding) else Member { boarding }) }
 }
 
-// Each of the crew has been aboard for one second more.
+// Each of the crew has been able to act for one second more.
 pub spec fn has_counted_second(before: Crew, after: Crew) -> Bool {
   after.members.size == before.members.size and every index, was in before.members {
     spec now = after.members[index]
     now.boarding == was.boarding
       and now.job == was.job
-      and now.seconds_aboard == was.seconds_aboard + 1
+      and now.seconds_able_to_act == was.seconds_able_to_act + 1
   }
 }
 
 pub fn Crew.count_second(edit self) {
   claim has_counted_second(old self, self)
 
-  for edit member in @members { member.seconds_aboard += 1 }
+  for edit member in @members { member.seconds_able_to_act += 1 }
 }
 
 pub fn Crew.restart_counts(edit self) {
   claim @members.size == old @members.size and every index, member in old @members {
-    @members[index] == Member { ..member, seconds_aboard: 0 }
+    @members[index] == Member { ..member, seconds_able_to_act: 0 }
   }
 
-  for edit member in @members { member.seconds_aboard = 0 }
+  for edit member in @members { member.seconds_able_to_act = 0 }
 }
 
 pub fn Crew.set_job(edit self, name: Name, job: Job) {

@@ -17,7 +17,8 @@ const seconds_between_readings = 10
 const seconds_between_feasts = 90
 const first_feast_age = 30
 
-// In danger, time waits until someone has been aboard for this long, to read the warning and act.
+// In danger, time waits until someone has had this long to read the warning and act. That's counted
+// from their boarding, and again once time resumes after failed saves.
 const grace_seconds = 20
 
 // Makes these players the crew, and logs who has gone and who has come.
@@ -90,7 +91,7 @@ pub fn resume(edit state: State) {
   claim state.entry(old state.log_end)?.text == "The game can be saved again, so orders work."
   claim state.entry(old state.log_end + 1) == entries.readings(state.nautilus)
   claim if state.nautilus.fate is :alive and state.nautilus.headroom() <= 60 * meter {
-    every member in state.crew.members { member.seconds_aboard == 0 }
+    every member in state.crew.members { member.seconds_able_to_act == 0 }
   } else {
     state.crew == old state.crew
   }
@@ -100,9 +101,8 @@ pub fn resume(edit state: State) {
   if state.nautilus.is_in_danger() { state.crew.restart_counts() }
 }
 
-// Counts a second aboard for each of the crew, and lets it pass in the sea unless that has to wait.
-// A second that's waited is saved like any other, so it counts only if an order could have been
-// too.
+// Counts a second for each of the crew, and lets it pass in the sea unless that has to wait. A
+// second that's waited is saved like any other, so it counts only if an order could have been too.
 pub fn pass_second(edit state: State, luck: Size) {
   claim logs_any_danger_warning(old state, state) and logs_any_course_warning(old state, state)
   claim is_at_most_a_second(old state.nautilus, state.nautilus)
@@ -125,7 +125,7 @@ pub fn pass_second(edit state: State, luck: Size) {
 
   state.crew.count_second()
   wait = if state.nautilus.is_in_danger() { grace_seconds } else { 0 }
-  if state.crew.members.any(member => member.seconds_aboard > wait) {
+  if state.crew.members.any(member => member.seconds_able_to_act > wait) {
     tick(edit state, state.crew.hands(), luck)
   }
 }

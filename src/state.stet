@@ -84,7 +84,7 @@ pub spec fn is_at_most_a_second(before: Nautilus, after: Nautilus) -> Bool {
 // Someone is aboard, and in danger, someone has had 20 seconds to act.
 pub spec fn is_ready_for(aboard: Crew, animal: Nautilus) -> Bool {
   any member in aboard.members {
-    member.seconds_aboard > if animal.headroom() <= 60 * meter { 20 } else { 0 }
+    member.seconds_able_to_act > if animal.headroom() <= 60 * meter { 20 } else { 0 }
   }
 }
 
