@@ -10,7 +10,7 @@ pub type Order =
   | say(Text)
   | steer(Course)
   | pump(PumpOrder)
-  | seek(GoalOrder)
+  | goal(GoalOrder)
   | hunt
   | begin_chamber(Plan)
   | help_build
@@ -22,7 +22,7 @@ pub fn Order.job(self) -> Job? {
   match self {
     :hunt => :hunt
     :begin_chamber(_) | :help_build => :build
-    :say(_) | :steer(_) | :pump(_) | :seek(_) | :scrap | :hatch => none
+    :say(_) | :steer(_) | :pump(_) | :goal(_) | :scrap | :hatch => none
   }
 }
 
@@ -83,10 +83,10 @@ pub fn parse(line: [u8]) -> Command fails Mistake {
     ["steer", ..] => fail Mistake {
       advice: "Steer for a depth from 0 to {motion.sea_floor / meter}, as in steer 120, or steer off.",
     }
-    ["pump", ..] => :order(:pump(parse_pumping(:outward, words[1..])))
-    ["flood", ..] => :order(:pump(parse_pumping(:inward, words[1..])))
-    ["balance", ..] => :order(:seek(parse_seeking(:balance, words[1..])))
-    ["level", ..] => :order(:seek(parse_seeking(:level, words[1..])))
+    ["pump", ..] => :order(:pump(parse_pump_order(:outward, words[1..])))
+    ["flood", ..] => :order(:pump(parse_pump_order(:inward, words[1..])))
+    ["balance", ..] => :order(:goal(parse_goal_order(:balance, words[1..])))
+    ["level", ..] => :order(:goal(parse_goal_order(:level, words[1..])))
     ["hunt"] => :order(:hunt)
     ["build"] => :order(:help_build)
     ["build", room, wall] if parse_plan(room, wall) is some(plan) => :order(:begin_chamber(plan))
@@ -122,36 +122,39 @@ fn parse_plan(room: Str, wall: Str) -> Plan? {
   Plan { room: try Room.from_name(room), thickness: try Thickness.from_name(wall) }
 }
 
-fn parse_pumping(flow: Flow, words: [Str]) -> PumpOrder fails Mistake {
-  try_parse_pumping(flow, words) else fail Mistake {
+fn parse_pump_order(flow: Flow, words: [Str]) -> PumpOrder fails Mistake {
+  try_parse_pump_order(flow, words) else fail Mistake {
     advice: "Give a chamber, and if you like 0 to {total_shares} shares and a level, as in 8 3 20%.",
   }
 }
 
-fn try_parse_pumping(flow: Flow, words: [Str]) -> PumpOrder? {
+fn try_parse_pump_order(flow: Flow, words: [Str]) -> PumpOrder? {
   index = try parse_index(try words.first())
-  usual = PumpOrder { index, flow, shares: none, level: if flow is :outward { 0 } else { 100 } }
+  usual = PumpOrder { index, flow, shares: none, percent: if flow is :outward { 0 } else { 100 } }
   match words[1..] {
     [] => usual
-    [level] if level.ends_with("%") => PumpOrder { ..usual, level: try parse_level(level) }
+    [percent] if percent.ends_with("%") => PumpOrder {
+      ..usual,
+      percent: try parse_percent(percent),
+    }
     [shares] => PumpOrder { ..usual, shares: try parse_shares(shares) }
-    [shares, level] => PumpOrder {
+    [shares, percent] => PumpOrder {
       ..usual,
       shares: try parse_shares(shares),
-      level: try parse_level(level),
+      percent: try parse_percent(percent),
     }
     else => none
   }
 }
 
-fn parse_seeking(goal: Goal, words: [Str]) -> GoalOrder fails Mistake {
-  try_parse_seeking(goal, words) else fail Mistake {
+fn parse_goal_order(goal: Goal, words: [Str]) -> GoalOrder fails Mistake {
+  try_parse_goal_order(goal, words) else fail Mistake {
     advice: "Give a chamber, and if you like 0 to {total_shares} shares, but no percentage,"
       + " as in {goal.name} 8 2.",
   }
 }
 
-fn try_parse_seeking(goal: Goal, words: [Str]) -> GoalOrder? {
+fn try_parse_goal_order(goal: Goal, words: [Str]) -> GoalOrder? {
   index = try parse_index(try words.first())
   match words[1..] {
     [] => GoalOrder { index, goal, shares: none }
@@ -164,6 +167,6 @@ fn parse_index(word: Str) -> Size? { Size.of((try parse_number(word)) - 1) }
 
 fn parse_shares(word: Str) -> Shares? { Shares.of(try parse_number(word)) }
 
-fn parse_level(word: Str) -> Percent? { Percent.of(try parse_number(try word.strip_suffix("%"))) }
+fn parse_percent(word: Str) -> Percent? { Percent.of(try parse_number(try word.strip_suffix("%"))) }
 
 fn parse_number(word: Str) -> Int? { Int.of(try word.to_u64()) }

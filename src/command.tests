@@ -19,12 +19,12 @@ test "steer takes a depth in meters, between the surface and the floor" {
 }
 
 test "a pump order's shares and level may each be left out" {
-  usual = PumpOrder { index: 7, flow: :outward, shares: none, level: 0 }
+  usual = PumpOrder { index: 7, flow: :outward, shares: none, percent: 0 }
   expect parse("pump 8") == :order(:pump(usual))
   expect parse("pump 8 0") == :order(:pump(PumpOrder { ..usual, shares: 0 }))
-  expect parse("pump 8 20%") == :order(:pump(PumpOrder { ..usual, level: 20 }))
-  expect parse("pump 8 3 20%") == :order(:pump(PumpOrder { ..usual, shares: 3, level: 20 }))
-  expect parse("flood 8") == :order(:pump(PumpOrder { ..usual, flow: :inward, level: 100 }))
+  expect parse("pump 8 20%") == :order(:pump(PumpOrder { ..usual, percent: 20 }))
+  expect parse("pump 8 3 20%") == :order(:pump(PumpOrder { ..usual, shares: 3, percent: 20 }))
+  expect parse("flood 8") == :order(:pump(PumpOrder { ..usual, flow: :inward, percent: 100 }))
   expect parse(
     "pump {each("", "0", "8 7", "8 101%", "8 3 20", "8 3 2% 1", "99999999999999999999")}"
   ) fails Mistake { .. }
@@ -33,9 +33,9 @@ test "a pump order's shares and level may each be left out" {
 test "an order with a goal may have shares, but no percentage" {
   goal = each(Goal.all)
   usual = GoalOrder { index: 7, goal, shares: none }
-  expect parse("{goal.name} 8") == :order(:seek(usual))
-  expect parse("{goal.name} 8 2") == :order(:seek(GoalOrder { ..usual, shares: 2 }))
-  expect parse("{goal.name} 8 0") == :order(:seek(GoalOrder { ..usual, shares: 0 }))
+  expect parse("{goal.name} 8") == :order(:goal(usual))
+  expect parse("{goal.name} 8 2") == :order(:goal(GoalOrder { ..usual, shares: 2 }))
+  expect parse("{goal.name} 8 0") == :order(:goal(GoalOrder { ..usual, shares: 0 }))
   expect parse("{goal.name} {each("", "0", "8 7", "7 30%", "8 2 30%", "8 2 2")}") fails Mistake {
     ..,
   }

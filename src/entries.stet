@@ -42,7 +42,7 @@ pub fn steered(player: Name, animal: Nautilus) -> Entry {
 
 pub fn set_pump(player: Name, order: PumpOrder, shares: Shares) -> Entry {
   work = if order.flow is :outward { "emptying" } else { "flooding" }
-  task = "{work} chamber {order.index + 1}, until it's {order.level}% full"
+  task = "{work} chamber {order.index + 1}, until it's {order.percent}% full"
   set_shares(player, order.index, shares, task)
 }
 

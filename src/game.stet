@@ -49,13 +49,13 @@ pub fn obey(edit state: State, player: Name, order: Order) fails Refusal {
       state.nautilus.steer(course)
       state.write_log(entries.steered(player, state.nautilus))
     }
-    :pump(pumping) => {
-      shares = state.nautilus.assign_pump(pumping)
-      state.write_log(entries.set_pump(player, pumping, shares))
+    :pump(pump_order) => {
+      shares = state.nautilus.assign_pump(pump_order)
+      state.write_log(entries.set_pump(player, pump_order, shares))
     }
-    :seek(seeking) => {
-      shares = state.nautilus.assign_goal(seeking)
-      state.write_log(entries.set_goal(player, seeking, shares))
+    :goal(goal_order) => {
+      shares = state.nautilus.assign_goal(goal_order)
+      state.write_log(entries.set_goal(player, goal_order, shares))
     }
     :hunt => {
       state.nautilus.check_alive()

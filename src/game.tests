@@ -553,7 +553,7 @@ type Step =
   | scrap
   | steer(Course)
   | pump(Index, Flow, Shares?, Percent)
-  | seek(Index, Goal, Shares?)
+  | goal(Index, Goal, Shares?)
   | hatch
   | work(Seconds, builders: List<Sailor>, luck: u16)
 
@@ -579,8 +579,8 @@ test "on any voyage, time goes on, questions are answered, and the log names the
       :begin(plan) => :begin_chamber(plan)
       :scrap => :scrap
       :steer(course) => :steer(course)
-      :pump(index, flow, shares, level) => :pump(PumpOrder { index, flow, shares, level })
-      :seek(index, goal, shares) => :seek(GoalOrder { index, goal, shares })
+      :pump(index, flow, shares, percent) => :pump(PumpOrder { index, flow, shares, percent })
+      :goal(index, goal, shares) => :goal(GoalOrder { index, goal, shares })
       :hatch => :hatch
       :work(seconds, sailors, luck) => {
         builders: List<Name> = Sailor.all.filter(it => sailors.has(it)).map(it => Name(it.name))

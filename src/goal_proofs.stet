@@ -57,7 +57,7 @@ spec fn has_same_shapes(before: Shell, after: Shell) -> Bool {
     and every index, was in before.chambers { after.chambers[index].shape == was.shape }
 }
 
-spec fn has_sought_goals(before: Shell, after: Shell, depth: Depth) -> Bool {
+spec fn has_had_turns(before: Shell, after: Shell, depth: Depth) -> Bool {
   has_same_shapes(before, after)
     and every index in 0..before.chambers.size { has_had_turn(before, after, index, depth) }
 }
@@ -76,7 +76,7 @@ pub proof fn no_turn_goes_past_its_goal(
   goal: Goal,
   depth: Depth,
 ) {
-  require has_sought_goals(before, after, depth)
+  require has_had_turns(before, after, depth)
   require 0 <= index < before.chambers.size and before.chambers[index].pump.goal == goal
 
   spec now = after.chambers[index]
@@ -120,7 +120,7 @@ pub proof fn lone_order_keeps_to_forecast(
   depth: Depth,
   forecast_at: Depth,
 ) {
-  require has_pumped(before, after, depth) and has_sought_goals(before, after, depth)
+  require has_pumped(before, after, depth) and has_had_turns(before, after, depth)
   require 0 <= index < before.chambers.size and before.chambers[index].pump.goal == goal
   require every other, was in before.chambers { other == index or was.pump.shares == 0 }
   require before.out_rate(depth) returns _ and before.in_rate() returns _

@@ -5,11 +5,11 @@ import ./crew { Hands }
 import ./entries
 import ./shell { Flow, Percent, PumpOrder }
 
-// A hatchling, once these chambers have been pumped to this level.
-fn pumped(indexes: [Size], flow: Flow, level: Percent) -> Nautilus {
+// A hatchling, once these chambers have been pumped to this percentage.
+fn pumped(indexes: [Size], flow: Flow, percent: Percent) -> Nautilus {
   var animal = nautilus.hatch(1)
   for index in indexes {
-    _ = animal.assign_pump(PumpOrder { index, flow, shares: 3, level })
+    _ = animal.assign_pump(PumpOrder { index, flow, shares: 3, percent })
   }
 
   while animal.shell.shares_in_use() > 0 { _ = animal.tick(Hands { hunters: 0 }) }

@@ -69,27 +69,27 @@ test "a tilted nautilus has less of its jet to set against its weight" {
 
 test "flooding a chamber sinks the nautilus, and emptying it brings it back up" {
   var animal = hatch(1)
-  _ = animal.assign_pump(PumpOrder { index: 6, flow: :inward, shares: none, level: 50 })
+  _ = animal.assign_pump(PumpOrder { index: 6, flow: :inward, shares: none, percent: 50 })
   expect animal.run(30) == [:pump_finished(6)]
   expect animal.depth > 100 * meter and animal.shell.tilt() > 5
 
-  _ = animal.assign_pump(PumpOrder { index: 6, flow: :outward, shares: none, level: 0 })
+  _ = animal.assign_pump(PumpOrder { index: 6, flow: :outward, shares: none, percent: 0 })
   expect animal.run(300) == [:pump_finished(6)]
   expect animal.depth == 0
 }
 
 test "a nautilus that's too heavy for its jet sinks anyway" {
   var animal = hatch(1)
-  _ = animal.assign_pump(PumpOrder { index: 6, flow: :inward, shares: none, level: 100 })
+  _ = animal.assign_pump(PumpOrder { index: 6, flow: :inward, shares: none, percent: 100 })
   animal.steer(:hold(0))
   expect animal.run(600).last() == :imploded
 }
 
 test "a second's pumping empties half as much at 600 m, but floods as much" {
   (depth, emptied) = each((0, 7_590), (600 * meter, 3_792))
-  for (flow, level, change) in [(Flow.outward, 0, -emptied), (:inward, 100, 15_186)] {
+  for (flow, percent, change) in [(Flow.outward, 0, -emptied), (:inward, 100, 15_186)] {
     var animal = Nautilus { ..hatch(1), depth }
-    _ = animal.assign_pump(PumpOrder { index: 6, flow, shares: 6, level })
+    _ = animal.assign_pump(PumpOrder { index: 6, flow, shares: 6, percent })
     _ = animal.run(1)
     expect animal.shell.chambers[6].liquid == 30_900 + change
   }
@@ -97,11 +97,11 @@ test "a second's pumping empties half as much at 600 m, but floods as much" {
 
 test "no order pumps, even while the pumps are set" {
   var animal = hatch(1)
-  _ = animal.assign_pump(PumpOrder { index: 6, flow: :outward, shares: 3, level: 0 })
+  _ = animal.assign_pump(PumpOrder { index: 6, flow: :outward, shares: 3, percent: 0 })
   animal.steer(:hold(0))
   _ = animal.begin_chamber(roomy_medium)
   animal.scrap()
-  _ = animal.assign_pump(PumpOrder { index: 0, flow: :inward, shares: 3, level: 100 })
+  _ = animal.assign_pump(PumpOrder { index: 0, flow: :inward, shares: 3, percent: 100 })
   expect animal.shell.chambers.map(chamber => chamber.liquid) == [0, 0, 0, 0, 0, 0, 30_900]
 }
 
@@ -120,7 +120,7 @@ test "a nautilus that floats at the surface stays there for nothing" {
   var animal = hatch(1)
   _ = animal.begin_chamber(Plan { room: :snug, thickness: :thin })
   _ = animal.run(15, one_builder)
-  _ = animal.assign_pump(PumpOrder { index: 7, flow: :outward, shares: none, level: 0 })
+  _ = animal.assign_pump(PumpOrder { index: 7, flow: :outward, shares: none, percent: 0 })
   _ = animal.run(300)
   expect animal.depth == 0 and animal.drift() < -meter
 
@@ -201,7 +201,7 @@ test "a chamber names all who worked on it, through idle seconds and other order
   _ = animal.begin_chamber(roomy_medium)
   _ = animal.run(1, Hands { hunters: 0, builders: ["bo"] })
   animal.steer(:hold(0))
-  _ = animal.assign_pump(PumpOrder { index: 6, flow: :outward, shares: 1, level: 0 })
+  _ = animal.assign_pump(PumpOrder { index: 6, flow: :outward, shares: 1, percent: 0 })
   _ = animal.smell_feast(5)
   expect animal.begin_chamber(roomy_medium) fails :site_taken
   _ = animal.run(100)
@@ -262,7 +262,7 @@ test "a full-size nautilus builds no more, and isn't grown up while it's too hea
 test "a shell of any plan floats once it's dry" {
   var grown = full_size(Plan { room: each(Room.all), thickness: each(Thickness.all) }).shell
   for index in 6..grown.chambers.size {
-    _ = grown.assign_pump(PumpOrder { index, flow: :outward, shares: none, level: 0 })
+    _ = grown.assign_pump(PumpOrder { index, flow: :outward, shares: none, percent: 0 })
     while grown.run_pumps(0).is_empty() {}
   }
 
@@ -274,7 +274,7 @@ test "a full-size shell grows up in the second in which it's balanced" {
   var grown = full_size(roomy_medium).shell
   newest = grown.chambers.size - 1
   for index in 6..newest {
-    _ = grown.assign_pump(PumpOrder { index, flow: :outward, shares: none, level: 0 })
+    _ = grown.assign_pump(PumpOrder { index, flow: :outward, shares: none, percent: 0 })
     while grown.run_pumps(0).is_empty() {}
   }
 

@@ -14,6 +14,12 @@ import ./refusal { Refusal }
 pub const newest_hour = 8
 const hatchling_radii: [Radius; 7] = [666, 713, 763, 816, 873, 934, 1_000]
 
+// A hatchling's walls are this many thousandths of their chamber's radius, so each bears 750 m.
+const hatchling_gauge = 75
+
+// This much liquid in its newest chamber lets a hatchling hang still in the water.
+const hatchling_ballast = 30_900
+
 // The body grows with the shell, and its weight in water is this percentage of the shell's volume.
 const body_percent = 47
 
@@ -48,12 +54,11 @@ pub Shell is store.Row
 pub fn hatchling() -> Shell {
   var chambers = List<Chamber>()
   for radius in hatchling_radii {
-    shape = Shape { radius, wall: (radius * 3).ceil_div(4) }
+    shape = Shape { radius, wall: (radius * hatchling_gauge).ceil_div(100) }
     chambers.push(Chamber { shape, liquid: 0 })
   }
 
-  // This is just enough ballast to hang still in the water.
-  chambers[6].liquid = 30_900
+  chambers[chambers.size - 1].liquid = hatchling_ballast
   Shell { chambers }
 }
 
@@ -158,16 +163,16 @@ const half_speed_depth = 600 * meter
 pub type Percent = Int where 0 <= it <= 100
 pub type Flow = outward | inward
 
-// An order to pump a chamber until it's `level` percent full. If it names no shares, it takes all
+// An order to pump a chamber until it's `percent` full. If it names no shares, it takes all
 // that are free, and with 0 it stops the pump.
-pub data PumpOrder { index: Size, flow: Flow, shares: Shares?, level: Percent }
+pub data PumpOrder { index: Size, flow: Flow, shares: Shares?, percent: Percent }
 
 pub fn Shell.shares_in_use(self) -> Int { @chambers.sum(chamber => chamber.pump.shares) }
 
 // Returns the shares that the chamber now has.
 pub fn Shell.assign_pump(edit self, order: PumpOrder) -> Shares fails Refusal {
   chamber = @chambers.get(order.index) else fail Refusal.no_such_chamber
-  target = chamber.shape.volume() * order.level / 100
+  target = chamber.shape.volume() * order.percent / 100
   if order.shares != 0 {
     if order.flow is :outward and target >= chamber.liquid { fail Refusal.dry_enough }
     if order.flow is :inward and target <= chamber.liquid { fail Refusal.wet_enough }
@@ -265,7 +270,7 @@ pub data Finished { index: Int, goal: Goal? = none }
 // Pumps for one second. Orders with a goal go last, so that they can allow for the others.
 pub fn Shell.run_pumps(edit self, depth: Depth) -> List<Finished> {
   claim has_pumped(old self, self, depth)
-  claim has_sought_goals(old self, self, depth)
+  claim has_had_turns(old self, self, depth)
   claim result.size <= 6
 
   out_rate = @out_rate(depth)

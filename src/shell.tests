@@ -72,11 +72,11 @@ test "at its tilt, the shell's weight hangs straight below its middle" (rooms: R
 // ## Pumping
 
 fn flood(index: Size, shares: Shares?) -> PumpOrder {
-  PumpOrder { index, flow: :inward, shares, level: 100 }
+  PumpOrder { index, flow: :inward, shares, percent: 100 }
 }
 
 fn empty(index: Size, shares: Shares?) -> PumpOrder {
-  PumpOrder { index, flow: :outward, shares, level: 0 }
+  PumpOrder { index, flow: :outward, shares, percent: 0 }
 }
 
 test "six shares are all there are" {
@@ -122,7 +122,7 @@ test "a larger animal has a larger pump" {
 
 test "a pump stops at its level, and gives its shares back" {
   var shell = hatchling()
-  _ = shell.assign_pump(PumpOrder { index: 6, flow: :inward, shares: none, level: 20 })
+  _ = shell.assign_pump(PumpOrder { index: 6, flow: :inward, shares: none, percent: 20 })
   expect shell.run_pumps(0) == []
   expect shell.run_pumps(0) == [Finished { index: 6 }]
   expect shell.chambers[6].liquid == 50_000 and shell.shares_in_use() == 0
@@ -209,7 +209,7 @@ fn model_second(shell: Shell, depth: Depth) -> (List<Chamber>, List<Finished>) {
 
 type Place = Int where 0 <= it <= 13
 type Few = Int where 1 <= it <= 3
-type Step = pump(Place, Flow, Few, Percent) | seek(Place, Goal, Few) | seal | run(Few, Depth)
+type Step = pump(Place, Flow, Few, Percent) | goal(Place, Goal, Few) | seal | run(Few, Depth)
 type Steps = List<Step> where it.size <= 30
 
 test "any mix of orders pumps as a model does that moves one drop at a time" (
@@ -221,10 +221,10 @@ test "any mix of orders pumps as a model does that moves one drop at a time" (
   for step in steps {
     count = shell.chambers.size
     match step {
-      :pump(place, flow, shares, level) => {
-        _ = shell.assign_pump(PumpOrder { index: place % count, flow, shares, level }) catch _ {}
+      :pump(place, flow, shares, percent) => {
+        _ = shell.assign_pump(PumpOrder { index: place % count, flow, shares, percent }) catch _ {}
       }
-      :seek(place, goal, shares) => {
+      :goal(place, goal, shares) => {
         _ = shell.assign_goal(GoalOrder { index: place % count, goal, shares }, 0) catch _ {}
       }
       :seal => shell.seal(shell.newest(), [])
