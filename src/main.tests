@@ -4,44 +4,12 @@ import server/scenarios {
   checkpoint, close, kill, power_loss, start, send_sigterm, set_disk_fault, wait, write_bytes,
   write_bytes_until,
 }
+import ./scenes/helpers {
+  back, board, board_all, board_in_stall, clock_seen_by, held, listen, listen_for, not_held,
+  receive, saved_again, send, send_in_crowd, with_server, with_still_server,
+}
 
 with scenarios
-
-fn with_server(scenario: fn()) {
-  scenarios.run(main, settings: ["--listen", "127.0.0.1:8090"], scenario)
-}
-
-// Here the game's time all but stands still, so that no readings come between the replies.
-fn with_still_server(scenario: fn()) {
-  scenarios.run(main, settings: ["--listen", "127.0.0.1:8090", "--tick", "24h"], scenario)
-}
-
-// Sends a line on the named connection, which stays open, and returns what arrives soon after.
-fn send(player: Str, line: Str) -> Text {
-  write_bytes(player, "{line}\n", 500ms).bytes().utf8_lossy()
-}
-
-fn receive(player: Str) -> Text { write_bytes(player, "", 200ms).bytes().utf8_lossy() }
-
-// Returns all that arrives in this many seconds.
-fn listen(player: Str, seconds: Int) -> Text {
-  wait(1s * seconds)
-  receive(player)
-}
-
-// Connects as this player, and returns the greeting, which waits for any save that's under way.
-fn board(player: Str) -> Text { send_until_greeted(player, "{player}\n") }
-
-fn send_until_greeted(player: Str, bytes: Str) -> Text { send_until(player, bytes, "Welcome") }
-
-fn send_until(player: Str, bytes: Str, text: Str) -> Text {
-  reply = write_bytes_until(player, bytes, 5m, reply => reply.bytes().contains(text))
-  reply.bytes().utf8_lossy()
-}
-
-// Like `send`, for players who act at once. Their changes queue for the disk, so a reply may pause
-// for longer than `send` waits. This reads for a whole second more.
-fn send_in_crowd(player: Str, line: Str) -> Text { send(player, line) + listen(player, 1) }
 
 // ## Boarding
 
@@ -184,8 +152,7 @@ test "no part of a line that's too long is run, but the next line is" {
 test "players who talk at once all read the same log" {
   with_still_server(() => {
     players = ["ann", "bo", "cy"]
-    for player in players { _ = board(player) }
-    for player in players { _ = receive(player) }
+    board_all(players)
     logs = simulate(only: [], () => tasks.map(players, player => send_in_crowd(player, "say hi")))
     expect logs.all(log => log == logs[0])
     expect logs[0].lines().sorted() == ["<ann> hi", "<bo> hi", "<cy> hi"]
@@ -203,17 +170,8 @@ test "a flood of lines is slowed down" {
 
 // ## Hushing
 
-const held = "The log is held. Type hush off, or give an order, to catch up.\n"
-const back = "The log is back.\n"
-const not_held = "The log isn't held.\n"
-
-fn board_ann_and_bo() {
-  for player in ["ann", "bo"] { _ = board(player) }
-  _ = receive("ann")
-}
-
 fn board_both_and_hush_ann() {
-  board_ann_and_bo()
+  board_all(["ann", "bo"])
   expect send("ann", "hush") == held
 }
 
@@ -275,7 +233,7 @@ test "an order that can't be saved leaves the log held" {
 
 test "a hushed builder goes on building, and catches up on the seal" {
   with_server(() => {
-    board_ann_and_bo()
+    board_all(["ann", "bo"])
     for line in ["steer 50", "build roomy medium"] { _ = send("ann", line) }
     _ = receive("bo")
     expect send("ann", "hush") == held
@@ -335,7 +293,7 @@ test "an order that ends a long hush brings what hush off would have, and then i
 
 test "a hush works once the voyage is over" {
   with_server(() => {
-    board_ann_and_bo()
+    board_all(["ann", "bo"])
     _ = send("bo", "steer 800")
     expect listen("ann", 180).contains("implodes")
     expect send("ann", "hush") == held
@@ -404,7 +362,7 @@ test "a player who hushes again and again during a dive gets every warning, once
 
 test "a hush in danger lasts until the readings repeat the warning" {
   with_server(() => {
-    board_ann_and_bo()
+    board_all(["ann", "bo"])
     _ = send("bo", "steer 700")
     expect listen("ann", 172).contains("[2:50] depth 700 m")
     expect send("ann", "hush") == held
@@ -431,8 +389,7 @@ test "players who hush, talk and catch up at once all read the same log" {
       ("bo", "say two\nhush\nhush\nsay three"),
       ("cy", "say four\nsay five"),
     ]
-    for (player, _) in scripts { _ = board(player) }
-    for (player, _) in scripts { _ = receive(player) }
+    board_all(["ann", "bo", "cy"])
 
     replies = simulate(
       only: [],
@@ -486,7 +443,7 @@ test "everyone is warned before the shell implodes, even someone who boards late
 
 test "a seal that puts the course past the limit brings a warning, which ends a hush" {
   with_server(() => {
-    board_ann_and_bo()
+    board_all(["ann", "bo"])
     for line in ["steer 400", "build snug thin"] { _ = send("ann", line) }
     _ = receive("bo")
     expect send("ann", "hush") == held
@@ -509,7 +466,7 @@ test "a seal that puts the course past the limit brings a warning, which ends a 
 test "players who all talk during a dive each get every warning, before the end" {
   with_server(() => {
     players = ["ann", "bo", "cy"]
-    for player in players { _ = board(player) }
+    board_all(players)
     _ = send("ann", "steer 800")
     wait(155s)
 
@@ -564,13 +521,6 @@ test "time waits for 20 seconds aboard a nautilus in danger, and no longer" {
     expect receive("bo") == ""
     expect listen("bo", 1).contains("That's 0 m below us.")
   })
-}
-
-// Boards while the disk is slow, and returns the greeting. Later saves aren't slowed.
-fn board_in_stall(player: Str) -> Text {
-  _ = write_bytes(player, "{player}\n", 10ms)
-  set_disk_fault(:ok)
-  send_until_greeted(player, "")
 }
 
 fn expect_time_to_save_it(player: Str) {
@@ -633,12 +583,6 @@ type DiskTrouble = well | full(Pause) | stalls(Pause)
 
 fn close_all(edit players: Set<Regular>) {
   for player in replace(edit players, Set()) { close(player.name) }
-}
-
-// The time on the game's clock.
-fn clock_seen_by(player: Str) -> Text {
-  (_, shown) = send(player, "look").cut_last('[')
-  (shown else "").cut(']').0
 }
 
 test "whatever came before, a player who's left alone in danger has time to act, and no more" (
@@ -708,7 +652,7 @@ test "a pump works until its chamber reaches the level that was ordered" {
 test "players who grab the pumps at once can't take more shares than there are" {
   with_still_server(() => {
     players = ["ann", "bo", "cy"]
-    for player in players { _ = board(player) }
+    board_all(players)
 
     replies = simulate(
       only: [],
@@ -722,7 +666,7 @@ test "players who grab the pumps at once can't take more shares than there are" 
 test "players who pump, balance and level at once can't take more shares than there are" {
   with_still_server(() => {
     orders = [("ann", "flood 2 3"), ("bo", "balance 7 3"), ("cy", "level 1 3")]
-    for (player, _) in orders { _ = board(player) }
+    board_all(["ann", "bo", "cy"])
 
     replies =
       simulate(only: [], () => tasks.map(orders, ((player, line)) => send_in_crowd(player, line)))
@@ -733,8 +677,7 @@ test "players who pump, balance and level at once can't take more shares than th
 
 test "trim is shown only to the asker, and neither it nor a refused order is logged" {
   with_still_server(() => {
-    for player in ["bo", "ann"] { _ = board(player) }
-    _ = receive("bo")
+    board_all(["bo", "ann"])
     before = send("ann", "look")
 
     expect send("ann", "trim").contains("7     8      13%    1 s  balanced  1 up")
@@ -808,7 +751,7 @@ test "look shows a chamber that's begun, and its food is lost if it's scrapped" 
 
 test "two builders finish a chamber in half the time" {
   with_server(() => {
-    for player in ["ann", "bo"] { _ = board(player) }
+    board_all(["ann", "bo"])
 
     expect send("ann", "plans")
       .contains("roomy medium  0.31 ml  0.50 mm  460 m    89  25 s  pulls down at 5.9 m/s")
@@ -826,7 +769,7 @@ test "two builders finish a chamber in half the time" {
 
 test "the log's cutaway names a builder who has left, and not a hunter" {
   with_server(() => {
-    for player in ["ann", "bo", "cy"] { _ = board(player) }
+    board_all(["ann", "bo", "cy"])
 
     _ = send("bo", "build roomy medium")
     wait(3s)
@@ -845,7 +788,7 @@ test "the log's cutaway names a builder who has left, and not a hunter" {
 
 test "a builder who stops just before a chamber is begun isn't named, even on a slow disk" {
   with_server(() => {
-    for player in ["ann", "bo"] { _ = board(player) }
+    board_all(["ann", "bo"])
 
     _ = send("bo", "build snug thin")
     _ = send("bo", "scrap")
@@ -865,7 +808,7 @@ test "a builder who stops just before a chamber is begun isn't named, even on a 
 test "when two players begin a chamber at once, one is begun and paid for" {
   with_still_server(() => {
     players = ["ann", "bo"]
-    for player in players { _ = board(player) }
+    board_all(players)
 
     replies = simulate(
       only: [],
@@ -922,7 +865,7 @@ test "a player who boards during a slow save is greeted with what it saved" {
 test "whatever fails, a chamber that an onlooker saw sealed is kept, with its builders" {
   set_time_limit(120s)
   with_server(() => {
-    for player in ["ann", "bo"] { _ = board(player) }
+    board_all(["ann", "bo"])
     _ = send("ann", "build snug thin")
     expect not listen("bo", 13).contains("is sealed")
     seen = simulate(() => write_bytes("bo", "", 3s).bytes().utf8_lossy())
@@ -962,11 +905,6 @@ test "time stands still while it can't be saved" {
     expect listen("ann", 12).contains("[0:10] depth 90 m")
   })
 }
-
-const saved_again = "The game can be saved again, so orders work.\n"
-
-// Returns what arrives, up to a moment after this text has.
-fn listen_for(player: Str, text: Str) -> Text { send_until(player, "", text) }
 
 test "a crew in danger is told when saves work again, and has time to turn back" {
   with_server(() => {
@@ -1030,7 +968,8 @@ test "after any outage, the crew is told once, and has 20 seconds to act just if
 
       _ = listen("ann", outage.fails_for)
       set_disk_fault(:ok)
-      news = send_until("ann", if is_in_danger { "" } else { "hush off\n" }, "] depth")
+      news =
+        listen_for("ann", "] depth", after_sending: if is_in_danger { "" } else { "hush off\n" })
       expect news.contains("{saved_again}[{stopped_at}] depth")
       expect news.contains("!! WARNING") == is_in_danger
 
@@ -1053,8 +992,7 @@ test "what can't be saved isn't announced" {
 
 test "those who came and went while nothing could be saved are logged once it can be" {
   with_server(() => {
-    for player in ["ann", "bo"] { _ = board(player) }
-    _ = receive("ann")
+    board_all(["ann", "bo"])
     set_disk_fault(:full)
     close("bo")
     _ = board("cy")
@@ -1066,7 +1004,7 @@ test "those who came and went while nothing could be saved are logged once it ca
 
 test "once a voyage is over, the log still catches up on who came and went" {
   with_server(() => {
-    board_ann_and_bo()
+    board_all(["ann", "bo"])
     _ = send("bo", "steer 900")
     expect listen("ann", 180).contains("implodes")
     set_disk_fault(:full)
@@ -1140,7 +1078,7 @@ test "a builder who was aboard at a crash does no more work" {
 
 test "whatever fails, a player's job is the one that the log last gave them" {
   with_still_server(() => {
-    for player in ["ann", "bo"] { _ = board(player) }
+    board_all(["ann", "bo"])
     _ = send("bo", "build snug thin")
     _ = simulate(() => send("bo", "hunt"))
 
