@@ -5,8 +5,10 @@ import server/scenarios {
   write_bytes_until,
 }
 import ./scenes/helpers {
-  back, board, board_all, board_in_stall, clock_seen_by, held, listen, listen_for, not_held,
-  receive, saved_again, send, send_in_crowd, with_server, with_still_server,
+  back, board, board_all, board_in_stall, clock_seen_by, dive_to_the_brink, dive_toward_danger,
+  held, listen, listen_for, not_held, Pause, receive, Regular, Regulars, saved_again,
+  seconds_to_danger, seconds_to_end, seconds_to_rest, send, send_in_crowd, start_dive, with_server,
+  with_still_server,
 }
 
 with scenarios
@@ -295,7 +297,7 @@ test "a hush works once the voyage is over" {
   with_server(() => {
     board_all(["ann", "bo"])
     _ = send("bo", "steer 800")
-    expect listen("ann", 180).contains("implodes")
+    expect listen("ann", seconds_to_end).contains("implodes")
     expect send("ann", "hush") == held
     _ = send("bo", "say oops")
     expect send("ann", "hunt") == "This voyage is over. Type hatch to begin the next.\n"
@@ -316,7 +318,7 @@ test "a warning ends a hush, with time to save the nautilus" {
   with_server(() => {
     board_both_and_hush_ann()
     _ = send("bo", "steer 800")
-    expect listen("ann", 158) == ""
+    expect listen("ann", seconds_to_danger - 2) == ""
     log = listen("ann", 3)
     expect log.ends_with("!! WARNING: chamber 1 bears only 750 m. That's 60 m below us.\n")
     expect log
@@ -333,20 +335,17 @@ test "a warning ends a hush, with time to save the nautilus" {
 
 test "a hushed player who is alone, and partway through a line, is still warned" {
   with_server(() => {
-    _ = board("ann")
-    _ = send("ann", "steer 800")
+    start_dive(800)
     expect send("ann", "hush") == held
     _ = write_bytes("ann", "say {"x".repeat(each(10, 500))}", 200ms)
-    log = listen("ann", 163)
+    log = listen("ann", seconds_to_danger + 3)
     expect log.starts_with(back) and log.contains("That's 60 m below us.")
   })
 }
 
 test "a player who hushes again and again during a dive gets every warning, once" {
   with_server(() => {
-    _ = board("ann")
-    _ = send("ann", "steer 800")
-    wait(155s)
+    dive_toward_danger(seconds_left: 5)
 
     // This is enough to be slowed down for the whole of the danger.
     log = send("ann", "hush\n".repeat(70)) + listen("ann", 30)
@@ -364,7 +363,7 @@ test "a hush in danger lasts until the readings repeat the warning" {
   with_server(() => {
     board_all(["ann", "bo"])
     _ = send("bo", "steer 700")
-    expect listen("ann", 172).contains("[2:50] depth 700 m")
+    expect listen("ann", seconds_to_danger + 12).contains("[2:50] depth 700 m")
     expect send("ann", "hush") == held
     _ = send("bo", "say hello")
     expect listen("ann", 5) == ""
@@ -414,8 +413,7 @@ test "the log shows depth and tilt as the nautilus dives" {
 
 test "the answer to log leaves out the warning that came with an order to steer" {
   with_still_server(() => {
-    _ = board("ann")
-    _ = send("ann", "steer 900")
+    start_dive(900)
     log = send("ann", "log")
     expect log.starts_with("Lately:\n  ann comes aboard.\n  ann steers for 900 m.\nCutaway of ")
     expect not log.contains("!!")
@@ -427,7 +425,7 @@ test "everyone is warned before the shell implodes, even someone who boards late
     _ = board("ann")
     expect send("ann", "hatch") == "This nautilus still needs its crew.\n"
     expect send("ann", "steer 800").contains("!! WARNING: that's past the 750 m")
-    expect listen("ann", 162)
+    expect listen("ann", seconds_to_danger + 2)
       .contains("!! WARNING: chamber 1 bears only 750 m. That's 60 m below us.")
     expect board("bo").contains("!! WARNING: chamber 1 bears only 750 m.")
     expect not listen("ann", 10).contains("implodes")
@@ -468,7 +466,7 @@ test "players who all talk during a dive each get every warning, before the end"
     players = ["ann", "bo", "cy"]
     board_all(players)
     _ = send("ann", "steer 800")
-    wait(155s)
+    wait(1s * (seconds_to_danger - 5))
 
     // Each sends enough to be slowed down for the whole of the danger.
     logs = tasks.map(players, player => send(player, "say dive\n".repeat(70)) + listen(player, 25))
@@ -482,19 +480,10 @@ test "players who all talk during a dive each get every warning, before the end"
 
 test "a player who is partway through a line, however long, is still warned" {
   with_server(() => {
-    _ = board("ann")
-    _ = send("ann", "steer 800")
-    wait(140s)
+    dive_toward_danger(seconds_left: 20)
     _ = write_bytes("ann", "say {"x".repeat(each(10, 500, 50_000))}", 200ms)
     expect listen("ann", 25).contains("That's 60 m below us.")
   })
-}
-
-// Ann boards, and dives to two seconds from the end.
-fn dive_to_the_brink() {
-  _ = board("ann")
-  _ = send("ann", "steer 800")
-  wait(174.5s)  // Each second of the game runs a little late, so this is 174 of them.
 }
 
 test "someone who boards a nautilus that was left on the brink has time to save it" {
@@ -575,15 +564,9 @@ test "a newcomer has time to act if those who've had the warning leave" {
   })
 }
 
-type Regular = ann | bo
-type Pause = Int where 1 <= it <= 30
 type Happening = comes(Regular) | goes(Regular) | passes(Pause) | restart
 type History = List<Happening> where it.size <= 6
 type DiskTrouble = well | full(Pause) | stalls(Pause)
-
-fn close_all(edit players: Set<Regular>) {
-  for player in replace(edit players, Set()) { close(player.name) }
-}
 
 test "whatever came before, a player who's left alone in danger has time to act, and no more" (
   history: History,
@@ -592,18 +575,17 @@ test "whatever came before, a player who's left alone in danger has time to act,
 ) {
   set_time_limit(120s)
   with_server(() => {
-    _ = board("ann")
-    _ = send("ann", "steer 700")
-    wait(165s)
-    var others = Set.of([Regular.ann])
+    start_dive(700)
+    wait(1s * seconds_to_rest)
+    var others = Regulars { aboard: Set.of([Regular.ann]) }
     for happening in history {
       match happening {
-        :comes(player) => if others.add(player) { _ = board(player.name) }
-        :goes(player) => if others.swap_remove(player) { close(player.name) }
+        :comes(player) => others.come(player)
+        :goes(player) => others.go(player)
         :passes(seconds) => wait(1s * seconds)
         :restart => {
           kill()
-          close_all(edit others)
+          others.all_go()
           start([])
         }
       }
@@ -611,10 +593,10 @@ test "whatever came before, a player who's left alone in danger has time to act,
 
     if trouble is :full(_) { set_disk_fault(:full) }
     if trouble is :stalls(seconds) { set_disk_fault(:slow(1s * seconds)) }
-    if do_others_go_first { close_all(edit others) }
+    if do_others_go_first { others.all_go() }
     greeting = if trouble is :stalls(_) { board_in_stall("cy") } else { board("cy") }
     expect greeting.contains("!! WARNING: ")
-    close_all(edit others)
+    others.all_go()
     if trouble is :full(seconds) { wait(1s * seconds) }
     set_disk_fault(:ok)
 
@@ -628,8 +610,7 @@ test "whatever came before, a player who's left alone in danger has time to act,
 
 test "no time passes while nobody is aboard" {
   with_server(() => {
-    _ = board("ann")
-    _ = send("ann", "steer 800")
+    start_dive(800)
     close("ann")
     wait(5m)
     expect board("bo").contains("[0:00] depth 50 m")
@@ -825,8 +806,7 @@ test "when two players begin a chamber at once, one is begun and paid for" {
 
 test "the voyage goes on from where the log left it when the power failed" {
   with_server(() => {
-    _ = board("ann")
-    _ = send("ann", "steer 300")
+    start_dive(300)
     expect listen("ann", 10).contains("[0:10] depth 90 m")
     power_loss()
     close("ann")
@@ -883,9 +863,7 @@ test "whatever fails, a chamber that an onlooker saw sealed is kept, with its bu
 
 test "a disk that stalls in danger doesn't use up the time that a warning gives" {
   with_server(() => {
-    _ = board("ann")
-    _ = send("ann", "steer 800")
-    wait(155s)
+    dive_toward_danger(seconds_left: 5)
     set_disk_fault(:slow(1m))
     wait(2m)
     set_disk_fault(:ok)
@@ -897,8 +875,7 @@ test "a disk that stalls in danger doesn't use up the time that a warning gives"
 
 test "time stands still while it can't be saved" {
   with_server(() => {
-    _ = board("ann")
-    _ = send("ann", "steer 800")
+    start_dive(800)
     set_disk_fault(:full)
     expect listen("ann", 300) == ""
     set_disk_fault(:ok)
@@ -908,8 +885,7 @@ test "time stands still while it can't be saved" {
 
 test "a crew in danger is told when saves work again, and has time to turn back" {
   with_server(() => {
-    _ = board("ann")
-    _ = send("ann", "steer 900")
+    start_dive(900)
     _ = listen_for("ann", "That's 60 m below us.")
     set_disk_fault(each(:full, :error))
     wait(5s)
@@ -953,18 +929,14 @@ test "after any outage, the crew is told once, and has 20 seconds to act just if
 ) {
   set_time_limit(120s)
   with_server(() => {
-    _ = board("ann")
-    _ = send("ann", if is_in_danger { "steer 690" } else { "steer 689" })
-    _ = listen("ann", 165)
-    var is_bo_aboard = false
+    start_dive(if is_in_danger { 690 } else { 689 })
+    _ = listen("ann", seconds_to_rest)
+    var others = Regulars {}
     for outage in outages {
       set_disk_fault(:full)
       stopped_at = clock_seen_by("ann")
       if outage.is_ann_hushed { _ = send("ann", "hush") }
-      if outage.does_bo_come_or_go {
-        if is_bo_aboard { close("bo") } else { _ = board("bo") }
-        is_bo_aboard = not is_bo_aboard
-      }
+      if outage.does_bo_come_or_go { others.come_or_go(:bo) }
 
       _ = listen("ann", outage.fails_for)
       set_disk_fault(:ok)
@@ -1006,7 +978,7 @@ test "once a voyage is over, the log still catches up on who came and went" {
   with_server(() => {
     board_all(["ann", "bo"])
     _ = send("bo", "steer 900")
-    expect listen("ann", 180).contains("implodes")
+    expect listen("ann", seconds_to_end).contains("implodes")
     set_disk_fault(:full)
     _ = send("bo", "quit")
     _ = board("cy")
@@ -1038,29 +1010,23 @@ test "at any stage of a voyage, the log has the crew right within two seconds of
     _ = board("cy")
     if stage is not :safe {
       _ = send("cy", if stage is :in_danger { "steer 700" } else { "steer 900" })
-      wait(180s)
+      wait(1s * seconds_to_end)
     }
 
     if stage is :hatched_again { _ = send("cy", "hatch") }
-    var aboard = Set<Regular>()
-    for player in visits_before { come_or_go(edit aboard, player) }
+    var regulars = Regulars {}
+    for player in visits_before { regulars.come_or_go(player) }
     set_disk_fault(:full, optional: true)
-    for player in visits_during { come_or_go(edit aboard, player) }
+    for player in visits_during { regulars.come_or_go(player) }
     wait(1s * pause)
     set_disk_fault(:ok)
 
     log = listen("cy", 2)
     for player in Regular.all {
       stays = log.count("{player.name} comes aboard.") - log.count("{player.name} leaves.")
-      expect stays == if aboard.has(player) { 1 } else { 0 }
+      expect stays == if regulars.aboard.has(player) { 1 } else { 0 }
     }
   })
-}
-
-fn come_or_go(edit aboard: Set<Regular>, player: Regular) {
-  if aboard.swap_remove(player) { return close(player.name) }
-  aboard.add(player)
-  _ = board(player.name)
 }
 
 test "a builder who was aboard at a crash does no more work" {

@@ -66,3 +66,57 @@ pub fn board_in_stall(player: Str) -> Text {
   set_disk_fault(:ok)
   listen_for(player, "Welcome")
 }
+
+// ## Coming and going
+
+pub type Regular = ann | bo
+
+// The regulars who are connected.
+pub data Regulars { aboard: Set<Regular> = Set() }
+
+pub fn Regulars.come(edit self, player: Regular) {
+  if @aboard.add(player) { _ = board(player.name) }
+}
+
+pub fn Regulars.go(edit self, player: Regular) {
+  if @aboard.swap_remove(player) { close(player.name) }
+}
+
+pub fn Regulars.come_or_go(edit self, player: Regular) {
+  if @aboard.has(player) { @go(player) } else { @come(player) }
+}
+
+pub fn Regulars.all_go(edit self) {
+  for player in @aboard.keys() { @go(player) }
+}
+
+// The seconds between one thing that happens and the next.
+pub type Pause = Int where 1 <= it <= 30
+
+// ## Diving
+// A hatchling dives from 50 m at 4 m/s, and bears 750 m. These times are from the order to steer.
+
+pub const seconds_to_danger = 160     // It comes to 690 m, and the first warning.
+pub const seconds_to_implosion = 176  // It passes 750 m.
+
+// These leave a little over, since each of the game's seconds runs a little late.
+pub const seconds_to_rest = seconds_to_danger + 5    // A dive to 700 m or less has arrived.
+pub const seconds_to_end = seconds_to_implosion + 4  // Any dive has arrived or imploded.
+
+// Ann boards, and steers for this depth.
+pub fn start_dive(meters: Int) {
+  _ = board("ann")
+  _ = send("ann", "steer {meters}")
+}
+
+// Ann boards and steers past the limit. This returns some seconds before the first warning.
+pub fn dive_toward_danger(seconds_left: Int) {
+  start_dive(800)
+  wait(1s * (seconds_to_danger - seconds_left))
+}
+
+// Ann boards, and dives to two seconds from the end.
+pub fn dive_to_the_brink() {
+  start_dive(800)
+  wait(1s * (seconds_to_implosion - 2) + 500ms)  // The half allows for seconds that run late.
+}
