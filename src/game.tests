@@ -7,6 +7,8 @@ import ./motion { Course }
 import ./questions
 import ./shell { Flow, GoalOrder, Percent, PumpOrder }
 
+// ## Helpers: orders and questions
+
 const ann = Boarding { name: "ann", ticket: 1 }
 
 fn obey_ann(edit state: State, order: Order) {
@@ -14,18 +16,84 @@ fn obey_ann(edit state: State, order: Order) {
   obey(edit state, "ann", order)
 }
 
+fn order_of(line: Str) -> Order {
+  :order(order) = (command.parse(line) catch _ { panic("a command") }) else panic("an order")
+  order
+}
+
 // Gives ann's order, and ignores a refusal as a player would.
 fn type_in(edit state: State, line: Str) {
-  :order(order) = (command.parse(line) catch _ { panic("a command") }) else panic("an order")
-  obey_ann(edit state, order) catch _ {}
+  obey_ann(edit state, order_of(line)) catch _ {}
 }
+
+// What ann reads after she types an order. One that's refused has to leave the game as it was.
+fn reply_to(edit state: State, line: Str) -> Text {
+  before = copy state
+  obey_ann(edit state, order_of(line)) catch reason {
+    expect state.nautilus == before.nautilus and state.log_end == before.log_end
+    return reason.advice
+  }
+
+  state.log_from(before.log_end).join("\n")
+}
+
+// The words of this chamber's row in the answer to trim.
+fn trim_row(state: State, number: Int) -> Text {
+  lines = questions.answer(state, [], :trim).lines().map(line => line.words().list().join(" "))
+  lines.first_where(line => line.starts_with("{number} ")) else panic("the chamber has a row")
+}
+
+// ## Helpers: time
+
+const nobody = Hands { hunters: 0 }
+const ann_building = Hands { hunters: 0, builders: ["ann"] }
+
+// Lets one second pass, and returns the entries that it wrote.
+fn news_of_second(edit state: State, hands: Hands = nobody, luck: Size = 0) -> List<Text> {
+  first = state.log_end
+  tick(edit state, hands, luck)
+  state.log_from(first)
+}
+
+fn let_pass(edit state: State, seconds: Int, hands: Hands = nobody) {
+  for _ in 0..seconds { tick(edit state, hands, 0) }
+}
+
+// Returns the entries of the last second that passed.
+fn let_pass_until(edit state: State, hands: Hands, is_done: fn(State) -> Bool) -> List<Text> {
+  var news = List<Text>()
+  while not is_done(state) { news = news_of_second(edit state, hands) }
+
+  news
+}
+
+// Lets time pass until an entry begins with "Chamber", and returns it.
+fn next_chamber_news(edit state: State) -> Text {
+  for _ in 0..1_000 {
+    news = news_of_second(edit state, state.crew.hands())
+    if news.first_where(entry => entry.starts_with("Chamber")) is some(entry) { return entry }
+  }
+
+  panic("no news of a chamber")
+}
+
+// The warnings of the second in which a chamber is sealed, if ann gives these orders first.
+fn warnings_at_seal(lines: [Str]) -> List<Text> {
+  var state = State()
+  for line in lines { type_in(edit state, line) }
+  news = let_pass_until(edit state, state.crew.hands(), now => now.nautilus.site is none)
+  expect news[1].starts_with("Chamber 8 is sealed")
+  news.filter(entry => entry.contains("!!"))
+}
+
+// ## Helpers: ways to play
 
 // Plays alone, with a turn every five seconds, until the voyage ends or two hours have passed.
 fn play(take_turn: fn(edit State)) -> State {
   var state = State()
   while state.nautilus.fate is :alive and state.nautilus.age < 7_200 {
     take_turn(edit state)
-    for _ in 0..5 { tick(edit state, Hands { hunters: 0, builders: ["ann"] }, 0) }
+    let_pass(edit state, 5, ann_building)
   }
 
   state
@@ -58,6 +126,68 @@ fn careful_turn(edit state: State, plan: Plan) {
   }
 }
 
+// Lives at one depth, and builds whenever the shell floats.
+fn settled_turn(edit state: State, depth: Int, wall: Str) {
+  tend_pumps(edit state)
+  type_in(edit state, "steer {if state.nautilus.shell.chambers.size < 11 { 200 } else { depth }}")
+  if state.nautilus.drift() <= 0 { type_in(edit state, "build roomy {wall}") }
+}
+
+fn advised_turn(edit state: State) {
+  type_in(edit state, "steer 200")
+  type_in(edit state, "balance {state.nautilus.shell.chambers.size}")
+  if state.nautilus.shell.shares_in_use() == 0 { type_in(edit state, "build roomy medium") }
+}
+
+// ## Helpers: games to begin from
+
+// Chamber 8 has just been sealed.
+fn sealed() -> State {
+  var state = State()
+  for line in ["steer 50", "build roomy medium"] { type_in(edit state, line) }
+  expect next_chamber_news(edit state).starts_with("Chamber 8 is sealed")
+  state
+}
+
+fn balanced() -> State {
+  var state = sealed()
+  type_in(edit state, "balance 8")
+  _ = next_chamber_news(edit state)
+  state
+}
+
+// Chamber 8 has been balanced, and then pumped dry.
+fn too_light() -> State {
+  var state = balanced()
+  type_in(edit state, "pump 8")
+  expect next_chamber_news(edit state) == "Chamber 8 is now 0% full, and its shares are free."
+  state
+}
+
+// Chamber 8 has been balanced, and the nautilus taken to this depth. Its limit is 460 m.
+fn balanced_at(meters: Int) -> State {
+  var state = balanced()
+  type_in(edit state, "steer {meters}")
+  _ = let_pass_until(edit state, state.crew.hands(), now => now.nautilus.depth == meters * meter)
+  state
+}
+
+// The shell is full size, and its last chamber has been pumped to the 15% that trim showed.
+fn nearly_grown() -> State {
+  var state = State()
+  while not state.nautilus.shell.is_full_size() {
+    advised_turn(edit state)
+    let_pass(edit state, 1, state.crew.hands())
+  }
+
+  expect trim_row(state, 21).starts_with("21 8 15% ")
+  for line in ["pump 21 15%", "steer 0"] { type_in(edit state, line) }
+  expect next_chamber_news(edit state) == "Chamber 21 is now 15% full, and its shares are free."
+  state
+}
+
+// ## Whole voyages
+
 test "a careful player can raise an adult on any plan" {
   set_time_limit(120s)
   plan = Plan { room: each(Room.all), thickness: each(Thickness.all) }
@@ -69,24 +199,11 @@ test "a careful player can raise an adult on any plan" {
   expect state.log_from(state.log_end - 3).any(entry => entry.starts_with("Cutaway"))
 }
 
-// Lives at one depth, and builds whenever the shell floats.
-fn settled_turn(edit state: State, depth: Int, wall: Str) {
-  tend_pumps(edit state)
-  type_in(edit state, "steer {if state.nautilus.shell.chambers.size < 11 { 200 } else { depth }}")
-  if state.nautilus.drift() <= 0 { type_in(edit state, "build roomy {wall}") }
-}
-
 test "stronger walls pay for themselves in deeper food" {
   shallow = play(state => settled_turn(edit state, 200, "thin")).nautilus
   deep = play(state => settled_turn(edit state, 400, "medium")).nautilus
   expect shallow.fate is :grown_up and deep.fate is :grown_up
   expect deep.age < shallow.age
-}
-
-fn advised_turn(edit state: State) {
-  type_in(edit state, "steer 200")
-  type_in(edit state, "balance {state.nautilus.shell.chambers.size}")
-  if state.nautilus.shell.shares_in_use() == 0 { type_in(edit state, "build roomy medium") }
 }
 
 test "a lone player who follows the advice to balance each new chamber raises an adult" {
@@ -105,17 +222,6 @@ test "a player who builds and never pumps is warned, and then crushed" {
 
 // ## The log
 
-// Lets one second pass, and returns the entries that it wrote.
-fn news_of_second(
-  edit state: State,
-  hands: Hands = Hands { hunters: 0 },
-  luck: Size = 0,
-) -> List<Text> {
-  first = state.log_end
-  tick(edit state, hands, luck)
-  state.log_from(first)
-}
-
 test "the readings come every 10 seconds, and a feast every 90" {
   var state = State(), readings = List<Int>(), feasts = List<Int>()
   for second in 1..=220 {
@@ -130,23 +236,22 @@ test "the readings come every 10 seconds, and a feast every 90" {
 
 test "look shows a feast's scent, and the log says when it fades" {
   var state = State()
-  for _ in 0..30 { _ = news_of_second(edit state, luck: 13) }
+  let_pass(edit state, 29)
+  _ = news_of_second(edit state, luck: 13)
   expect questions.answer(state, [], :look)
     .ends_with("\n  Scent   a feast at 130 m, worth 240 food, for 60 s more")
 
-  for _ in 30..89 { _ = news_of_second(edit state) }
+  let_pass(edit state, 59)
   news = news_of_second(edit state)
   expect news.size == 2 and news[0] == "The scent fades. Someone else got the feast."
   expect news[1].starts_with("[1:30] depth 50 m")
 }
 
 test "a sealed chamber brings the cutaway, the news and the readings, in that order" {
-  var state = State(), news = List<Text>()
+  var state = State()
   type_in(edit state, "build snug thin")
-  for _ in 0..15 {
-    news = news_of_second(edit state, Hands { hunters: 0, builders: ["ann"] })
-  }
-
+  let_pass(edit state, 14, ann_building)
+  news = news_of_second(edit state, ann_building)
   expect news.size == 3 and news[0].starts_with("Cutaway of nautilus 1, with 8 chambers")
   expect news[1]
     == "Chamber 8 is sealed, full of liquid. Type balance 8, or trim to see the choices."
@@ -164,16 +269,6 @@ test "steering is warned of only if it's past the limit, and is obeyed either wa
   expect state.nautilus.course == :hold(751 * meter)
 }
 
-// The warnings of the second in which a chamber is sealed, if ann gives these orders first.
-fn warnings_at_seal(lines: [Str]) -> List<Text> {
-  var state = State(), news = List<Text>()
-  for line in lines { type_in(edit state, line) }
-  while state.nautilus.site is not none { news = news_of_second(edit state, state.crew.hands()) }
-
-  expect news[1].starts_with("Chamber 8 is sealed")
-  news.filter(entry => entry.contains("!!"))
-}
-
 test "a seal warns of a course past the new limit, even one that was past the old" {
   target = each(281, 400, 900)
   expect warnings_at_seal(["steer {target}", "build snug thin"])
@@ -187,7 +282,7 @@ test "a seal doesn't warn of a course at the limit, or with the jet off" {
 
 test "a seal that leaves the limit as it was doesn't warn of the course again" {
   var state = balanced()
-  while state.nautilus.food < 400 { _ = news_of_second(edit state, state.crew.hands()) }
+  _ = let_pass_until(edit state, state.crew.hands(), now => now.nautilus.food >= 400)
   for line in ["steer 900", "build roomy {each("medium", "thick")}"] { type_in(edit state, line) }
 
   first = state.log_end
@@ -217,7 +312,7 @@ test "past lists the last 20 voyages, and still shows the cutaway of an earlier 
   expect questions.answer(state, [], :past) == "This is the first voyage."
   for _ in 0..21 {
     type_in(edit state, "steer 900")
-    while state.nautilus.fate is :alive { _ = news_of_second(edit state, state.crew.hands()) }
+    _ = let_pass_until(edit state, state.crew.hands(), now => now.nautilus.fate is not :alive)
     type_in(edit state, "hatch")
   }
 
@@ -240,51 +335,6 @@ test "each warning is in the log by the end of its own second" {
 }
 
 // ## Balancing and leveling
-
-// What ann reads after she types an order. One that's refused has to leave the game as it was.
-fn reply_to(edit state: State, line: Str) -> Text {
-  :order(order) = (command.parse(line) catch _ { panic("a command") }) else panic("an order")
-  before = copy state
-  obey_ann(edit state, order) catch reason {
-    expect state.nautilus == before.nautilus and state.log_end == before.log_end
-    return reason.advice
-  }
-
-  state.log_from(before.log_end).join("\n")
-}
-
-// Lets time pass until an entry begins with "Chamber", and returns it.
-fn next_chamber_news(edit state: State) -> Text {
-  for _ in 0..1_000 {
-    news = news_of_second(edit state, state.crew.hands())
-    if news.first_where(entry => entry.starts_with("Chamber")) is some(entry) { return entry }
-  }
-
-  panic("no news of a chamber")
-}
-
-// Chamber 8 has just been sealed.
-fn sealed() -> State {
-  var state = State()
-  for line in ["steer 50", "build roomy medium"] { type_in(edit state, line) }
-  expect next_chamber_news(edit state).starts_with("Chamber 8 is sealed")
-  state
-}
-
-fn balanced() -> State {
-  var state = sealed()
-  type_in(edit state, "balance 8")
-  _ = next_chamber_news(edit state)
-  state
-}
-
-// Chamber 8 has been balanced, and then pumped dry.
-fn too_light() -> State {
-  var state = balanced()
-  type_in(edit state, "pump 8")
-  expect next_chamber_news(edit state) == "Chamber 8 is now 0% full, and its shares are free."
-  state
-}
 
 test "balance empties a new chamber until the nautilus weighs just what water does" {
   var state = sealed()
@@ -337,8 +387,7 @@ test "balance turns round when a chamber is sealed, and ends when it can do no m
   for line in ["steer 50", "pump 7"] { type_in(edit state, line) }
   _ = next_chamber_news(edit state)
   type_in(edit state, "build roomy medium")
-  for _ in 0..20 { _ = news_of_second(edit state, state.crew.hands()) }
-
+  let_pass(edit state, 20, state.crew.hands())
   type_in(edit state, "balance 7 1")
   expect next_chamber_news(edit state).starts_with("Chamber 8 is sealed")
   expect state.nautilus.shell.chambers[6].liquid == 5 * 2_531
@@ -349,8 +398,7 @@ test "balance turns round when a chamber is sealed, and ends when it can do no m
 test "an order that ends as a chamber is sealed gives the pull and tilt after the seal" {
   var state = State()
   type_in(edit state, "build roomy medium")
-  for _ in 0..24 { _ = news_of_second(edit state, state.crew.hands()) }
-
+  let_pass(edit state, 24, state.crew.hands())
   type_in(edit state, "balance 7")
   expect next_chamber_news(edit state)
     == "Chamber 7 stops at 13% full: pulls down at 5.9 m/s, tilt 21 deg nose up."
@@ -383,8 +431,7 @@ test "a chamber at 12 o'clock can't level, but its pump can be stopped" {
 test "level ends once a seal has moved its chamber to 12 o'clock" {
   var state = State()
   for line in ["steer 50", "build roomy medium", "flood 1"] { type_in(edit state, line) }
-  for _ in 0..24 { _ = news_of_second(edit state, state.crew.hands()) }
-
+  let_pass(edit state, 24, state.crew.hands())
   expect reply_to(edit state, "level 4 1") == "ann sets 1 share to leveling with chamber 4."
   expect next_chamber_news(edit state).starts_with("Chamber 8 is sealed")
   expect news_of_second(edit state)[0].starts_with("Chamber 4 stops at 2% full")
@@ -395,17 +442,6 @@ test "level needs shares that are free" {
   var state = sealed()
   for line in ["pump 7 3", "balance 8 3"] { type_in(edit state, line) }
   expect reply_to(edit state, "level 1") == Refusal.pumps_busy.advice
-}
-
-// Chamber 8 has been balanced, and the nautilus taken to this depth. Its limit is 460 m.
-fn balanced_at(meters: Int) -> State {
-  var state = balanced()
-  type_in(edit state, "steer {meters}")
-  while state.nautilus.depth != meters * meter {
-    _ = news_of_second(edit state, state.crew.hands())
-  }
-
-  state
 }
 
 test "within 60 m of the limit, level may empty a chamber but not flood one" {
@@ -420,7 +456,7 @@ test "within 60 m of the limit, level may empty a chamber but not flood one" {
 test "a level that's flooding ends in the second that comes within 60 m of the limit" {
   var state = balanced_at(399)
   type_in(edit state, "level 1 1")
-  _ = news_of_second(edit state)
+  let_pass(edit state, 1)
   liquid = state.nautilus.shell.chambers[0].liquid
 
   type_in(edit state, "steer 400")
@@ -428,12 +464,6 @@ test "a level that's flooding ends in the second that comes within 60 m of the l
   expect news[0].starts_with("Chamber 1 stops at 4% full") and news[1].starts_with("!! WARNING")
   expect state.nautilus.shell.chambers[0].liquid == liquid
   expect state.nautilus.shell.shares_in_use() == 0
-}
-
-// The words of this chamber's row in the answer to trim.
-fn trim_row(state: State, number: Int) -> Text {
-  lines = questions.answer(state, [], :trim).lines().map(line => line.words().list().join(" "))
-  lines.first_where(line => line.starts_with("{number} ")) else panic("the chamber has a row")
 }
 
 test "trim shows where an order will stop, and when, whatever other pumps are set" {
@@ -467,24 +497,9 @@ test "all through a voyage, trim shows the ten newest chambers within 80 columns
   expect questions.answer(state, [], :trim) == questions.answer(state, [], :plans)
 }
 
-// The shell is full size, and its last chamber has been pumped to the 15% that trim showed.
-fn nearly_grown() -> State {
-  var state = State()
-  while not state.nautilus.shell.is_full_size() {
-    advised_turn(edit state)
-    _ = news_of_second(edit state, state.crew.hands())
-  }
-
-  expect trim_row(state, 21).starts_with("21 8 15% ")
-  for line in ["pump 21 15%", "steer 0"] { type_in(edit state, line) }
-  expect next_chamber_news(edit state) == "Chamber 21 is now 15% full, and its shares are free."
-  state
-}
-
 test "a full-size shell that's a little heavier than water is too heavy, until balance wins" {
   var state = nearly_grown()
-  for _ in 0..200 { _ = news_of_second(edit state) }
-
+  let_pass(edit state, 200)
   expect state.nautilus.fate is :alive and state.nautilus.depth == 0
   expect look.of(state.nautilus).contains("30 mg heavier than water: too heavy\n")
   expect trim_row(state, 21).starts_with("21 8 15% 1 s balanced ")
@@ -497,7 +512,7 @@ test "trim and the log say too heavy if a balance leaves a full-size shell just 
   var state = nearly_grown()
   for line in ["flood 21 17%", "pump 12 1%"] {
     type_in(edit state, line)
-    while state.nautilus.shell.shares_in_use() > 0 { _ = news_of_second(edit state) }
+    _ = let_pass_until(edit state, nobody, now => now.nautilus.shell.shares_in_use() == 0)
   }
 
   expect trim_row(state, 12).starts_with("12 5 0% 1 s too heavy ")
