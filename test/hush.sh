@@ -1,19 +1,12 @@
 #!/bin/bash
 # Seven hushed players catch up on a whole log of the longest lines, from the built server.
-# The test runner sets PROGRAM and PORT.
 set -e
-trap 'kill "$pid" 2> /dev/null || true' EXIT
-
-"$PROGRAM" --listen "127.0.0.1:$PORT" --data data --tick 24h &
-pid=$!
-for _ in $(seq 100); do
-  (exec 3<> "/dev/tcp/127.0.0.1/$PORT") 2> /dev/null && break
-  sleep 0.1
-done
+source "$(dirname "$0")/server.bash"
 
 # Prints what arrives on file descriptor $1, up to the line $2. Fails if that takes over 30 seconds.
 read_until() { timeout 30 sed -u "/^$2\$/q" <&"$1"; }
 
+start_server 24h
 hushed=()
 for name in ann bo cy di ed flo gus; do
   exec {player}<> "/dev/tcp/127.0.0.1/$PORT"

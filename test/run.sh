@@ -1,16 +1,11 @@
 #!/bin/bash
-# Plays the built server over real sockets. The test runner sets PROGRAM and PORT.
+# Plays the built server over real sockets.
 set -e
-trap 'kill "$pid" 2> /dev/null || true' EXIT
+source "$(dirname "$0")/server.bash"
 
 # Starts the server, and boards as ann on file descriptor 3.
-start_server() {
-  "$PROGRAM" --listen "127.0.0.1:$PORT" --data data --tick 10ms &
-  pid=$!
-  for _ in $(seq 100); do
-    (exec 3<> "/dev/tcp/127.0.0.1/$PORT") 2> /dev/null && break
-    sleep 0.1
-  done
+start_and_board() {
+  start_server 10ms
   exec 3<> "/dev/tcp/127.0.0.1/$PORT"
   send ann
   await 'Welcome aboard, ann.'
@@ -35,7 +30,7 @@ expect_exit() {
   ((code == $1)) || { echo "exited with $code, not $1"; exit 1; }
 }
 
-start_server
+start_and_board
 send 'build roomy thick'
 await 'Chamber 8 is sealed'
 send 'trim'
@@ -67,7 +62,7 @@ timeout 20 grep -q 'All 8 berths are taken' <&4
 # The shell outlives a kill.
 kill -9 "$pid"
 wait "$pid" 2> /dev/null || true
-start_server
+start_and_board
 send shell
 await '0.31 ml  0.75 mm  700 m    0%  ann'
 
