@@ -99,7 +99,9 @@ pub fn smelled(feast: Feast, age: Int) -> Entry {
 // Describes an event of the second that has just passed.
 pub fn event(animal: Nautilus, event: Event) -> Entry {
   claim if event is :danger_warning { result.warns_of_danger(animal) }
-  claim if event is :course_warning { result.warns_of_course(animal) }
+  claim if event is :course_warning {
+    result.warns_of_course(animal) and result.warning == :course_by_seal
+  }
 
   text = match event {
     :danger_warning => return warning_of(:danger, animal)

@@ -7,6 +7,42 @@ import ./scenes/helpers {
 
 with scenarios
 
+test "the first session in README.md runs as it's shown" {
+  with_still_server(() => {
+    var session = receive("ann")
+    for line in ["ann", "steer 200", "build roomy medium", "who", "quit"] {
+      session += "> {line}\n{send("ann", line)}"
+    }
+
+    expect session == """
+      CREW OF THE NAUTILUS SHELL
+      What's your name?
+      > ann
+      Welcome aboard, ann.
+      Raise this nautilus to full size, one chamber at a time. Each takes food, and is
+      sealed full of liquid that drags us down until it's pumped out. Food is richer
+      deeper down, but the weakest wall decides how deep we can go.
+      Try steer 200, then plans. Type help for all the commands.
+      [0:00] depth 50 m of 750 m, steady | tilt 1 deg nose up | food 200
+        Weight  0 mg heavier than water: balanced
+        Trim    level enough
+        Jet     off
+        Prey    krill, worth 1 food a second (shrimp from 100 m down, worth 3)
+        Pumps   6 of 6 shares free
+        Shell   40% of full size, and nothing is being built
+      > steer 200
+      ann steers for 200 m.
+      > build roomy medium
+      ann begins chamber 8: roomy, with a medium wall that bears 460 m.
+      > who
+      Aboard: ann (builder).
+      > quit
+      Goodbye.
+
+      """
+  })
+}
+
 // ## Boarding
 
 test "a name is taken until its player leaves" {
