@@ -1,4 +1,4 @@
-// Scenes of boarding and talking. Those in scenes/ cover the rest of the game.
+// Scenes of a first session, boarding and talking. Those in scenes/ cover the rest of the game.
 import tasks
 import server/scenarios { close, wait, write_bytes }
 import ./scenes/helpers {
