@@ -47,7 +47,7 @@ None.
 - A chamber that's weaker than all the others isn't sealed until the nautilus is more than 60 m above what it bears. A crew may still doom itself with a chamber that's too heavy, whose pull `plans` shows beforehand.
 
 ### Pumping
-- A chamber empties half as fast at 600 m as at the surface, and floods twice as fast as it empties at the surface. It has one order of any kind, whose shares are freed when it ends.
+- A chamber empties half as fast at 600 m as at the surface, and floods twice as fast as it empties at the surface. It has one order of any kind, whose shares are freed when it ends. An order with 0 shares always stops it.
 - In each second, `pump` and `flood` move first. `balance` and `level` follow, oldest chamber first. Each works out its amount afresh from what has already moved, and turns round if it must. It ends when, at its turn, it's as near its goal as it can get without going past. The log gives the pull and the tilt at the end of that second.
 - A `balance` or `level` that would move nothing is refused with the reason, and the chamber keeps any order that it had. A `level` that's letting liquid in ends in the second that brings the nautilus into danger.
 - `trim` lists its chambers oldest first, within 80 columns. It supposes six shares, the present depth, no other pump and no new chamber, and rounds the seconds up. A dash is an order that would move nothing. It shows where an order would stop even if the voyage would end first. Once the voyage is over, it answers as `plans` does.
